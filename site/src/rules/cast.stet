@@ -1,7 +1,7 @@
 // The residents, their habits, and the noises that the parrot can do. The rules, the opponent and
 // the cards that the player reads all take their numbers from these tables.
 import ./distances { sound_loss, steps_between }
-import ./house { Direction, Door, Exit, Room }
+import ./house { Direction, Door, Exit, Room, is_path, room_after }
 
 // The parrot whistles down a speaking tube, so each trick starts where the real thing would.
 pub table Trick | source: Room | volume: Int {
@@ -64,4 +64,21 @@ pub fn Resident.next_exit(self, room: Room, goal: Room, shut: Door?) -> Exit? {
   }
 
   none
+}
+
+// One round's walk toward `goal`. Opening the shut door takes the rest of the round, so the walk
+// ends just past it.
+pub fn Resident.route(self, start: Room, goal: Room, shut: Door?) -> List<Exit> {
+  claim is_path(start, result, room_after(start, result, result.size)) and result.size <= @pace
+  claim every step in result { @opens_doors or shut != step.door }
+
+  var steps = List<Exit>(), room = start
+  while steps.size < @pace {
+    exit = @next_exit(room, goal, shut) else break
+    steps.push(exit)
+    room = exit.to
+    if shut == exit.door { break }
+  }
+
+  steps
 }

@@ -75,3 +75,15 @@ fn find_exits(room: Room) -> List<Exit> {
 }
 
 pub fn Door.is_hatch(self) -> Bool { @first.floor != @second.floor }
+
+// Whether these steps lead from `start` to `end`, each through a real door.
+pub spec fn is_path(start: Room, steps: [Exit], end: Room) -> Bool {
+  end == room_after(start, steps, steps.size)
+    and (every i in 0..steps.size {
+      steps[i].door.joins(room_after(start, steps, i), steps[i].to)
+    })
+}
+
+pub spec fn room_after(start: Room, steps: [Exit], count: Int) -> Room {
+  if 0 < count <= steps.size { steps[count - 1].to } else { start }
+}

@@ -1,0 +1,124 @@
+// One round. The parrot rings once, the housekeeper answers, the parrot rings again, and whoever
+// hears that second ring walks. The match, the forecast and the opponent all call `play_round`.
+import ./cast { Resident, Trick }
+import ./distances { sound_loss }
+import ./house { Door, Exit, is_path }
+import ./household { Answer, Household }
+import ./walker { Errand, Walker }
+
+// `trick` is none if the parrot keeps quiet.
+pub data Move { trick: Trick?, answer: Answer }
+
+// What a resident makes of the second ring.
+pub type Reaction = hears_nothing | obeys_call | disbelieves | believes
+
+pub data Walk { steps: List<Exit> = [], opened_door: Bool = false, discovered: Trick? = none }
+
+// What happened in a round. Each array has an item for each Resident.
+pub data Report { reactions: [Reaction; 4], walks: [Walk; 4] }
+
+pub fn play_round(edit house: Household, move: Move) -> Report {
+  require house.rounds_left > 0 and house.allows(move.answer)
+
+  // A resident goes after a trick just when it's loud enough for them through the doors as the
+  // housekeeper has left them, they still trust it, and she hasn't called them.
+  spec doors = if move.answer is :shut(door) { some(door) } else { old house.shut }
+  claim every who: Resident {
+    (result.reactions[Int(who)] == :believes)
+      == (move.trick is some(trick)
+        and trick.volume - sound_loss(trick.source, old house.room(who), doors) >= who.hearing
+        and old house.trust(who, trick) > 0
+        and move.answer != :call(who))
+  }
+
+  // Nobody sets out after a sound in any other way.
+  claim every who: Resident {
+    if house.errand(who) is :answering(_) and house.errand(who) != old house.errand(who) {
+      result.reactions[Int(who)] == :believes
+    }
+  }
+
+  // A trick is discovered just when somebody who is following it ends the round at its source.
+  claim every who: Resident {
+    every trick: Trick {
+      (result.walks[Int(who)].discovered == trick)
+        == (house.room(who) == trick.source
+          and errand_after(result.reactions[Int(who)], move, old house.errand(who))
+            == :answering(trick))
+    }
+  }
+
+  // Trust falls by one for each discovered trick, and never changes otherwise.
+  claim every who: Resident {
+    every trick: Trick {
+      house.trust(who, trick)
+        == old house.trust(who, trick)
+          - (if result.walks[Int(who)].discovered == trick { 1 } else { 0 })
+    }
+  }
+
+  // Nobody gets anywhere but by walking through doors, at no more than their pace.
+  claim every who: Resident {
+    is_path(old house.room(who), result.walks[Int(who)].steps, house.room(who))
+      and result.walks[Int(who)].steps.size <= who.pace
+  }
+
+  // Tea always gets nearer, and every call is counted.
+  claim house.rounds_left == old house.rounds_left - 1
+  claim house.calls_left == old house.calls_left - (if move.answer is :call(_) { 1 } else { 0 })
+
+  match move.answer {
+    :wait => {}
+    :shut(door) => house.shut = door  // The draught blows open the one that was shut before.
+    :call(_) => house.calls_left -= 1
+  }
+
+  house.rounds_left -= 1
+
+  // Everyone listens before anyone walks, since a walker may open the door.
+  reactions = [
+    listen(:colonel, edit house.walkers[0], house.shut, move),
+    listen(:aunt, edit house.walkers[1], house.shut, move),
+    listen(:tilly, edit house.walkers[2], house.shut, move),
+    listen(:dog, edit house.walkers[3], house.shut, move),
+  ]
+  walks = [
+    walk(:colonel, edit house.walkers[0], edit house.shut),
+    walk(:aunt, edit house.walkers[1], edit house.shut),
+    walk(:tilly, edit house.walkers[2], edit house.shut),
+    walk(:dog, edit house.walkers[3], edit house.shut),
+  ]
+  Report { reactions, walks }
+}
+
+fn listen(who: Resident, edit walker: Walker, shut: Door?, move: Move) -> Reaction {
+  if move.answer == :call(who) {
+    walker.turn_back()
+    return :obeys_call
+  }
+
+  trick = move.trick else return :hears_nothing
+  if trick.loudness(walker.room, shut) < who.hearing { return :hears_nothing }
+  if walker.hear(trick) { :believes } else { :disbelieves }
+}
+
+fn walk(who: Resident, edit walker: Walker, edit shut: Door?) -> Walk {
+  claim is_path(old walker.room, result.steps, walker.room) and result.steps.size <= who.pace
+
+  goal = walker.errand.goal(who) else return Walk {}
+  steps = who.route(walker.room, goal, shut)
+  var opened_door = false
+  if steps.last() is some(last) {
+    walker.enter(last.to)
+    opened_door = shut == last.door
+  }
+
+  if opened_door { shut = none }
+  discovered = if walker.room == goal { walker.arrive() } else { none }
+  Walk { steps, opened_door, discovered }
+}
+
+spec fn errand_after(reaction: Reaction, move: Move, before: Errand) -> Errand {
+  if reaction == :obeys_call { return :called_back }
+  if reaction == :believes and move.trick is some(trick) { :answering(trick) } else { before }
+}
