@@ -1,0 +1,124 @@
+// The page's play, for either side. It knows nothing about how people hear or walk, and finds out
+// what a move would do only by calling `play_round` on a copy of the house.
+import ./cast { Resident, Trick }
+import ./distances { steps_between }
+import ./house { tin_room }
+import ./household { Answer, Household, Side }
+import ./round { Move, play_round }
+
+// `foresight` is how many rounds it looks ahead. No scene is longer than six.
+pub table Skill | title: Str | foresight: Size {
+  dozy          | "Dozy"     | 1
+  wily          | "Wily"     | 3
+  flawless      | "Flawless" | 6
+}
+
+pub const parrot_moves: List<Trick?> = [some(:telephone), some(:kettle), some(:doorbell), none]
+
+// The parrot takes the quickest win that it can force. If there's none, it plays the trick to which
+// the most answers would lose, and then the one that leaves the tin least guarded.
+pub fn choose_trick(house: Household, skill: Skill) -> Trick? {
+  require house.rounds_left > 0
+
+  var search = Search {}
+  horizon = min(skill.foresight, house.rounds_left)
+  for rounds in 1..=horizon {
+    for trick in parrot_moves {
+      if search.trick_wins(with_tea_in(house, rounds), trick) { return trick }
+    }
+  }
+
+  seen = with_tea_in(house, horizon)
+  var best: Trick? = none, best_score = (-1, 0)
+  for trick in parrot_moves {
+    var traps = 0
+    for answer in seen.answers() {
+      if search.parrot_wins(after(seen, trick, answer)) { traps += 1 }
+    }
+
+    score = (traps, danger(after(seen, trick, :wait)))
+    if score > best_score {
+      best = trick
+      best_score = score
+    }
+  }
+
+  best
+}
+
+// The housekeeper holds out for as long as she can. After that she prefers to save her breath, and
+// then to keep the tin well guarded.
+pub fn choose_answer(house: Household, trick: Trick?, skill: Skill) -> Answer {
+  require house.rounds_left > 0
+  claim house.allows(result)
+
+  var search = Search {}
+  seen = with_tea_in(house, min(skill.foresight, house.rounds_left))
+  var best = Answer.wait, best_score = (-1, 0, 0)
+  for answer in house.answers() {
+    next = after(seen, trick, answer)
+    score = (search.rounds_survived(next), Int(next.calls_left), -danger(next))
+    if score > best_score {
+      best = answer
+      best_score = score
+    }
+  }
+
+  best
+}
+
+// Who wins from here, if neither side makes a mistake.
+pub fn rightful_winner(house: Household) -> Side {
+  var search = Search {}
+  if search.parrot_wins(house) { :parrot } else { :housekeeper }
+}
+
+// Many lines of play meet in the same position, so each position's verdict is kept.
+type Search { verdicts: Map<Household, Bool> = Map() }
+
+fn Search.parrot_wins(edit self, house: Household) -> Bool {
+  if house.winner() is some(side) { return side == :parrot }
+  if @verdicts.get(house) is some(known) { return known }
+  var wins = false
+  for trick in parrot_moves {
+    wins = @trick_wins(house, trick)
+    if wins { break }
+  }
+
+  @verdicts[house] = wins
+  wins
+}
+
+fn Search.trick_wins(edit self, house: Household, trick: Trick?) -> Bool {
+  for answer in house.answers() {
+    if not @parrot_wins(after(house, trick, answer)) { return false }
+  }
+
+  true
+}
+
+// How many more rounds the parrot needs. It's more than there are if the housekeeper can hold out.
+fn Search.rounds_survived(edit self, house: Household) -> Int {
+  for rounds in 0..=house.rounds_left {
+    if @parrot_wins(with_tea_in(house, rounds)) { return rounds }
+  }
+
+  house.rounds_left + 1
+}
+
+fn after(take house: Household, trick: Trick?, answer: Answer) -> Household {
+  _ = play_round(edit house, Move { trick, answer })
+  house
+}
+
+fn with_tea_in(house: Household, rounds: Size) -> Household {
+  Household { ..house, rounds_left: rounds }
+}
+
+// This only settles ties. It grows as the people get further from the tin, and the dog nearer.
+fn danger(house: Household) -> Int {
+  Resident.all.sum(who => {
+    steps = steps_between(house.room(who), tin_room, who.obstacle(house.shut))
+    if who == :dog { -2 * steps } else { steps }
+  })
+}
