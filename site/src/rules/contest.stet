@@ -1,0 +1,81 @@
+// A match, from the opening of a scene: whose turn it is, and every round so far.
+import ./cast { Trick }
+import ./household { Answer, Household, Side }
+import ./round { Move, Report, play_round }
+
+pub data Round { before: Household, move: Move, report: Report, after: Household }
+
+// The housekeeper has heard the first ring, so her turn holds the trick that she has to answer.
+pub type Turn = parrot | housekeeper(Trick?) | over(winner: Side)
+
+pub type Contest {
+  pub readonly house: Household,
+  pub readonly rounds: List<Round>,
+  pub readonly turn: Turn,
+}
+  // The match is over just when somebody has won.
+  claim every side: Side { (@turn == :over(side)) == (@house.winner() == side) }
+  // The record has no gaps, so a replay ends where the match did.
+  claim every i in 1..@rounds.size { @rounds[i].before == @rounds[i - 1].after }
+  claim if @rounds.last() is some(last) { last.after == @house }
+
+pub fn Contest.new(opening: Household) -> Contest {
+  Contest { house: opening, rounds: [], turn: turn_between_rounds(opening) }
+}
+
+pub fn Contest.opening(self) -> Household { @rounds.first()?.before else @house }
+
+pub fn Turn.side(self) -> Side? {
+  match self {
+    :parrot => :parrot
+    :housekeeper(_) => :housekeeper
+    :over(_) => none
+  }
+}
+
+// The first ring. It's ignored if it's out of turn.
+pub fn Contest.ring(edit self, trick: Trick?) {
+  // The parrot never moves a piece directly.
+  claim @house == old @house
+
+  if @turn == :parrot { @turn = :housekeeper(trick) }
+}
+
+// The housekeeper's answer, and the rest of the round. It's ignored if it isn't allowed.
+pub fn Contest.answer(edit self, answer: Answer) {
+  claim if old @turn is :housekeeper(_) and old @house.allows(answer) {
+    @rounds.size == old @rounds.size + 1
+  } else {
+    identical(self, old self)
+  }
+
+  :housekeeper(trick) = @turn else return
+  if not @house.allows(answer) { return }
+  move = Move { trick, answer }
+  var after = copy @house
+  report = play_round(edit after, move)
+  @rounds.push(Round { before: @house, move, report, after })
+  @turn = turn_between_rounds(after)
+  @house = after
+}
+
+pub fn Contest.has_moved(self, side: Side) -> Bool {
+  not @rounds.is_empty() or (side == :parrot and @turn is :housekeeper(_))
+}
+
+// Goes back to just before this side's latest move.
+pub fn Contest.take_back(edit self, side: Side) {
+  if side == :parrot and @turn is :housekeeper(_) {
+    @turn = :parrot
+    return
+  }
+
+  last = @rounds.pop() else return
+  @house = last.before
+  @turn = turn_between_rounds(last.before)
+  if side == :housekeeper { @ring(last.move.trick) }
+}
+
+fn turn_between_rounds(house: Household) -> Turn {
+  if house.winner() is some(side) { :over(side) } else { :parrot }
+}

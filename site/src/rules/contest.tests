@@ -1,0 +1,33 @@
+import ./scenes { Scene }
+
+test "the sides take turns, and nothing moves once the match is won" {
+  var contest = Contest(Scene.wrong_number.opening())
+  contest.answer(:wait)
+  contest.ring(:telephone)
+  contest.ring(:kettle)
+  contest.answer(:call(:dog))
+  expect contest.turn == :housekeeper(:telephone) and contest.rounds.is_empty()
+
+  contest.answer(:wait)
+  contest.ring(:kettle)
+  expect contest.turn == :over(:parrot) and contest.rounds.size == 1
+}
+
+test "taking back returns each side to its own last choice" {
+  fresh = Contest(Scene.wrong_number.opening())
+  var contest = copy fresh
+  contest.ring(:telephone)
+  rung = copy contest
+  contest.answer(:wait)
+  contest.take_back(:housekeeper)
+  expect contest == rung
+  contest.take_back(:housekeeper)
+  expect contest == rung
+  contest.take_back(:parrot)
+  expect contest == fresh
+
+  contest.ring(none)
+  contest.answer(:call(:colonel))
+  contest.take_back(:parrot)
+  expect contest == fresh
+}
