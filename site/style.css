@@ -1,4 +1,5 @@
 @import "stet/look";
+@import "./styles/panels.css";
 @import "./styles/stage.css";
 
 @palette { color: #a32a2a; gray: warm }
@@ -15,4 +16,36 @@
   --radius: 6px;
 }
 
-body { background: radial-gradient(ellipse at 38% 35%, #2a5155, var(--night) 75%) fixed var(--night); }
+.colonel { --tint: #b8322a; }
+.aunt { --tint: #7a4b9c; }
+.tilly { --tint: #14707c; }
+.dog { --tint: #8a5212; }
+
+body { background: var(--night); }
+
+.theatre {
+  min-height: 100dvh;
+  padding: 0 20px 16px;
+  font-variant-numeric: lining-nums;
+  background: radial-gradient(ellipse at 35% 40%, #2f5c60, var(--night) 75%);
+}
+
+.marquee, main { max-width: 1640px; margin: 0 auto; }
+.marquee { display: flex; flex-wrap: wrap; align-items: center; gap: 6px 14px; padding: 10px 0; }
+.marquee h1 { margin: 0 auto 0 0; font-size: 1.9rem; font-style: italic; color: var(--gold); }
+.marquee label { display: flex; align-items: center; gap: 8px; white-space: nowrap; color: var(--paper); }
+.marquee :is(select, button) { width: auto; color: var(--ink); background-color: var(--paper); }
+
+main { display: grid; grid-template-columns: minmax(0, 1fr) 430px; gap: 18px; align-items: start; }
+.wings { display: grid; grid-template-columns: minmax(0, 1fr); gap: 8px; }
+
+/* The house is as large as the window's height allows. */
+.boards { position: sticky; top: 8px; width: min(100%, max(560px, (100dvh - 126px) * 1000 / 790)); margin: 0 auto; }
+
+@media (max-width: 940px) {
+  .theatre { padding: 0 6px 12px; }
+  main { grid-template-columns: minmax(0, 1fr); gap: 6px; }
+  .boards { position: static; }
+  .marquee { justify-content: center; gap: 6px 10px; font-size: 0.9rem; }
+  .marquee h1 { width: 100%; margin: 0; font-size: 1.5rem; text-align: center; }
+}

@@ -1,6 +1,58 @@
-import ./rules/scenes { Scene }
+// The Parrot Rings Twice: a game of false alarms for a parrot and a housekeeper.
+import icons { Icon }
+import site
+import widgets/tooltips
+import ./game { Casting }
+import ./panels/cast_list { CastList }
+import ./panels/turn { Tally, TurnPanel }
+import ./rules/opponent { Skill }
 import ./stage/stage { Stage }
 
+const config = site.Config { base: "./" }
+
 view Page() {
-  <main class="light"><Stage house={Scene.wrong_number.opening()}/></main>
+  <div class="theatre light">
+    <Marquee/>
+    <main>
+      <div class="boards"><Stage house={game.contest.house} forecast={game.forecast}/></div>
+      <div class="wings">
+        <section class="desk" aria-label="Your move" tabindex="-1">
+          <Tally house={game.contest.house}/>
+          <div class="turn"><TurnPanel/></div>
+          <Tools/>
+        </section>
+        <CastList house={game.contest.house} forecast={game.forecast}/>
+      </div>
+    </main>
+    <tooltips.Tooltips/>
+  </div>
+}
+
+view Marquee() {
+  <header class="marquee">
+    <h1>"The Parrot Rings Twice"</h1>
+    <label>
+      "You play"
+      <select value={game.casting} on.change={game.recast(value)}>
+        for casting in Casting.all { <option value={casting.name}>{casting.title}</option> }
+      </select>
+    </label>
+    <label>
+      "The page is"
+      <select value={game.skill} on.change={game.set_skill(value)}>
+        for skill in Skill.all { <option value={skill.name}>{skill.title}</option> }
+      </select>
+    </label>
+  </header>
+}
+
+view Tools() {
+  <div class="tools">
+    <button class="ghost small" disabled={not game.can_take_back} on.click={game.take_back()}>
+      <Icon name={icons.undo_2}/>"Take back"
+    </button>
+    <button class="ghost small" on.click={game.restart()}>
+      <Icon name={icons.rotate_ccw}/>"Start again"
+    </button>
+  </div>
 }

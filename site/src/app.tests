@@ -1,9 +1,110 @@
-import test_tabs { css, open_tab }
+import test_tabs { BrowserTab, css, open_tab, wait }
 
 with test_tabs
 
-test "the house has nine rooms, eleven open doors and four residents" {
+// Picks a move, confirms it, and waits for all that follows.
+pub fn play(tab: BrowserTab, option: Str, confirmation: Str) {
+  tab.click(option)
+  tab.click(confirmation)
+  wait(40s)
+}
+
+pub fn open_page() -> BrowserTab {
   tab = open_tab("/")
+  tab.set_frame_rate(10)
+  tab
+}
+
+pub fn outlooks(tab: BrowserTab) -> List<Text> { tab.texts(css(".outlook")) }
+pub fn tally(tab: BrowserTab) -> List<Text> { tab.texts(css(".tally > *")) }
+
+test "the house has nine rooms, eleven open doors and four residents" {
+  tab = open_page()
   expect tab.count(css(".room-name")) == 9 and tab.count(css(".actor")) == 4
   expect tab.count(css(".door")) == 11 and tab.count(css(".door.shut")) == 0
+}
+
+test "the cards give every habit and tie-break" {
+  expect open_page().texts(css(".habits")) == [
+    "Hears 4+. Walks 2 rooms. Opens doors. Drifts to the parlour. Ties: ← → ↓ ↑",
+    "Hears 1+. Walks 1 room. Opens doors. Stays put when idle. Ties: ↑ ↓ ← →",
+    "Hears 2+. Walks 3 rooms. Goes round shut doors. Drifts to the nursery. Ties: ↓ ↑ → ←",
+    "Hears 1+. Walks 2 rooms. Goes round shut doors. Drifts to the parlour. Ties: → ← ↓ ↑",
+  ]
+}
+
+test "picking a noise shows its loudness and who'll walk, and moves nobody" {
+  tab = open_page()
+  tab.click("kettle")
+  expect tab.texts(css(".loudness")) == ["2", "3", "4", "3", "4", "5", "4", "5", "6"]
+  expect outlooks(tab) == [
+    "Hears it at 4. Goes → dining room → kitchen, and loses 1 trust.",
+    "Hears it at 3. Goes → parlour.",
+    "Hears it at 2. Goes → hall → cellar → laundry.",
+    "Doesn't believe it. Stays in the parlour.",
+  ]
+  expect tab.is_visible("If Mrs Latch does nothing, the tin is guarded by Aunt Maud.")
+  expect tab.attribute(css(".trail.colonel polyline"), "points")
+    == "412,514 650,514 860,514 775,714 712,714"
+  expect tab.attribute(css(".actor.colonel"), "transform") == "translate(412 558)"
+}
+
+test "the parrot wins the first scene by ringing until Mrs Latch is out of calls" {
+  tab = open_page()
+  expect tally(tab) == ["3:40", "4 rounds until tea", "Mrs Latch has 1 call"]
+  play(tab, "telephone", "Do the telephone")
+  expect tally(tab) == ["3:45", "3 rounds until tea", "Mrs Latch has 0 calls"]
+  play(tab, "telephone", "Do the telephone")
+  expect tab.is_visible("The parrot wins")
+
+  tab.click("Take back")
+  expect tally(tab)[0] == "3:45" and tab.is_visible("Parrot, pick a noise")
+  tab.click("Start again")
+  expect tally(tab)[0] == "3:40" and tab.is_disabled("Take back")
+}
+
+test "a shut door changes the forecast, and the round goes as forecast" {
+  tab = open_page()
+  tab.type("You play", "Both, with a friend")
+  play(tab, "kettle", "Do the kettle")
+  tab.click(css(".door-target.kitchen_hatch"))
+  expect tab.texts(css(".loudness")) == ["2", "1", "2", "3", "2", "3", "4", "5", "6"]
+  expect outlooks(tab)[0] == "Can't hear it at 2. Stays in the parlour."
+  tab.click("Shut the kitchen hatch")
+  wait(40s)
+  expect tab.attribute(css(".door.shut"), "data-door") == "kitchen_hatch"
+  expect outlooks(tab) == [
+    "Is in the parlour.",
+    "Is in the parlour, on the way to the kettle.",
+    "Is in the laundry, on the way to the kettle.",
+    "Is in the parlour.",
+  ]
+  expect tab.attribute(css(".actor.tilly"), "transform") == "translate(514 758)"
+}
+
+test "a discovered trick costs one pip of trust, in that trick alone" {
+  tab = open_page()
+  tab.type("You play", "Both, with a friend")
+  play(tab, "doorbell", "Do the doorbell")
+  play(tab, "Do nothing", "Get on with the washing")
+  expect tab.count(css(".resident.colonel .doorbell .full")) == 1
+  expect tab.count(css(".resident.colonel .kettle .full")) == 2
+  expect tab.count(css(".resident.colonel .telephone .full")) == 3
+  expect tab.count(css(".resident.aunt .doorbell .full")) == 2
+}
+
+test "starting again while the page is thinking drops its answer" {
+  tab = open_page()
+  tab.click("telephone")
+  tab.click("Do the telephone")
+  tab.click("Start again")
+  wait(40s)
+  expect tally(tab) == ["3:40", "4 rounds until tea", "Mrs Latch has 1 call"]
+}
+
+test "the page can play both sides" {
+  tab = open_page()
+  tab.type("You play", "Nobody, just watch")
+  wait(2m)
+  expect tab.is_visible("The parrot wins")
 }

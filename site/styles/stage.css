@@ -42,3 +42,12 @@
 @media (prefers-reduced-motion: reduce) {
   .house * { animation: none !important; }
 }
+
+/* The forecast. */
+.loudness rect { fill: var(--ink); }
+.loudness :is(path, text) { font-size: 22px; font-weight: 700; text-anchor: middle; fill: var(--gold); }
+.trail polyline { fill: none; stroke: var(--tint); stroke-width: 6; stroke-linecap: round; stroke-dasharray: 3 12; animation: breath 1s linear infinite; }
+.trail > circle { fill: var(--tint); stroke: #fff; stroke-width: 2; }
+.double { opacity: 0.4; }
+.door-target { fill: #fff; fill-opacity: 0.1; stroke: var(--velvet); stroke-opacity: 0.5; stroke-width: 2; stroke-dasharray: 6 6; cursor: pointer; }
+.door-target:is(:hover, .picked) { stroke-opacity: 1; stroke-width: 4; stroke-dasharray: none; }

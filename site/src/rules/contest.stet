@@ -1,9 +1,21 @@
 // A match, from the opening of a scene: whose turn it is, and every round so far.
 import ./cast { Trick }
+import ./house { Door }
 import ./household { Answer, Household, Side }
 import ./round { Move, Report, play_round }
 
 pub data Round { before: Household, move: Move, report: Report, after: Household }
+
+pub fn Round.shut_for_second_ring(self) -> Door? {
+  if @move.answer is :shut(door) { door } else { @before.shut }
+}
+
+// What a move would do. The player's forecast is made by this, and so is the real round.
+pub fn rehearse(before: Household, move: Move) -> Round {
+  var after = copy before
+  report = play_round(edit after, move)
+  Round { before, move, report, after }
+}
 
 // The housekeeper has heard the first ring, so her turn holds the trick that she has to answer.
 pub type Turn = parrot | housekeeper(Trick?) | over(winner: Side)
@@ -51,12 +63,10 @@ pub fn Contest.answer(edit self, answer: Answer) {
 
   :housekeeper(trick) = @turn else return
   if not @house.allows(answer) { return }
-  move = Move { trick, answer }
-  var after = copy @house
-  report = play_round(edit after, move)
-  @rounds.push(Round { before: @house, move, report, after })
-  @turn = turn_between_rounds(after)
-  @house = after
+  round = rehearse(@house, Move { trick, answer })
+  @turn = turn_between_rounds(round.after)
+  @house = round.after
+  @rounds.push(round)
 }
 
 pub fn Contest.has_moved(self, side: Side) -> Bool {

@@ -87,3 +87,5 @@ pub spec fn is_path(start: Room, steps: [Exit], end: Room) -> Bool {
 pub spec fn room_after(start: Room, steps: [Exit], count: Int) -> Room {
   if 0 < count <= steps.size { steps[count - 1].to } else { start }
 }
+
+pub fn Room.place(self) -> Text { "{if self == :landing { "on" } else { "in" }} the {@title}" }

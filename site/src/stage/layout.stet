@@ -1,6 +1,6 @@
 // Where things are in the picture, which is a doll's house with its front off.
 import ../rules/cast { Resident }
-import ../rules/house { Door, Room }
+import ../rules/house { Door, Exit, Room }
 
 pub const width = 1000.0
 pub const height = 790.0
@@ -38,3 +38,18 @@ pub fn threshold(door: Door) -> Point {
 }
 
 pub fn stair_foot(door: Door) -> Point { on_floor(door.second, stair_ends(door).0) }
+
+// The corners of a resident's walk, from their place in one room to their place in the last.
+pub fn way_through(who: Resident, start: Room, steps: [Exit]) -> List<Point> {
+  var points: List<Point> = [spot(who, start)]
+  for step in steps {
+    match step.direction {
+      :up => points.extend([stair_foot(step.door), threshold(step.door)])
+      :down => points.extend([threshold(step.door), stair_foot(step.door)])
+      :left | :right => points.push(threshold(step.door))
+    }
+  }
+
+  points.push(spot(who, steps.last()?.to else start))
+  points
+}

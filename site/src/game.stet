@@ -1,0 +1,133 @@
+// The match in progress, and what the player is thinking of doing in it.
+import worker
+import ./rules/cast { Trick }
+import ./rules/contest { Contest, Round, Turn, rehearse }
+import ./rules/household { Answer, Household, Side }
+import ./rules/opponent { Skill, choose_answer, choose_trick }
+import ./rules/round { Move }
+import ./rules/scenes { Scene }
+
+// Which parts the player takes. The page takes the rest.
+pub table Casting | title: Str {
+  parrot          | "The parrot"
+  housekeeper     | "The housekeeper"
+  both            | "Both, with a friend"
+  neither         | "Nobody, just watch"
+}
+
+pub type Choice = ring(Trick?) | answer(Answer)
+
+pub var scene = Scene.wrong_number
+pub var casting = Casting.parrot
+pub var skill = Skill.wily
+pub var contest = Contest(Scene.wrong_number.opening())
+
+// A move is picked first and then confirmed, so that its forecast can be read on a touch screen.
+pub var picked: Choice? = none
+var hovered: Choice? = none
+
+pub live is_players_turn = @contest.turn.side() is some(side) and plays(@casting, side)
+pub live is_pages_turn = @contest.turn.side() is some(side) and not plays(@casting, side)
+pub live forecast = if @is_players_turn { forecast_for(@hovered else @picked) } else { none }
+pub live can_take_back = side_to_take_back() is some(side) and @contest.has_moved(side)
+
+pub table plays(who: Casting, side: Side) -> Bool {
+  :both        | _            => true
+  :parrot      | :parrot      => true
+  :housekeeper | :housekeeper => true
+  _            | _            => false
+}
+
+pub fn can_pick(choice: Choice) -> Bool {
+  @is_players_turn and match choice {
+    :ring(_) => @contest.turn == :parrot
+    :answer(answer) => @contest.turn is :housekeeper(_) and @contest.house.allows(answer)
+  }
+}
+
+pub fn pick(choice: Choice) {
+  if not can_pick(choice) { return }
+  @picked = choice
+  @hovered = none
+}
+
+pub fn hover(choice: Choice) {
+  if can_pick(choice) { @hovered = choice }
+}
+
+pub fn stop_hovering() { @hovered = none }
+
+pub fn confirm() {
+  if @picked is some(choice) { play(choice) }
+}
+
+pub fn take_back() {
+  side = side_to_take_back() else return
+  @contest.take_back(side)
+  forget_choice()
+}
+
+pub fn restart() {
+  @contest = Contest(@scene.opening())
+  forget_choice()
+}
+
+pub fn recast(new_casting: Casting) {
+  @casting = new_casting
+  forget_choice()
+}
+
+pub fn set_skill(new_skill: Skill) { @skill = new_skill }
+
+task play_for_the_page {
+  run while @is_pages_turn
+  restart on @contest, @skill
+
+  play(await think(@skill))
+}
+
+// Without a worker the page pauses while it thinks, which is better than not playing.
+fn think(level: Skill) -> Choice {
+  (house, turn) = (@contest.house, @contest.turn)
+  await worker.run(() => best_choice(house, turn, level)) else best_choice(house, turn, level)
+}
+
+fn best_choice(house: Household, turn: Turn, level: Skill) -> Choice {
+  if turn is :housekeeper(trick) { return :answer(choose_answer(house, trick, level)) }
+  :ring(choose_trick(house, level))
+}
+
+fn play(choice: Choice) {
+  match choice {
+    :ring(trick) => @contest.ring(trick)
+    :answer(answer) => @contest.answer(answer)
+  }
+
+  forget_choice()
+}
+
+fn forget_choice() {
+  @picked = none
+  @hovered = none
+}
+
+// Until the housekeeper has chosen, the forecast supposes that she does nothing.
+fn forecast_for(choice: Choice?) -> Round? {
+  move = match (@contest.turn, choice) {
+    (:parrot, some(:ring(trick))) => Move { trick, answer: :wait }
+    (:housekeeper(trick), some(:answer(answer))) => Move { trick, answer }
+    (:housekeeper(trick), _) => Move { trick, answer: :wait }
+    else => return none
+  }
+
+  rehearse(@contest.house, move)
+}
+
+fn side_to_take_back() -> Side? {
+  match @casting {
+    :parrot => :parrot
+    :housekeeper => :housekeeper
+    :both => if @contest.turn is :housekeeper(_) { :parrot } else { :housekeeper }
+    :neither => none
+  }
+}

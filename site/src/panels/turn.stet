@@ -1,0 +1,140 @@
+// The panel in which the player makes a move.
+import icons { Icon }
+import ../game { Choice }
+import ../rules/cast { Resident, Trick, call_loudness }
+import ../rules/house { Door }
+import ../rules/household { Household, Side }
+import ../words/names { answer_title, clock_time, short_name }
+import ../words/outlook { tin_report }
+import ./cast_list { TrickIcon }
+
+pub view Tally(house: Household) {
+  <p class="tally">
+    <b class="clock">{clock_time(house.rounds_left)}</b>
+    <span>"{house.rounds_left.with_noun("round", "rounds")} until tea"</span>
+    <span>"Mrs Latch has {house.calls_left.with_noun("call", "calls")}"</span>
+  </p>
+}
+
+pub view TurnPanel() {
+  match game.contest.turn {
+    :over(winner) => <Verdict winner={winner}/>
+    _ if game.is_pages_turn => <h2>"The page is thinking…"</h2>
+    :parrot => <ParrotsTurn/>
+    :housekeeper(trick) => <HousekeepersTurn trick={trick}/>
+  }
+}
+
+view ParrotsTurn() {
+  <h2>"Parrot, pick a noise"</h2>
+  <div class="options">
+    for trick in Trick.all {
+      <Option choice={:ring(trick)} aria-label={trick.name}>
+        <TrickIcon trick={trick}/>{trick.name}<small>"loudness {trick.volume}"</small>
+      </Option>
+    }
+    <Option choice={:ring(none)} aria-label="silence">
+      <Icon name={icons.volume_off}/>"silence"<small>"let them walk"</small>
+    </Option>
+  </div>
+  <Confirmation condition="If Mrs Latch does nothing"/>
+}
+
+view HousekeepersTurn(trick: Trick?) {
+  <h2>
+    if trick is some(heard) {
+      "Mrs Latch, the {heard.name} will ring again"
+    } else {
+      "Mrs Latch, the parrot is keeping quiet"
+    }
+  </h2>
+  <div class="options">
+    for who in Resident.all {
+      if who != :dog { <CallOption who={who}/> }
+    }
+    <Option choice={:answer(:wait)} aria-label="Do nothing">
+      "Wait"<small>"do nothing"</small>
+    </Option>
+  </div>
+  <DoorPicker/>
+  <Confirmation
+    condition={if game.forecast?.move.answer == :wait { "If you do nothing" } else { "After that" }}
+  />
+}
+
+view CallOption(who: Resident) {
+  house = game.contest.house
+  loudness = call_loudness(house.room(who), house.shut)
+
+  <Option choice={:answer(:call(who))} aria-label="Call {short_name(who)}">
+    "Call {short_name(who)}"
+    <small>
+      if house.calls_left == 0 {
+        "no calls left"
+      } else if loudness < who.hearing {
+        "too faint at {loudness}"
+      } else {
+        "heard at {loudness}"
+      }
+    </small>
+  </Option>
+}
+
+view DoorPicker() {
+  chosen: Text = if game.picked is some(:answer(:shut(door))) { door.name } else { "" }
+
+  <select
+    aria-label="Door to shut"
+    value={chosen}
+    on.change={game.pick(
+      :answer(if Door.from_name(value) is some(door) { :shut(door) } else { :wait })
+    )}
+  >
+    <option value="">"Or shut a door: pick it here, or in the house"</option>
+    for door in Door.all {
+      <option value={door.name} disabled={not game.can_pick(:answer(:shut(door)))}>
+        "The {door.title}"
+      </option>
+    }
+  </select>
+}
+
+view Option(choice: Choice, children: view(), ...button) {
+  <button
+    class="option"
+    aria-pressed={game.picked == choice}
+    disabled={not game.can_pick(choice)}
+    on.click={game.pick(choice)}
+    on.pointerenter={game.hover(choice)}
+    on.pointerleave={game.stop_hovering()}
+    ...
+  >
+    children()
+  </button>
+}
+
+view Confirmation(condition: Str) {
+  if game.forecast is some(round) {
+    <p class="prospect" class.raid={round.after.winner() == :parrot}>
+      "{condition}, {tin_report(round.after)}."
+    </p>
+  } else {
+    <p class="prospect">
+      "Lure everyone out of the parlour before tea, so that the dog is alone with the biscuits."
+    </p>
+  }
+  <button class="primary" disabled={game.picked is none} on.click={game.confirm()}>
+    match game.picked {
+      some(:ring(some(trick))) => "Do the {trick.name}"
+      some(:ring(none)) => "Keep quiet"
+      some(:answer(answer)) => "{answer_title(answer)}"
+      none => "Pick a move to see who'll walk"
+    }
+  </button>
+}
+
+view Verdict(winner: Side) {
+  <h2>
+    if winner == :parrot { "The parrot wins" } else { "The housekeeper wins" }
+  </h2>
+}
