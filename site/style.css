@@ -1,4 +1,5 @@
 @import "stet/look";
+@import "./styles/acting.css";
 @import "./styles/panels.css";
 @import "./styles/stage.css";
 

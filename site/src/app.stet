@@ -6,6 +6,8 @@ import ./game { Casting }
 import ./panels/cast_list { CastList }
 import ./panels/turn { Tally, TurnPanel }
 import ./rules/opponent { Skill }
+import ./rules/scenes { blurb }
+import ./show
 import ./stage/stage { Stage }
 
 const config = site.Config { base: "./" }
@@ -14,14 +16,17 @@ view Page() {
   <div class="theatre light">
     <Marquee/>
     <main>
-      <div class="boards"><Stage house={game.contest.house} forecast={game.forecast}/></div>
+      <div class="boards">
+        <Stage/>
+        <p class="caption" role="status">{show.beat?.direction else blurb(game.scene)}</p>
+      </div>
       <div class="wings">
         <section class="desk" aria-label="Your move" tabindex="-1">
-          <Tally house={game.contest.house}/>
+          <Tally house={show.house}/>
           <div class="turn"><TurnPanel/></div>
           <Tools/>
         </section>
-        <CastList house={game.contest.house} forecast={game.forecast}/>
+        <CastList house={show.house} forecast={game.forecast}/>
       </div>
     </main>
     <tooltips.Tooltips/>

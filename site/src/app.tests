@@ -1,22 +1,7 @@
-import test_tabs { BrowserTab, css, open_tab, wait }
+import test_tabs { css, wait }
+import ./steps { open_page, outlooks, play, tally }
 
 with test_tabs
-
-// Picks a move, confirms it, and waits for all that follows.
-pub fn play(tab: BrowserTab, option: Str, confirmation: Str) {
-  tab.click(option)
-  tab.click(confirmation)
-  wait(40s)
-}
-
-pub fn open_page() -> BrowserTab {
-  tab = open_tab("/")
-  tab.set_frame_rate(10)
-  tab
-}
-
-pub fn outlooks(tab: BrowserTab) -> List<Text> { tab.texts(css(".outlook")) }
-pub fn tally(tab: BrowserTab) -> List<Text> { tab.texts(css(".tally > *")) }
 
 test "the house has nine rooms, eleven open doors and four residents" {
   tab = open_page()
@@ -97,6 +82,8 @@ test "starting again while the page is thinking drops its answer" {
   tab = open_page()
   tab.click("telephone")
   tab.click("Do the telephone")
+  tab.click("Skip")
+  expect tab.is_visible("The page is thinking…")
   tab.click("Start again")
   wait(40s)
   expect tally(tab) == ["3:40", "4 rounds until tea", "Mrs Latch has 1 call"]

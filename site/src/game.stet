@@ -6,6 +6,7 @@ import ./rules/household { Answer, Household, Side }
 import ./rules/opponent { Skill, choose_answer, choose_trick }
 import ./rules/round { Move }
 import ./rules/scenes { Scene }
+import ./show
 
 // Which parts the player takes. The page takes the rest.
 pub table Casting | title: Str {
@@ -26,8 +27,11 @@ pub var contest = Contest(Scene.wrong_number.opening())
 pub var picked: Choice? = none
 var hovered: Choice? = none
 
-pub live is_players_turn = @contest.turn.side() is some(side) and plays(@casting, side)
-pub live is_pages_turn = @contest.turn.side() is some(side) and not plays(@casting, side)
+// Nobody may move until the stage has caught up.
+live side_to_move = if show.is_acting { none } else { @contest.turn.side() }
+
+pub live is_players_turn = @side_to_move is some(side) and plays(@casting, side)
+pub live is_pages_turn = @side_to_move is some(side) and not plays(@casting, side)
 pub live forecast = if @is_players_turn { forecast_for(@hovered else @picked) } else { none }
 pub live can_take_back = side_to_take_back() is some(side) and @contest.has_moved(side)
 
@@ -64,11 +68,13 @@ pub fn confirm() {
 pub fn take_back() {
   side = side_to_take_back() else return
   @contest.take_back(side)
+  show.catch_up()
   forget_choice()
 }
 
 pub fn restart() {
   @contest = Contest(@scene.opening())
+  show.catch_up()
   forget_choice()
 }
 

@@ -4,6 +4,7 @@ import ../game { Choice }
 import ../rules/cast { Resident, Trick, call_loudness }
 import ../rules/house { Door }
 import ../rules/household { Household, Side }
+import ../show
 import ../words/names { answer_title, clock_time, short_name }
 import ../words/outlook { tin_report }
 import ./cast_list { TrickIcon }
@@ -18,11 +19,23 @@ pub view Tally(house: Household) {
 
 pub view TurnPanel() {
   match game.contest.turn {
+    _ if show.is_acting => <Action/>
     :over(winner) => <Verdict winner={winner}/>
     _ if game.is_pages_turn => <h2>"The page is thinking…"</h2>
     :parrot => <ParrotsTurn/>
     :housekeeper(trick) => <HousekeepersTurn trick={trick}/>
   }
+}
+
+// The latest stage directions of this round, while it's being acted.
+view Action() {
+  shown = show.beats[..min(show.cue + 1, show.beats.size)]
+  start = shown.find_last_where(beat => beat.act is :first_ring(_)) else 0
+
+  <ol class="action">
+    for i in max(start, shown.size - 6)..shown.size { <li>{shown[i].direction}</li> }
+  </ol>
+  <button class="skip" on.click={show.catch_up()}><Icon name={icons.skip_forward}/>"Skip"</button>
 }
 
 view ParrotsTurn() {

@@ -1,0 +1,18 @@
+// Steps and questions that the page tests share.
+import test_tabs { BrowserTab, css, open_tab, wait }
+
+// Picks a move, confirms it, and waits for all that follows.
+pub fn play(tab: BrowserTab, option: Str, confirmation: Str) {
+  tab.click(option)
+  tab.click(confirmation)
+  wait(40s)
+}
+
+pub fn open_page() -> BrowserTab {
+  tab = open_tab("/")
+  tab.set_frame_rate(5)
+  tab
+}
+
+pub fn outlooks(tab: BrowserTab) -> List<Text> { tab.texts(css(".outlook")) }
+pub fn tally(tab: BrowserTab) -> List<Text> { tab.texts(css(".tally > *")) }
