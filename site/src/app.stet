@@ -9,6 +9,8 @@ import ./rules/opponent { Skill }
 import ./rules/scenes { blurb }
 import ./show
 import ./stage/stage { Stage }
+import ./words/names { clock_time }
+import ./words/outlook { tin_report }
 
 const config = site.Config { base: "./" }
 
@@ -18,7 +20,7 @@ view Page() {
     <main>
       <div class="boards">
         <Stage/>
-        <p class="caption" role="status">{show.beat?.direction else blurb(game.scene)}</p>
+        <p class="caption" role="status">{caption()}</p>
       </div>
       <div class="wings">
         <section class="desk" aria-label="Your move" tabindex="-1">
@@ -31,6 +33,12 @@ view Page() {
     </main>
     <tooltips.Tooltips/>
   </div>
+}
+
+fn caption() -> Text {
+  if show.beat is some(beat) { return beat.direction }
+  if game.contest.rounds.is_empty() { return blurb(game.scene) }
+  "It's {clock_time(show.house.rounds_left)}, and {tin_report(show.house)}."
 }
 
 view Marquee() {

@@ -4,13 +4,16 @@ import ../rules/house { Door }
 import ../words/script { Beat, Speaker }
 import ./layout { Point, on_floor, spot, threshold, way_through }
 
+// A walker stands still for this share of the beat, to say their line.
+pub const speaking_share = 0.3
+
 pub data Pose { at: Point, faces_left: Bool = false, is_walking: Bool = false }
 
 pub fn seconds_for(beat: Beat) -> F64 {
   reading = 1.1 + 0.035 * F64(beat.words.size)
   match beat.act {
     :overture | :finale(_) => 4.5
-    :walk(_, steps) => max(reading, 0.9 * F64(steps.size))
+    :walk(_, steps) => max(reading + 0.3, 1.1 * F64(steps.size))
     :discovery(_) => reading + 0.5
     else => reading
   }
@@ -21,8 +24,9 @@ pub fn pose(actor: Speaker, beat: Beat, progress: F64) -> Pose {
     (:parrot, _) => Pose { at: Point { x: 500.0, y: 156.0 } }
     (:housekeeper, :answer(:shut(door))) => Pose { at: beside(door) }
     (:housekeeper, _) => at_the_tub()
-    (:resident(who), :walk(walker, steps)) if who == walker => {
-      along(way_through(who, beat.house.room(who), steps), progress)
+    (:resident(who), :walk(walker, steps)) if who == walker and progress > speaking_share => {
+      walked = (progress - speaking_share) / (1.0 - speaking_share)
+      along(way_through(who, beat.house.room(who), steps), walked)
     }
     (:resident(who), _) => Pose { at: spot(who, beat.house.room(who)) }
   }
@@ -38,7 +42,8 @@ pub fn door_opens_at(beat: Beat) -> F64? {
   points = way_through(who, beat.house.room(who), steps)
   sill = try points.find(threshold(try beat.house.shut))
   arms_length = 40.0
-  max(length(points[..sill + 1]) - arms_length, 0.0) / length(points)
+  walked = max(length(points[..sill + 1]) - arms_length, 0.0) / length(points)
+  speaking_share + walked * (1.0 - speaking_share)
 }
 
 fn beside(door: Door) -> Point {

@@ -43,7 +43,7 @@ pub view DoorTargets() {
   for door in Door.all {
     choice = game.Choice.answer(:shut(door))
     if not game.can_pick(choice) { continue }
-    (x, y, width, height) = if door.is_hatch() { (-38, -44, 84, 84) } else { (-44, -132, 74, 134) }
+    (x, y, width, height) = if door.is_hatch() { (-34, -44, 68, 76) } else { (-16, -132, 42, 132) }
 
     <rect
       class="door-target {door.name}"
