@@ -2,6 +2,7 @@
 import icons { Icon }
 import site
 import widgets/tooltips
+import ./audio/output { Loudspeaker, WebAudio }
 import ./game { Casting }
 import ./panels/cast_list { CastList }
 import ./panels/turn { Tally, TurnPanel }
@@ -12,10 +13,12 @@ import ./stage/stage { Stage }
 import ./words/names { clock_time }
 import ./words/outlook { tin_report }
 
+with Loudspeaker = WebAudio {}
+
 const config = site.Config { base: "./" }
 
 view Page() {
-  <div class="theatre light">
+  <div class="theatre light" on.click={Loudspeaker.wake()} on.keyup={Loudspeaker.wake()}>
     <Marquee/>
     <main>
       <div class="boards">
@@ -56,6 +59,15 @@ view Marquee() {
         for skill in Skill.all { <option value={skill.name}>{skill.title}</option> }
       </select>
     </label>
+    <button
+      class="icon"
+      aria-label="Sound"
+      data-tip="Sound"
+      aria-pressed={not show.is_muted}
+      on.click={show.toggle_sound()}
+    >
+      <Icon name={if show.is_muted { icons.volume_off } else { icons.volume_2 }}/>
+    </button>
   </header>
 }
 

@@ -1,7 +1,8 @@
 import test_tabs { css, wait }
-import ./steps { open_page, outlooks, play, tally }
+import ./audio/output { Loudspeaker }
+import ./steps { Earplugs, open_page, outlooks, play, tally }
 
-with test_tabs
+with test_tabs, Loudspeaker = Earplugs {}
 
 test "the house has nine rooms, eleven open doors and four residents" {
   tab = open_page()

@@ -1,5 +1,8 @@
 // The performance. A move changes the match at once, and the stage then catches up a beat at a
 // time.
+import storage
+import ./audio/output { Loudspeaker }
+import ./audio/score { score }
 import ./game
 import ./stage/blocking { seconds_for }
 import ./words/script { Beat, script_of }
@@ -15,9 +18,20 @@ pub live is_acting = @cue < @beats.size
 // The house as the audience has seen it so far.
 pub live house = @beat?.house else game.contest.house
 
+pub live is_muted = @muted.value
+live muted = storage.slot("muted", false)
+
 const tempo = 1.4
 
-pub fn catch_up() { go_to(@beats.size) }
+pub fn catch_up() {
+  Loudspeaker.hush()
+  go_to(@beats.size)
+}
+
+pub fn toggle_sound() {
+  Loudspeaker.hush()
+  @muted.set(not @is_muted)
+}
 
 fn go_to(index: Int) {
   @cue = index
@@ -28,7 +42,9 @@ task perform {
   run while @is_acting
   restart on @cue
 
-  seconds = seconds_for(@beat else return) / tempo
+  current = @beat else return
+  seconds = seconds_for(current) / tempo
+  if not @is_muted { Loudspeaker.play(score(current, seconds)) }
   var last_frame = await Window.next_frame()
   while @progress < 1.0 {
     now = await Window.next_frame()

@@ -1,7 +1,8 @@
 import test_tabs { becomes_true, css, wait }
-import ./steps { open_page, outlooks, tally }
+import ./audio/output { Loudspeaker }
+import ./steps { Earplugs, open_page, outlooks, tally }
 
-with test_tabs
+with test_tabs, Loudspeaker = Earplugs {}
 
 test "a round is acted out, and the cards don't run ahead of it" {
   tab = open_page()

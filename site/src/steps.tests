@@ -1,5 +1,16 @@
 // Steps and questions that the page tests share.
 import test_tabs { BrowserTab, css, open_tab, wait }
+import ./audio/output { Loudspeaker }
+import ./audio/synth { Note }
+
+// Real audio needs Chromium, which is slow to drive.
+pub data Earplugs {}
+
+pub Earplugs is Loudspeaker {
+  fn wake(self) {}
+  fn play(self, _notes: [Note]) {}
+  fn hush(self) {}
+}
 
 // Picks a move, confirms it, and waits for all that follows.
 pub fn play(tab: BrowserTab, option: Str, confirmation: Str) {
