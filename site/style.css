@@ -1,6 +1,7 @@
 @import "stet/look";
 @import "./styles/acting.css";
 @import "./styles/panels.css";
+@import "./styles/replay.css";
 @import "./styles/stage.css";
 
 @palette { color: #a32a2a; gray: warm }
@@ -35,7 +36,8 @@ body { background: var(--night); }
 .marquee { display: flex; flex-wrap: wrap; align-items: center; gap: 6px 14px; padding: 10px 0; }
 .marquee h1 { margin: 0 auto 0 0; font-size: 1.9rem; font-style: italic; color: var(--gold); }
 .marquee label { display: flex; align-items: center; gap: 8px; white-space: nowrap; color: var(--paper); }
-.marquee :is(select, button) { width: auto; color: var(--ink); background-color: var(--paper); }
+.marquee select { width: auto; }
+.marquee :is(select, button) { color: var(--ink); background-color: var(--paper); }
 
 main { display: grid; grid-template-columns: minmax(0, 1fr) 430px; gap: 18px; align-items: start; }
 .wings { display: grid; grid-template-columns: minmax(0, 1fr); gap: 8px; }

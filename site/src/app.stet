@@ -5,6 +5,7 @@ import widgets/tooltips
 import ./audio/output { Loudspeaker, WebAudio }
 import ./game { Casting }
 import ./panels/cast_list { CastList }
+import ./panels/replay { Script }
 import ./panels/turn { Tally, TurnPanel }
 import ./rules/opponent { Skill }
 import ./rules/scenes { blurb }
@@ -31,7 +32,11 @@ view Page() {
           <div class="turn"><TurnPanel/></div>
           <Tools/>
         </section>
-        <CastList house={show.house} forecast={game.forecast}/>
+        if show.is_replay {
+          <Script/>
+        } else {
+          <CastList house={show.house} forecast={game.forecast}/>
+        }
       </div>
     </main>
     <tooltips.Tooltips/>

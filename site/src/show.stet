@@ -1,6 +1,7 @@
 // The performance. A move changes the match at once, and the stage then catches up a beat at a
 // time.
 import storage
+import ./audio/music { accompaniment }
 import ./audio/output { Loudspeaker }
 import ./audio/score { score }
 import ./game
@@ -10,6 +11,11 @@ import ./words/script { Beat, script_of }
 // A match begins just after the overture, which is kept for the replay.
 pub var cue = 1
 pub var progress = 0.0
+pub var is_replay = false
+pub var is_paused = false
+
+// This changes even when a beat is begun again, which `cue` doesn't.
+var beats_begun = 0
 
 pub live beats = script_of(game.contest)
 pub live beat: Beat? = @beats.get(@cue)
@@ -21,11 +27,30 @@ pub live house = @beat?.house else game.contest.house
 pub live is_muted = @muted.value
 live muted = storage.slot("muted", false)
 
-const tempo = 1.4
+// The live action is brisker than the replay, since someone is waiting to move.
+live tempo = if @is_replay { 1.0 } else { 1.4 }
 
 pub fn catch_up() {
   Loudspeaker.hush()
   go_to(@beats.size)
+}
+
+pub fn replay() {
+  if game.contest.turn is not :over(_) { return }
+  @is_replay = true
+  seek(0)
+}
+
+pub fn seek(index: Int) {
+  Loudspeaker.hush()
+  go_to(index)
+}
+
+// A line that was interrupted is said again from its start.
+pub fn toggle_pause() {
+  Loudspeaker.hush()
+  @is_paused = not @is_paused
+  if not @is_paused { go_to(@cue) }
 }
 
 pub fn toggle_sound() {
@@ -36,15 +61,27 @@ pub fn toggle_sound() {
 fn go_to(index: Int) {
   @cue = index
   @progress = 0.0
+  @beats_begun += 1
+  if index >= @beats.size {
+    @is_replay = false
+    @is_paused = false
+  }
+}
+
+fn sound_out(current: Beat, seconds: F64) {
+  if @is_muted { return }
+  var notes = score(current, seconds)
+  if @is_replay { notes.append(accompaniment(current, seconds)) }
+  Loudspeaker.play(notes)
 }
 
 task perform {
-  run while @is_acting
-  restart on @cue
+  run while @is_acting and not @is_paused
+  restart on @beats_begun
 
   current = @beat else return
-  seconds = seconds_for(current) / tempo
-  if not @is_muted { Loudspeaker.play(score(current, seconds)) }
+  seconds = seconds_for(current) / @tempo
+  sound_out(current, seconds)
   var last_frame = await Window.next_frame()
   while @progress < 1.0 {
     now = await Window.next_frame()

@@ -1,6 +1,6 @@
 import test_tabs { becomes_true, css, wait }
 import ./audio/output { Loudspeaker }
-import ./steps { Earplugs, open_page, outlooks, tally }
+import ./steps { Earplugs, open_page, outlooks, tally, win_first_scene }
 
 with test_tabs, Loudspeaker = Earplugs {}
 
@@ -33,4 +33,54 @@ test "taking back in the middle of a walk puts everyone back" {
   wait(20s)
   expect outlooks(tab) == before and tally(tab)[2] == "Mrs Latch has 1 call"
   expect tab.count(css(".walking")) == 0
+}
+
+test "the farce replays the match from its opening, and can be paused, wound on and saved" {
+  set_time_limit(2m)
+  tab = open_page()
+  tab.type("You play", "Both, with a friend")
+  for label in [
+    "telephone",
+    "Do the telephone",
+    "Skip",
+    "Do nothing",
+    "Get on with the washing",
+    "Skip",
+  ] {
+    tab.click(label)
+  }
+
+  tab.click("Watch the farce")
+  tab.click("Pause")
+  wait(10s)
+  expect tab.texts(css(".caption")) == ["The curtain rises on a respectable household."]
+  expect tally(tab)[0] == "3:40" and tab.count(css(".tin.raided")) == 0
+  expect tab.count(css(".script li")) == 11
+  expect Loudspeaker.play.calls.count(call => call.args.notes.any(note => note.timbre == :piano))
+    == 1
+
+  tab.type("Place in the farce", "5")
+  expect tab.texts(css(".bubble")) == ["Who is a pretty boy, sir?"]
+  expect tab.attribute(css(".actor.colonel"), "transform") == "translate(712 358)"
+  expect tab.attribute(css(".actor.tilly"), "transform") == "translate(214 358)"
+
+  tab.click("Save the script")
+  expect tab.downloads().size == 1
+
+  tab.type("Place in the farce", "10")
+  tab.click("Play")
+  wait(6s)
+  expect tab.is_visible("The parrot wins") and tab.count(css(".curtain")) == 0
+}
+
+test "starting again from a paused replay gives a match that plays" {
+  set_time_limit(2m)
+  tab = open_page()
+  win_first_scene(tab)
+  for label in ["Watch the farce", "Pause", "Start again", "silence", "Keep quiet"] {
+    tab.click(label)
+  }
+
+  wait(10s)
+  expect tally(tab)[0] == "3:45" and tab.is_visible("Parrot, pick a noise")
 }

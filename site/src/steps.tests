@@ -27,3 +27,8 @@ pub fn open_page() -> BrowserTab {
 
 pub fn outlooks(tab: BrowserTab) -> List<Text> { tab.texts(css(".outlook")) }
 pub fn tally(tab: BrowserTab) -> List<Text> { tab.texts(css(".tally > *")) }
+
+pub fn win_first_scene(tab: BrowserTab) {
+  play(tab, "telephone", "Do the telephone")
+  play(tab, "telephone", "Do the telephone")
+}

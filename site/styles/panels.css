@@ -38,3 +38,9 @@
 .trust i { width: 8px; height: 8px; border: 1px solid var(--tint); border-radius: 50%; transition: background 0.6s; }
 .trust .full { background: var(--tint); }
 .trust.spent { opacity: 0.35; }
+
+.pair { display: flex; gap: 6px; }
+.pair > * { flex: 1; }
+.pair > *, .skip { background: #efdfb8; }
+:is(.pair > *, .skip):hover { background: #e6d09c; }
+.turn .verdict { font-size: 1.9rem; font-style: italic; color: var(--velvet); }

@@ -3,11 +3,13 @@ import icons { Icon }
 import ../game { Choice }
 import ../rules/cast { Resident, Trick, call_loudness }
 import ../rules/house { Door }
-import ../rules/household { Household, Side }
+import ../rules/household { Household }
 import ../show
 import ../words/names { answer_title, clock_time, short_name }
 import ../words/outlook { tin_report }
 import ./cast_list { TrickIcon }
+import ./replay { ReplayControls }
+import ./verdict { Verdict }
 
 pub view Tally(house: Household) {
   <p class="tally">
@@ -19,6 +21,7 @@ pub view Tally(house: Household) {
 
 pub view TurnPanel() {
   match game.contest.turn {
+    _ if show.is_replay => <ReplayControls/>
     _ if show.is_acting => <Action/>
     :over(winner) => <Verdict winner={winner}/>
     _ if game.is_pages_turn => <h2>"The page is thinking…"</h2>
@@ -144,10 +147,4 @@ view Confirmation(condition: Str) {
       none => "Pick a move to see who'll walk"
     }
   </button>
-}
-
-view Verdict(winner: Side) {
-  <h2>
-    if winner == :parrot { "The parrot wins" } else { "The housekeeper wins" }
-  </h2>
 }

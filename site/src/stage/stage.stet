@@ -5,6 +5,7 @@ import ../rules/house { Door }
 import ../show
 import ../words/script { Beat, Speaker }
 import ./blocking { Pose, at_the_tub, door_opens_at, pose }
+import ./curtain { Curtain }
 import ./figures { Figure, Housekeeper }
 import ./forecast { DoorTargets, Loudness, Trails }
 import ./layout
@@ -32,7 +33,7 @@ pub view Stage() {
       <Cage is_squawking={@ringing is not none}/>
       <Tin is_raided={is_raided()}/>
       for door in Door.all { <Doorway door={door} is_shut={@shut == door}/> }
-      if @ringing is some(trick) { <Loudness trick={trick} shut={@shut}/> }
+      if not show.is_replay and @ringing is some(trick) { <Loudness trick={trick} shut={@shut}/> }
       if game.forecast is some(round) {
         if round.move.trick is some(trick) { <Loudness trick={trick} shut={@shut}/> }
         <Trails round={round}/>
@@ -40,7 +41,12 @@ pub view Stage() {
       <Actors/>
       <DoorTargets/>
     </svg>
-    if show.beat is some(beat) { <Bubble key={show.cue} beat={beat}/> }
+    if show.beat is some(beat) {
+      <Bubble key={show.cue} beat={beat}/>
+      if show.is_replay {
+        <Curtain title={game.scene.title} beat={beat} progress={show.progress}/>
+      }
+    }
   </div>
 }
 

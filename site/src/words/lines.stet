@@ -30,22 +30,31 @@ pub table setting_off(who: Resident, trick: Trick, trust: Int) -> Str {
 // `trust` is what's left after the discovery.
 pub table finding_out(who: Resident, trick: Trick, trust: Int) -> Str {
   :colonel | :doorbell  | 0 => "That door may ring till doomsday."
+  :colonel | :doorbell  | 1 => "Show yourself, blast you!"
   :colonel | :doorbell  | _ => "Nobody! The cowards have fled."
   :colonel | :kettle    | 0 => "From now on, whisky."
+  :colonel | :kettle    | 1 => "We had hotter water at Mafeking."
   :colonel | :kettle    | _ => "Stone cold. Sabotage!"
   :colonel | :telephone | 0 => "The Empire can manage without me."
+  :colonel | :telephone | 1 => "No, I do not want a cracker!"
   :colonel | :telephone | _ => "Who is a pretty boy, sir?"
   :aunt    | :doorbell  | 0 => "That settles it. I'm turning Methodist."
+  :aunt    | :doorbell  | 1 => "He does move in mysterious ways."
   :aunt    | :doorbell  | _ => "Jilted. On a Tuesday."
   :aunt    | :kettle    | 0 => "I shall never trust steam again."
+  :aunt    | :kettle    | 1 => "And I had brought my own cup."
   :aunt    | :kettle    | _ => "It isn't even lit!"
   :aunt    | :telephone | 0 => "In future they may write."
+  :aunt    | :telephone | 1 => "Somebody is breathing. Through a beak."
   :aunt    | :telephone | _ => "Only the line is dead. Pity."
   :tilly   | :doorbell  | 0 => "There never was a pony, was there?"
+  :tilly   | :doorbell  | 1 => "Perhaps it bolted."
   :tilly   | :doorbell  | _ => "Not even a small pony."
   :tilly   | :kettle    | 0 => "I'm too old to believe in kettles."
+  :tilly   | :kettle    | 1 => "I'm telling on you, kettle."
   :tilly   | :kettle    | _ => "That kettle told a fib!"
   :tilly   | :telephone | 0 => "Telephones are for babies."
+  :tilly   | :telephone | 1 => "It hung up on me!"
   :tilly   | :telephone | _ => "Hello? Are you a ghost?"
   :dog     | _          | 0 => "Hrmph. (There is no postman.)"
   :dog     | _          | _ => "Woof? (Not one ankle.)"

@@ -59,6 +59,12 @@ pub fn script_of(contest: Contest) -> List<Beat> {
   draft.beats
 }
 
+pub fn printed(title: Str, beats: [Beat]) -> Text {
+  speeches =
+    beats.map(beat => "[{beat.direction}]\n{beat.speaker.title().upper_ascii()}: {beat.words}")
+  "{title.upper_ascii()}\nA farce in one act\n\n{speeches.join("\n\n")}\n"
+}
+
 // `house` catches up with the round a little at a time, as each thing is shown.
 type Draft { house: Household, beats: List<Beat> = [] }
 

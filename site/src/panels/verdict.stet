@@ -1,0 +1,22 @@
+// The end of a match.
+import icons { Icon }
+import ../rules/household { Side }
+import ../show
+import ../words/names { clock_time }
+
+pub view Verdict(winner: Side) {
+  if winner == :parrot {
+    <h2 class="verdict">"The parrot wins"</h2>
+    <p class="prospect">
+      "At {clock_time(show.house.rounds_left)}, Garibaldi was left alone with the biscuits. There were no survivors."
+    </p>
+  } else {
+    <h2 class="verdict">"The housekeeper wins"</h2>
+    <p class="prospect">
+      "Tea is served, with every biscuit present. The cloth goes over the cage."
+    </p>
+  }
+  <button class="primary" on.click={show.replay()}>
+    <Icon name={icons.drama}/>"Watch the farce"
+  </button>
+}
