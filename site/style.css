@@ -1,6 +1,7 @@
 @import "stet/look";
 @import "./styles/acting.css";
 @import "./styles/panels.css";
+@import "./styles/playbill.css";
 @import "./styles/replay.css";
 @import "./styles/stage.css";
 

@@ -3,11 +3,11 @@ import icons { Icon }
 import site
 import widgets/tooltips
 import ./audio/output { Loudspeaker, WebAudio }
-import ./game { Casting }
+import ./game
 import ./panels/cast_list { CastList }
+import ./panels/marquee { Marquee }
 import ./panels/replay { Script }
 import ./panels/turn { Tally, TurnPanel }
-import ./rules/opponent { Skill }
 import ./rules/scenes { blurb }
 import ./show
 import ./stage/stage { Stage }
@@ -47,33 +47,6 @@ fn caption() -> Text {
   if show.beat is some(beat) { return beat.direction }
   if game.contest.rounds.is_empty() { return blurb(game.scene) }
   "It's {clock_time(show.house.rounds_left)}, and {tin_report(show.house)}."
-}
-
-view Marquee() {
-  <header class="marquee">
-    <h1>"The Parrot Rings Twice"</h1>
-    <label>
-      "You play"
-      <select value={game.casting} on.change={game.recast(value)}>
-        for casting in Casting.all { <option value={casting.name}>{casting.title}</option> }
-      </select>
-    </label>
-    <label>
-      "The page is"
-      <select value={game.skill} on.change={game.set_skill(value)}>
-        for skill in Skill.all { <option value={skill.name}>{skill.title}</option> }
-      </select>
-    </label>
-    <button
-      class="icon"
-      aria-label="Sound"
-      data-tip="Sound"
-      aria-pressed={not show.is_muted}
-      on.click={show.toggle_sound()}
-    >
-      <Icon name={if show.is_muted { icons.volume_off } else { icons.volume_2 }}/>
-    </button>
-  </header>
 }
 
 view Tools() {

@@ -1,5 +1,6 @@
 // The match in progress, and what the player is thinking of doing in it.
 import worker
+import ./prizes
 import ./rules/cast { Trick }
 import ./rules/contest { Contest, Round, Turn, rehearse }
 import ./rules/household { Answer, Household, Side }
@@ -23,6 +24,10 @@ pub var casting = Casting.parrot
 pub var skill = Skill.wily
 pub var contest = Contest(Scene.wrong_number.opening())
 
+// The biscuits that a win would earn. Changing the settings midway can lower this, but not raise
+// it.
+pub var stake = prizes.most_biscuits
+
 // A move is picked first and then confirmed, so that its forecast can be read on a touch screen.
 pub var picked: Choice? = none
 var hovered: Choice? = none
@@ -40,6 +45,10 @@ pub table plays(who: Casting, side: Side) -> Bool {
   :parrot      | :parrot      => true
   :housekeeper | :housekeeper => true
   _            | _            => false
+}
+
+fn only(side: Side) -> Casting {
+  if side == :parrot { :parrot } else { :housekeeper }
 }
 
 pub fn can_pick(choice: Choice) -> Bool {
@@ -72,7 +81,14 @@ pub fn take_back() {
   forget_choice()
 }
 
+pub fn begin(new_scene: Scene) {
+  @scene = new_scene
+  @casting = only(new_scene.lead)
+  restart()
+}
+
 pub fn restart() {
+  @stake = prizes.most_biscuits
   @contest = Contest(@scene.opening())
   show.catch_up()
   forget_choice()
@@ -109,6 +125,8 @@ fn play(choice: Choice) {
     :answer(answer) => @contest.answer(answer)
   }
 
+  @stake = if @casting == only(@scene.lead) { min(@stake, Int(@skill) + 1) } else { 0 }
+  if @contest.turn == :over(@scene.lead) { prizes.award(@scene, @stake) }
   forget_choice()
 }
 

@@ -41,6 +41,6 @@
 
 .pair { display: flex; gap: 6px; }
 .pair > * { flex: 1; }
-.pair > *, .skip { background: #efdfb8; }
-:is(.pair > *, .skip):hover { background: #e6d09c; }
+.pair > button, .skip { background: #efdfb8; }
+:is(.pair > button, .skip):hover { background: #e6d09c; }
 .turn .verdict { font-size: 1.9rem; font-style: italic; color: var(--velvet); }

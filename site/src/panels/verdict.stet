@@ -1,8 +1,11 @@
 // The end of a match.
 import icons { Icon }
+import ../game
 import ../rules/household { Side }
+import ../rules/scenes { Scene }
 import ../show
 import ../words/names { clock_time }
+import ./programme { Biscuits }
 
 pub view Verdict(winner: Side) {
   if winner == :parrot {
@@ -16,6 +19,12 @@ pub view Verdict(winner: Side) {
       "Tea is served, with every biscuit present. The cloth goes over the cage."
     </p>
   }
+  <div class="pair">
+    if winner == game.scene.lead and game.stake > 0 { <Biscuits count={game.stake}/> }
+    if Scene.all.get(Int(game.scene) + 1) is some(next) {
+      <button on.click={game.begin(next)}>"Next: {next.title}"</button>
+    }
+  </div>
   <button class="primary" on.click={show.replay()}>
     <Icon name={icons.drama}/>"Watch the farce"
   </button>

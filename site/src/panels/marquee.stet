@@ -1,0 +1,39 @@
+// The title, and the settings beside it.
+import icons { Icon }
+import ../game { Casting }
+import ../rules/opponent { Skill }
+import ../show
+import ./programme { Programme }
+
+pub view Marquee() {
+  var shows_programme = false
+
+  <header class="marquee">
+    <h1>"The Parrot Rings Twice"</h1>
+    <button class="scene" data-tip="Choose a scene" on.click={@shows_programme = true}>
+      <Icon name={icons.ticket}/>{game.scene.title}
+    </button>
+    <label>
+      "You play"
+      <select value={game.casting} on.change={game.recast(value)}>
+        for casting in Casting.all { <option value={casting.name}>{casting.title}</option> }
+      </select>
+    </label>
+    <label>
+      "The page is"
+      <select value={game.skill} on.change={game.set_skill(value)}>
+        for skill in Skill.all { <option value={skill.name}>{skill.title}</option> }
+      </select>
+    </label>
+    <button
+      class="icon"
+      aria-label="Sound"
+      data-tip="Sound"
+      aria-pressed={not show.is_muted}
+      on.click={show.toggle_sound()}
+    >
+      <Icon name={if show.is_muted { icons.volume_off } else { icons.volume_2 }}/>
+    </button>
+  </header>
+  if @shows_programme { <Programme on.close={@shows_programme = false}/> }
+}

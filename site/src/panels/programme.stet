@@ -1,0 +1,51 @@
+// The list of scenes.
+import widgets/dialog
+import ../game
+import ../prizes
+import ../rules/scenes { Scene, blurb }
+import ../stage/figures { Housekeeper, Parrot }
+
+pub view Programme(on.close) {
+  <dialog.Dialog class="playbill" aria-label="The programme" on.close={on.close()}>
+    <header>
+      <h2>"The programme"</h2>
+      <button class="ghost" on.click={on.close()}>"Close"</button>
+    </header>
+    <p>
+      "The leading part can always be won. Play it for one biscuit against a dozy page, "
+      "two against a wily one, or three against a flawless one."
+    </p>
+    <div class="scenes">
+      for scene in Scene.all {
+        <Bill
+          scene={scene}
+          on.choose={
+            game.begin(scene)
+            on.close()
+          }
+        />
+      }
+    </div>
+  </dialog.Dialog>
+}
+
+view Bill(scene: Scene, on.choose) {
+  <button class="plain bill {scene.name}" aria-current={scene == game.scene} on.click={on.choose()}>
+    <svg viewBox="-36 -120 72 124" aria-hidden="true">
+      if scene.lead == :parrot {
+        <g transform="translate(0 -28) scale(1.25)"><Parrot/></g>
+      } else {
+        <Housekeeper/>
+      }
+    </svg>
+    <b>"{Int(scene) + 1}. {scene.title}"</b>
+    <span>{blurb(scene)}</span>
+    <small>"You play the {scene.lead.name}" <Biscuits count={prizes.won_in(scene)}/></small>
+  </button>
+}
+
+pub view Biscuits(count: Int) {
+  <span class="biscuits" role="img" aria-label="{count} of {prizes.most_biscuits} biscuits won">
+    for i in 0..prizes.most_biscuits { <i class.won={i < count}></i> }
+  </span>
+}

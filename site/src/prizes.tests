@@ -1,0 +1,50 @@
+import test_tabs { BrowserTab, css, wait }
+import ./audio/output { Loudspeaker }
+import ./steps { Earplugs, open_page, play, tally, win_first_scene }
+
+with test_tabs, Loudspeaker = Earplugs {}
+
+fn biscuits_in_programme(tab: BrowserTab) -> Int {
+  tab.click(css(".marquee .scene"))
+  count = tab.count(css(".bill.wrong_number .won"))
+  expect tab.count(css(".bill .won")) == count
+  tab.click("Close")
+  count
+}
+
+test "a win earns biscuits by the page's skill, and the best result is kept" {
+  tab = open_page()
+  win_first_scene(tab)
+  expect tab.count(css(".desk .won")) == 2
+  tab.reload()
+  tab.type("The page is", "Dozy")
+  win_first_scene(tab)
+  expect tab.count(css(".desk .won")) == 1 and biscuits_in_programme(tab) == 2
+}
+
+test "raising the page's skill for the last move earns nothing more" {
+  tab = open_page()
+  play(tab, "telephone", "Do the telephone")
+  tab.type("The page is", "Flawless")
+  play(tab, "telephone", "Do the telephone")
+  expect biscuits_in_programme(tab) == 2
+}
+
+test "a loss earns nothing, and nor does a win that the page played" {
+  tab = open_page()
+  for _ in 0..4 { play(tab, "silence", "Keep quiet") }
+  expect tab.is_visible("The housekeeper wins") and tally(tab)[0] == "4:00"
+  tab.click("Start again")
+  tab.type("You play", "Nobody, just watch")
+  wait(2m)
+  expect tab.is_visible("The parrot wins") and biscuits_in_programme(tab) == 0
+}
+
+test "the next scene casts the player as the housekeeper, and the page rings first" {
+  tab = open_page()
+  win_first_scene(tab)
+  tab.click("Next: A Watched Pot")
+  wait(5s)
+  expect tab.value("You play") == "housekeeper" and tab.is_disabled("Take back")
+  expect tab.count(css(".door-target")) == 11
+}
