@@ -54,6 +54,14 @@ view Tools() {
     <button class="ghost small" disabled={not game.can_take_back} on.click={game.take_back()}>
       <Icon name={icons.undo_2}/>"Take back"
     </button>
+    <button
+      class="ghost small"
+      disabled={not game.is_players_turn}
+      aria-busy={game.prompt.running}
+      on.click={game.prompt()}
+    >
+      <Icon name={icons.lightbulb}/>"Prompt me"
+    </button>
     <button class="ghost small" on.click={game.restart()}>
       <Icon name={icons.rotate_ccw}/>"Start again"
     </button>

@@ -96,3 +96,37 @@ test "the page can play both sides" {
   wait(2m)
   expect tab.is_visible("The parrot wins")
 }
+
+test "following the prompter beats a flawless parrot" {
+  tab = open_page()
+  tab.type("The page is", "Flawless")
+  tab.click(css(".marquee .scene"))
+  tab.click(css(".bill.watched_pot"))
+  wait(5s)
+  for _ in 0..4 {
+    tab.click("Prompt me")
+    wait(1s)
+    expect tab.is_visible("Psst! This move keeps you on course to win.")
+    tab.click(css(".turn .primary"))
+    wait(40s)
+  }
+
+  expect tab.is_visible("The housekeeper wins") and tab.count(css(".desk .won")) == 3
+}
+
+test "the prompter says when a scene is lost" {
+  tab = open_page()
+  for _ in 0..3 { play(tab, "silence", "Keep quiet") }
+  tab.click("Prompt me")
+  wait(1s)
+  expect tab.is_visible("Psst! Only a blunder can save you now.")
+}
+
+test "a prompt that comes after the position has changed is dropped" {
+  tab = open_page()
+  play(tab, "silence", "Keep quiet")
+  tab.click("Prompt me")
+  tab.click("Take back")
+  wait(1s)
+  expect tab.count(css(".whisper")) == 0 and tab.is_disabled(css(".turn .primary"))
+}

@@ -1,10 +1,10 @@
 // The match in progress, and what the player is thinking of doing in it.
 import worker
 import ./prizes
-import ./rules/cast { Trick }
-import ./rules/contest { Contest, Round, Turn, rehearse }
-import ./rules/household { Answer, Household, Side }
-import ./rules/opponent { Skill, choose_answer, choose_trick }
+import ./rules/choices { Choice, advice, best_choice }
+import ./rules/contest { Contest, Round, rehearse }
+import ./rules/household { Side }
+import ./rules/opponent { Skill }
 import ./rules/round { Move }
 import ./rules/scenes { Scene }
 import ./show
@@ -16,8 +16,6 @@ pub table Casting | title: Str {
   both            | "Both, with a friend"
   neither         | "Nobody, just watch"
 }
-
-pub type Choice = ring(Trick?) | answer(Answer)
 
 pub var scene = Scene.wrong_number
 pub var casting = Casting.parrot
@@ -31,6 +29,9 @@ pub var stake = prizes.most_biscuits
 // A move is picked first and then confirmed, so that its forecast can be read on a touch screen.
 pub var picked: Choice? = none
 var hovered: Choice? = none
+
+// What the prompter thinks of the player's chances against flawless play, if they've asked.
+pub var can_still_win: Bool? = none
 
 // Nobody may move until the stage has caught up.
 live side_to_move = if show.is_acting { none } else { @contest.turn.side() }
@@ -61,6 +62,7 @@ pub fn can_pick(choice: Choice) -> Bool {
 pub fn pick(choice: Choice) {
   if not can_pick(choice) { return }
   @picked = choice
+  @can_still_win = none
   @hovered = none
 }
 
@@ -72,6 +74,17 @@ pub fn stop_hovering() { @hovered = none }
 
 pub fn confirm() {
   if @picked is some(choice) { play(choice) }
+}
+
+// Picks the best move for the player, who still has to confirm it.
+pub action prompt() {
+  skip if running
+
+  if not @is_players_turn { return }
+  (house, turn) = (@contest.house, @contest.turn)
+  (choice, wins) = await worker.run(() => advice(house, turn)) else advice(house, turn)
+  pick(choice)
+  @can_still_win = wins
 }
 
 pub fn take_back() {
@@ -114,11 +127,6 @@ fn think(level: Skill) -> Choice {
   await worker.run(() => best_choice(house, turn, level)) else best_choice(house, turn, level)
 }
 
-fn best_choice(house: Household, turn: Turn, level: Skill) -> Choice {
-  if turn is :housekeeper(trick) { return :answer(choose_answer(house, trick, level)) }
-  :ring(choose_trick(house, level))
-}
-
 fn play(choice: Choice) {
   match choice {
     :ring(trick) => @contest.ring(trick)
@@ -131,6 +139,8 @@ fn play(choice: Choice) {
 }
 
 fn forget_choice() {
+  prompt.stop()
+  @can_still_win = none
   @picked = none
   @hovered = none
 }

@@ -1,7 +1,8 @@
 // The panel in which the player makes a move.
 import icons { Icon }
-import ../game { Choice }
+import ../game
 import ../rules/cast { Resident, Trick, call_loudness }
+import ../rules/choices { Choice }
 import ../rules/house { Door }
 import ../rules/household { Household }
 import ../show
@@ -130,6 +131,15 @@ view Option(choice: Choice, children: view(), ...button) {
 }
 
 view Confirmation(condition: Str) {
+  if game.can_still_win is some(wins) {
+    <p class="whisper" role="status">
+      if wins {
+        "Psst! This move keeps you on course to win."
+      } else {
+        "Psst! Only a blunder can save you now."
+      }
+    </p>
+  }
   if game.forecast is some(round) {
     <p class="prospect" class.raid={round.after.winner() == :parrot}>
       "{condition}, {tin_report(round.after)}."

@@ -1,6 +1,7 @@
 // What's drawn over the house while the player is choosing.
 import ../game
 import ../rules/cast { Resident, Trick }
+import ../rules/choices { Choice }
 import ../rules/contest { Round }
 import ../rules/house { Door, Room }
 import ./figures { Figure }
@@ -41,7 +42,7 @@ pub view Trails(round: Round) {
 // The panel's list of doors does the same job for a keyboard.
 pub view DoorTargets() {
   for door in Door.all {
-    choice = game.Choice.answer(:shut(door))
+    choice = Choice.answer(:shut(door))
     if not game.can_pick(choice) { continue }
     (x, y, width, height) = if door.is_hatch() { (-34, -44, 68, 76) } else { (-16, -132, 42, 132) }
 
