@@ -1,9 +1,11 @@
 // The Parrot Rings Twice: a game of false alarms for a parrot and a housekeeper.
 import icons { Icon }
 import site
+import widgets/shortcuts
 import widgets/tooltips
 import ./audio/output { Loudspeaker, WebAudio }
 import ./game
+import ./keys
 import ./panels/cast_list { CastList }
 import ./panels/marquee { Marquee }
 import ./panels/replay { Script }
@@ -19,7 +21,14 @@ with Loudspeaker = WebAudio {}
 const config = site.Config { base: "./" }
 
 view Page() {
-  <div class="theatre light" on.click={Loudspeaker.wake()} on.keyup={Loudspeaker.wake()}>
+  var listener = shortcuts.Listener()
+
+  <div
+    class="theatre light"
+    on.click={Loudspeaker.wake()}
+    on.keydown={if @listener.press(event, keys.commands) is some(key) { keys.run(key) }}
+    on.keyup={Loudspeaker.wake()}
+  >
     <Marquee/>
     <main>
       <div class="boards">

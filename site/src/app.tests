@@ -130,3 +130,40 @@ test "a prompt that comes after the position has changed is dropped" {
   wait(1s)
   expect tab.count(css(".whisper")) == 0 and tab.is_disabled(css(".turn .primary"))
 }
+
+test "a round can be played by keys, and a call too many is refused" {
+  tab = open_page()
+  tab.type("You play", "Both, with a friend")
+  tab.focus("silence")  // A select keeps the keys to itself while it has the focus.
+  for key in ["4", "g", "g"] { tab.press(key) }
+  tab.click(css(".door-target.cellar_door"))
+  for key in ["g", "g", "3", "g", "g", "1"] { tab.press(key) }
+  expect tab.texts(css(".option small")) == ["heard at 4", "heard at 3", "heard at 2", "do nothing"]
+  expect outlooks(tab)[0] == "Is called back. Stays in the parlour."
+  for key in ["g", "g", "3", "g", "g", "1"] { tab.press(key) }
+  expect tab.is_disabled("Call Colonel") and tab.is_disabled(css(".turn .primary"))
+  expect tab.is_visible("If you do nothing, the dog is alone with the biscuits.")
+}
+
+test "the keys do nothing behind the rules" {
+  tab = open_page()
+  tab.click("Rules")
+  expect tab.is_visible("Hearing")
+  tab.press("3")
+  tab.press("escape")
+  expect not tab.is_visible("Hearing") and tab.is_disabled(css(".turn .primary"))
+}
+
+test "the page fits a phone" {
+  tab = open_page()
+  tab.resize(360, 740)
+  expect not tab.overflows_horizontally(css("html"))
+  tab.type("You play", "The housekeeper")
+  wait(3s)
+  expect not tab.overflows_horizontally(css("html"))
+}
+
+test "random clicking never breaks the page" {
+  set_time_limit(3m)
+  open_page().run_random_steps(80)
+}

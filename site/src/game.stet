@@ -88,6 +88,7 @@ pub action prompt() {
 }
 
 pub fn take_back() {
+  if not @can_take_back { return }
   side = side_to_take_back() else return
   @contest.take_back(side)
   show.catch_up()

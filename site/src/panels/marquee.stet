@@ -3,10 +3,12 @@ import icons { Icon }
 import ../game { Casting }
 import ../rules/opponent { Skill }
 import ../show
+import ./house_rules { HouseRules }
 import ./programme { Programme }
 
 pub view Marquee() {
   var shows_programme = false
+  var shows_rules = false
 
   <header class="marquee">
     <h1>"The Parrot Rings Twice"</h1>
@@ -34,6 +36,8 @@ pub view Marquee() {
     >
       <Icon name={if show.is_muted { icons.volume_off } else { icons.volume_2 }}/>
     </button>
+    <button on.click={@shows_rules = true}><Icon name={icons.book_open}/>"Rules"</button>
   </header>
+  if @shows_rules { <HouseRules on.close={@shows_rules = false}/> }
   if @shows_programme { <Programme on.close={@shows_programme = false}/> }
 }
