@@ -10,7 +10,6 @@ import ./panels/cast_list { CastList }
 import ./panels/marquee { Marquee }
 import ./panels/replay { Script }
 import ./panels/turn { Tally, TurnPanel }
-import ./rules/scenes { blurb }
 import ./show
 import ./stage/stage { Stage }
 import ./words/names { clock_time }
@@ -53,8 +52,9 @@ view Page() {
 }
 
 fn caption() -> Text {
+  if game.make_up_scene.running { return "The playwright is scribbling…" }
   if show.beat is some(beat) { return beat.direction }
-  if game.contest.rounds.is_empty() { return blurb(game.scene) }
+  if game.contest.rounds.is_empty() { return game.production.blurb }
   "It's {clock_time(show.house.rounds_left)}, and {tin_report(show.house)}."
 }
 

@@ -4,9 +4,10 @@ import ./prizes
 import ./rules/choices { Choice, advice, best_choice }
 import ./rules/contest { Contest, Round, rehearse }
 import ./rules/household { Side }
+import ./rules/improvise { made_up_scene }
 import ./rules/opponent { Skill }
 import ./rules/round { Move }
-import ./rules/scenes { Scene }
+import ./rules/scenes { Production, Scene }
 import ./show
 
 // Which parts the player takes. The page takes the rest.
@@ -17,7 +18,7 @@ pub table Casting | title: Str {
   neither         | "Nobody, just watch"
 }
 
-pub var scene = Scene.wrong_number
+pub var production = Scene.wrong_number.production()
 pub var casting = Casting.parrot
 pub var skill = Skill.wily
 pub var contest = Contest(Scene.wrong_number.opening())
@@ -95,15 +96,27 @@ pub fn take_back() {
   forget_choice()
 }
 
-pub fn begin(new_scene: Scene) {
-  @scene = new_scene
-  @casting = only(new_scene.lead)
+pub fn begin(next: Production) {
+  make_up_scene.stop()
+  put_on(next)
+}
+
+pub action make_up_scene(lead: Side) {
+  restart if running
+
+  seed = u32(Random.below(1_000_000_000))
+  put_on(await worker.run(() => made_up_scene(lead, seed)) else made_up_scene(lead, seed))
+}
+
+fn put_on(next: Production) {
+  @production = next
+  @casting = only(next.lead)
   restart()
 }
 
 pub fn restart() {
   @stake = prizes.most_biscuits
-  @contest = Contest(@scene.opening())
+  @contest = Contest(@production.opening)
   show.catch_up()
   forget_choice()
 }
@@ -134,8 +147,11 @@ fn play(choice: Choice) {
     :answer(answer) => @contest.answer(answer)
   }
 
-  @stake = if @casting == only(@scene.lead) { min(@stake, Int(@skill) + 1) } else { 0 }
-  if @contest.turn == :over(@scene.lead) { prizes.award(@scene, @stake) }
+  @stake = if @casting == only(@production.lead) { min(@stake, Int(@skill) + 1) } else { 0 }
+  if @contest.turn == :over(@production.lead) and @production.scene is some(scene) {
+    prizes.award(scene, @stake)
+  }
+
   forget_choice()
 }
 

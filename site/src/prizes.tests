@@ -1,6 +1,6 @@
 import test_tabs { BrowserTab, css, wait }
 import ./audio/output { Loudspeaker }
-import ./steps { Earplugs, open_page, play, tally, win_first_scene }
+import ./steps { Earplugs, open_page, outlooks, play, tally, win_first_scene }
 
 with test_tabs, Loudspeaker = Earplugs {}
 
@@ -47,4 +47,23 @@ test "the next scene casts the player as the housekeeper, and the page rings fir
   wait(5s)
   expect tab.value("You play") == "housekeeper" and tab.is_disabled("Take back")
   expect tab.count(css(".door-target")) == 11
+}
+
+test "a made-up scene is kept by Start again, and doesn't replace one that's chosen meanwhile" {
+  set_time_limit(2m)
+  tab = open_page()
+  tab.click(css(".marquee .scene"))
+  tab.click("Make up a scene for the parrot")
+  wait(1s)
+  opening = outlooks(tab)
+  play(tab, "kettle", "Do the kettle")
+  tab.click("Start again")
+  expect outlooks(tab) == opening and tally(tab)[1] == "5 rounds until tea"
+
+  tab.click(css(".marquee .scene"))
+  tab.click("Make up a scene for the housekeeper")
+  tab.click(css(".marquee .scene"))
+  tab.click(css(".bill.once_bitten"))
+  wait(1s)
+  expect tab.texts(css(".marquee .scene")) == ["Once Bitten"]
 }

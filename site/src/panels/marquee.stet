@@ -13,7 +13,7 @@ pub view Marquee() {
   <header class="marquee">
     <h1>"The Parrot Rings Twice"</h1>
     <button class="scene" data-tip="Choose a scene" on.click={@shows_programme = true}>
-      <Icon name={icons.ticket}/>{game.scene.title}
+      <Icon name={icons.ticket}/>{game.production.title}
     </button>
     <label>
       "You play"

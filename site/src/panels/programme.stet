@@ -2,6 +2,7 @@
 import widgets/dialog
 import ../game
 import ../prizes
+import ../rules/household { Side }
 import ../rules/scenes { Scene, blurb }
 import ../stage/figures { Housekeeper, Parrot }
 
@@ -20,17 +21,33 @@ pub view Programme(on.close) {
         <Bill
           scene={scene}
           on.choose={
-            game.begin(scene)
+            game.begin(scene.production())
             on.close()
           }
         />
+      }
+    </div>
+    <div class="pair">
+      for lead in Side.all {
+        <button
+          on.click={
+            game.make_up_scene(lead)
+            on.close()
+          }
+        >
+          "Make up a scene for the {lead.name}"
+        </button>
       }
     </div>
   </dialog.Dialog>
 }
 
 view Bill(scene: Scene, on.choose) {
-  <button class="plain bill {scene.name}" aria-current={scene == game.scene} on.click={on.choose()}>
+  <button
+    class="plain bill {scene.name}"
+    aria-current={game.production.scene == scene}
+    on.click={on.choose()}
+  >
     <svg viewBox="-36 -120 72 124" aria-hidden="true">
       if scene.lead == :parrot {
         <g transform="translate(0 -28) scale(1.25)"><Parrot/></g>

@@ -6,7 +6,7 @@ import ../show
 import ../words/script { printed }
 
 pub view ReplayControls() {
-  <h2>"{game.scene.title}: a farce"</h2>
+  <h2>"{game.production.title}: a farce"</h2>
   <p class="prospect">"Your match, as performed by the company, with Miss Nice at the piano."</p>
   <input
     type="range"
@@ -26,7 +26,7 @@ pub view ReplayControls() {
 }
 
 fn save_script() {
-  Files.download(File([printed(game.scene.title, show.beats)], "{game.scene.title}.txt"))
+  Files.download(File([printed(game.production.title, show.beats)], "{game.production.title}.txt"))
 }
 
 pub view Script() {

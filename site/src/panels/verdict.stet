@@ -20,9 +20,16 @@ pub view Verdict(winner: Side) {
     </p>
   }
   <div class="pair">
-    if winner == game.scene.lead and game.stake > 0 { <Biscuits count={game.stake}/> }
-    if Scene.all.get(Int(game.scene) + 1) is some(next) {
-      <button on.click={game.begin(next)}>"Next: {next.title}"</button>
+    if winner == game.production.lead and game.stake > 0 { <Biscuits count={game.stake}/> }
+    if game.production.scene is some(scene) and Scene.all.get(Int(scene) + 1) is some(next) {
+      <button on.click={game.begin(next.production())}>"Next: {next.title}"</button>
+    } else {
+      <button
+        aria-busy={game.make_up_scene.running}
+        on.click={game.make_up_scene(game.production.lead)}
+      >
+        "Make up a new scene"
+      </button>
     }
   </div>
   <button class="primary" on.click={show.replay()}>

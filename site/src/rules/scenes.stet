@@ -21,6 +21,13 @@ pub table blurb(scene: Scene) -> Str {
   :last_biscuit => "The tin has been left with Tilly, who never stays anywhere for long."
 }
 
+// What's on the stage. `scene` is none if it was improvised.
+pub data Production { title: Text, blurb: Text, lead: Side, opening: Household, scene: Scene? }
+
+pub fn Scene.production(self) -> Production {
+  Production { title: @title, blurb: blurb(self), lead: @lead, opening: @opening(), scene: self }
+}
+
 pub fn Scene.opening(self) -> Household {
   match self {
     :wrong_number => Household {

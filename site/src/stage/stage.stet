@@ -44,7 +44,7 @@ pub view Stage() {
     if show.beat is some(beat) {
       <Bubble key={show.cue} beat={beat}/>
       if show.is_replay {
-        <Curtain title={game.scene.title} beat={beat} progress={show.progress}/>
+        <Curtain title={game.production.title} beat={beat} progress={show.progress}/>
       }
     }
   </div>
