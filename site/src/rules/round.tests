@@ -1,3 +1,4 @@
+import random
 import ./house { Room }
 
 // Everyone is in the parlour, and has a trust of 2 in whatever they believe at all.
@@ -77,4 +78,111 @@ test "shutting one door opens the other" {
   expect not house.allows(:shut(:cellar_door))
   play(edit house, none, answer: :shut(:study_door))
   expect house.shut == :study_door
+}
+
+// What follows is a slow model of a round, written from the house rules that the player reads. It
+// shares no tables with the real code. Rooms are numbered from 0 to 8, across and then down.
+const passages = [
+  (0, 1), (1, 2), (3, 4), (4, 5), (6, 7), (7, 8), (0, 3), (1, 4), (2, 5), (3, 6), (5, 8),
+]
+
+const sources = [3, 8, 2]
+const volumes = [5, 6, 6]
+const ears = [4, 1, 2, 1]
+const paces = [2, 1, 3, 2]
+const haunts: [Int?; 4] = [some(4), none, some(0), some(4)]
+const leanings = [[-1, 1, 3, -3], [-3, 3, -1, 1], [3, -3, 1, -1], [1, -1, 3, -3]]
+
+data Pawn { room: Int, trust: List<Int>, following: Int? = none, is_called: Bool = false }
+data Model { pawns: List<Pawn>, shut: (Int, Int)? = none }
+
+// Every way that visits no room twice, with this resident's favourites first.
+fn all_ways(way: List<Int>, goal: Int, who: Int) -> List<List<Int>> {
+  here = way[way.size - 1]
+  if here == goal { return [way] }
+  leanings[who]
+    .map(offset => here + offset)
+    .filter(next => passages.has(passage(here, next)) and not way.has(next))
+    .flat_map(next => all_ways(way + [next], goal, who))
+}
+
+fn passage(a: Int, b: Int) -> (Int, Int) { (min(a, b), max(a, b)) }
+
+fn Model.is_blocked(self, way: [Int]) -> Bool {
+  for i in 1..way.size {
+    if @shut == passage(way[i - 1], way[i]) { return true }
+  }
+
+  false
+}
+
+fn Model.ring(edit self, who: Int, trick: Int) {
+  is_heard = all_ways([sources[trick]], @pawns[who].room, who).any(
+    way => volumes[trick] - (way.size - 1) - (if @is_blocked(way) { 2 } else { 0 }) >= ears[who]
+  )
+  if is_heard and @pawns[who].trust[trick] > 0 {
+    @pawns[who] = Pawn { ..@pawns[who], following: trick, is_called: false }
+  }
+}
+
+fn Model.step(edit self, who: Int) {
+  var pawn = copy @pawns[who]
+  wanted = if pawn.is_called {
+    some(4)
+  } else if pawn.following is some(trick) {
+    some(sources[trick])
+  } else {
+    haunts[who]
+  }
+
+  goal = wanted else return
+  ways = all_ways([pawn.room], goal, who).filter(way => who < 2 or not @is_blocked(way))
+  shortest = ways.sorted_by(way => way.size)[0]
+  for i in 1..min(shortest.size, paces[who] + 1) {
+    pawn.room = shortest[i]
+    if @shut == passage(shortest[i - 1], shortest[i]) {
+      @shut = none
+      break
+    }
+  }
+
+  if pawn.room == goal {
+    if pawn.following.take() is some(trick) { pawn.trust[trick] -= 1 }
+    pawn.is_called = false
+  }
+
+  @pawns[who] = pawn
+}
+
+fn Model.play(edit self, move: Move) {
+  if move.answer is :shut(door) { @shut = passages[Int(door)] }
+  for who in 0..4 {
+    if move.answer is :call(called) and Int(called) == who {
+      @pawns[who] = Pawn { ..@pawns[who], following: none, is_called: true }
+    } else if move.trick is some(trick) {
+      @ring(who, Int(trick))
+    }
+  }
+
+  for who in 0..4 { @step(who) }
+}
+
+test "a long random match agrees with the slow model" (seed: u32) {
+  var dice = random.new(seed)
+  var house = Household { ..gathered(), calls_left: 5, rounds_left: 14 }
+  var model = Model {
+    pawns: house.walkers.map(walker => Pawn { room: 4, trust: walker.trust.map(n => Int(n)) }),
+  }
+
+  while house.rounds_left > 0 {
+    answers = house.answers()
+    move = Move { trick: Trick.all.get(dice.below(4)), answer: answers[dice.below(answers.size)] }
+    _ = play_round(edit house, move)
+    model.play(move)
+    expect house.shut.map(door => passages[Int(door)]) == model.shut
+    for i, pawn in model.pawns {
+      expect Int(house.walkers[i].room) == pawn.room
+      expect house.walkers[i].trust.map(n => Int(n)) == pawn.trust
+    }
+  }
 }
