@@ -50,13 +50,22 @@ pub fn Resident.obstacle(self, shut: Door?) -> Door? {
 pub fn Resident.next_exit(self, room: Room, goal: Room, shut: Door?) -> Exit? {
   claim if result is some(exit) { exit.door.joins(room, exit.to) }
   claim if result is some(exit) { @opens_doors or shut != exit.door }
-  claim if result is some(exit) {
-    steps_between(exit.to, goal, @obstacle(shut)) < steps_between(room, goal, @obstacle(shut))
+  claim if result is some(exit) { leads_nearer(exit, room, goal, @obstacle(shut)) }
+
+  // Of the ways that lead nearer, it's the one whose arrow comes first on their card.
+  claim every other in room.exits() {
+    if leads_nearer(other, room, goal, @obstacle(shut)) {
+      result is some(exit) and rank(self, exit.direction) <= rank(self, other.direction)
+    }
   }
 
   avoided = @obstacle(shut)
   steps_left = steps_between(room, goal, avoided)
-  for direction in tie_breaks(self) {
+  for tried, direction in tie_breaks(self) {
+    invariant every other in room.exits() {
+      if leads_nearer(other, room, goal, avoided) { rank(self, other.direction) >= tried }
+    }
+
     for exit in room.exits() {
       if exit.direction != direction or avoided == exit.door { continue }
       if steps_between(exit.to, goal, avoided) < steps_left { return exit }
@@ -66,10 +75,32 @@ pub fn Resident.next_exit(self, room: Room, goal: Room, shut: Door?) -> Exit? {
   none
 }
 
+spec fn leads_nearer(exit: Exit, room: Room, goal: Room, avoided: Door?) -> Bool {
+  avoided != exit.door
+    and steps_between(exit.to, goal, avoided) < steps_between(room, goal, avoided)
+}
+
+spec fn rank(who: Resident, direction: Direction) -> Int {
+  order = tie_breaks(who)
+  if order[0] == direction {
+    0
+  } else if order[1] == direction {
+    1
+  } else if order[2] == direction {
+    2
+  } else {
+    3
+  }
+}
+
 // One round's walk toward `goal`. Opening the shut door takes the rest of the round, so the walk
 // ends just past it.
 pub fn Resident.route(self, start: Room, goal: Room, shut: Door?) -> List<Exit> {
   claim is_path(start, result, room_after(start, result, result.size)) and result.size <= @pace
+  claim every i in 0..result.size {
+    @next_exit(room_after(start, result, i), goal, shut) == result[i]
+  }
+
   claim every step in result { @opens_doors or shut != step.door }
 
   var steps = List<Exit>(), room = start

@@ -49,4 +49,9 @@ const all_answers: List<Answer> = [Answer.wait]
   + Door.all.map(door => Answer.shut(door))
   + Resident.all.map(who => Answer.call(who))
 
-pub fn Household.answers(self) -> List<Answer> { all_answers.filter(answer => @allows(answer)) }
+pub fn Household.answers(self) -> List<Answer> {
+  // The opponent weighs every answer that a player could give, and no other.
+  claim every answer: Answer { result.has(answer) == @allows(answer) }
+
+  all_answers.filter(answer => @allows(answer))
+}

@@ -1,6 +1,6 @@
 // One round. The parrot rings once, the housekeeper answers, the parrot rings again, and whoever
 // hears that second ring walks. The match, the forecast and the opponent all call `play_round`.
-import ./cast { Resident, Trick }
+import ./cast { Resident, Trick, call_volume }
 import ./distances { sound_loss }
 import ./house { Door, Exit, is_path }
 import ./household { Answer, Household }
@@ -29,6 +29,14 @@ pub fn play_round(edit house: Household, move: Move) -> Report {
         and trick.volume - sound_loss(trick.source, old house.room(who), doors) >= who.hearing
         and old house.trust(who, trick) > 0
         and move.answer != :call(who))
+  }
+
+  // The same goes for the housekeeper's voice.
+  claim every who: Resident {
+    if result.reactions[Int(who)] == :obeys_call {
+      move.answer == :call(who)
+        and call_volume - sound_loss(:laundry, old house.room(who), doors) >= who.hearing
+    }
   }
 
   // Nobody sets out after a sound in any other way.
