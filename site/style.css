@@ -50,6 +50,15 @@ main { display: grid; grid-template-columns: minmax(0, 1fr) 430px; gap: 18px; al
   .theatre { padding: 0 6px 12px; }
   main { grid-template-columns: minmax(0, 1fr); gap: 6px; }
   .boards { position: static; }
+  .caption { font-size: 0.95rem; }
   .marquee { justify-content: center; gap: 6px 10px; font-size: 0.9rem; }
   .marquee h1 { width: 100%; margin: 0; font-size: 1.5rem; text-align: center; }
+}
+
+@media (max-width: 520px) {
+  .room-name { font-size: 25px; letter-spacing: 0; text-transform: capitalize; }
+  .loudness text { font-size: 28px; translate: 0 2px; }
+  .option, .tally { font-size: 0.85rem; }
+  .option small { font-size: 0.75rem; }
+  .trusts { gap: 3px; }
 }

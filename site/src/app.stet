@@ -24,6 +24,7 @@ view Page() {
 
   <div
     class="theatre light"
+    role="presentation"
     on.click={Loudspeaker.wake()}
     on.keydown={if @listener.press(event, keys.commands) is some(key) { keys.run(key) }}
     on.keyup={Loudspeaker.wake()}
@@ -54,6 +55,10 @@ view Page() {
 fn caption() -> Text {
   if game.make_up_scene.running { return "The playwright is scribbling…" }
   if show.beat is some(beat) { return beat.direction }
+  if game.is_underdog and game.contest.rounds.is_empty() {
+    return "This scene favours the {game.production.lead.name}. For a fair chance, pick another from the programme."
+  }
+
   if game.contest.rounds.is_empty() { return game.production.blurb }
   "It's {clock_time(show.house.rounds_left)}, and {tin_report(show.house)}."
 }

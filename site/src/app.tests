@@ -90,6 +90,14 @@ test "starting again while the page is thinking drops its answer" {
   expect tally(tab) == ["3:40", "4 rounds until tea", "Mrs Latch has 1 call"]
 }
 
+test "a player who takes the other part is told that the scene is against them" {
+  tab = open_page()
+  tab.type("You play", "The housekeeper")
+  wait(3s)
+  expect tab.has_text(css(".caption"), "This scene favours the parrot.")
+  expect tab.is_visible("Mrs Latch, the telephone will ring again")
+}
+
 test "the page can play both sides" {
   tab = open_page()
   tab.type("You play", "Nobody, just watch")

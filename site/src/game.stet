@@ -39,6 +39,7 @@ live side_to_move = if show.is_acting { none } else { @contest.turn.side() }
 
 pub live is_players_turn = @side_to_move is some(side) and plays(@casting, side)
 pub live is_pages_turn = @side_to_move is some(side) and not plays(@casting, side)
+pub live is_underdog = @casting == only(@production.lead.other())
 pub live forecast = if @is_players_turn { forecast_for(@hovered else @picked) } else { none }
 pub live can_take_back = side_to_take_back() is some(side) and @contest.has_moved(side)
 

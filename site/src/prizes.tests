@@ -65,5 +65,5 @@ test "a made-up scene is kept by Start again, and doesn't replace one that's cho
   tab.click(css(".marquee .scene"))
   tab.click(css(".bill.once_bitten"))
   wait(1s)
-  expect tab.texts(css(".marquee .scene")) == ["Once Bitten"]
+  expect tab.texts(css(".marquee .scene i")) == ["Once Bitten"]
 }

@@ -44,3 +44,5 @@
 .pair > button, .skip { background: #efdfb8; }
 :is(.pair > button, .skip):hover { background: #e6d09c; }
 .turn .verdict { font-size: 1.9rem; font-style: italic; color: var(--velvet); }
+.turn > .primary:disabled { color: #6a5548; background: #f1e6c8; opacity: 1; }
+.whisper { font-weight: 700; line-height: 1.1; color: #14707c; }

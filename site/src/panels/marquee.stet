@@ -12,8 +12,10 @@ pub view Marquee() {
 
   <header class="marquee">
     <h1>"The Parrot Rings Twice"</h1>
-    <button class="scene" data-tip="Choose a scene" on.click={@shows_programme = true}>
-      <Icon name={icons.ticket}/>{game.production.title}
+    <button class="scene" data-tip="Open the programme" on.click={@shows_programme = true}>
+      <Icon name={icons.ticket}/>
+      <span class="wide-only">"Programme:"</span>
+      <i>{game.production.title}</i>
     </button>
     <label>
       "You play"

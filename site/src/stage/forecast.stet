@@ -48,6 +48,7 @@ pub view DoorTargets() {
 
     <rect
       class="door-target {door.name}"
+      role="presentation"
       class.picked={game.picked == choice}
       transform="translate({threshold(door).x} {threshold(door).y})"
       x={x}
