@@ -68,6 +68,20 @@ test "a shut door changes the forecast, and the round goes as forecast" {
   expect tab.attribute(css(".actor.tilly"), "transform") == "translate(514 758)"
 }
 
+test "the forecast says who'll open a door, and a shut door can muffle a call" {
+  tab = open_page()
+  tab.type("You play", "Both, with a friend")
+  play(tab, "doorbell", "Do the doorbell")
+  tab.click(css(".door-target.landing_hatch"))
+  expect outlooks(tab)[1] == "Hears it at 3. Goes → parlour, opening the door."
+  tab.click(css(".door-target.cellar_hatch"))
+  tab.click("Shut the cellar hatch")
+  tab.click("Skip")
+  play(tab, "silence", "Keep quiet")
+  expect tab.texts(css(".option small"))[0] == "too faint at 3" and tab.is_disabled("Call Colonel")
+  expect not tab.is_disabled("Call Tilly")
+}
+
 test "a discovered trick costs one pip of trust, in that trick alone" {
   tab = open_page()
   tab.type("You play", "Both, with a friend")

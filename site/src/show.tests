@@ -66,6 +66,9 @@ test "the farce replays the match from its opening, and can be paused, wound on 
 
   tab.click("Save the script")
   expect tab.downloads().size == 1
+  saved = tab.downloads()[0].body.utf8_lossy()
+  expect saved.starts_with("A WRONG NUMBER\nA farce in one act\n\n[The curtain rises")
+  expect saved.ends_with("Curtain.]\nMRS LATCH: MY CUSTARD CREAMS!\n")
 
   tab.type("Place in the farce", "10")
   tab.click("Play")
