@@ -1,7 +1,7 @@
 // The residents, their habits, and the noises that the parrot can do. The rules, the opponent and
 // the cards that the player reads all take their numbers from these tables.
 import ./distances { sound_loss, steps_between }
-import ./house { Direction, Door, Exit, Room, is_path, room_after }
+import ./house { Direction, Door, Exit, Room, is_path, passes_through, room_after }
 
 // The parrot whistles down a speaking tube, so each trick starts where the real thing would.
 pub table Trick | source: Room | volume: Int {
@@ -48,16 +48,10 @@ pub fn Resident.obstacle(self, shut: Door?) -> Door? {
 
 // The way that this resident leaves a room to get to `goal`. It's none once they're there.
 pub fn Resident.next_exit(self, room: Room, goal: Room, shut: Door?) -> Exit? {
+  claim (result is none) == (room == goal)
   claim if result is some(exit) { exit.door.joins(room, exit.to) }
   claim if result is some(exit) { @opens_doors or shut != exit.door }
-  claim if result is some(exit) { leads_nearer(exit, room, goal, @obstacle(shut)) }
-
-  // Of the ways that lead nearer, it's the one whose arrow comes first on their card.
-  claim every other in room.exits() {
-    if leads_nearer(other, room, goal, @obstacle(shut)) {
-      result is some(exit) and rank(self, exit.direction) <= rank(self, other.direction)
-    }
-  }
+  claim if result is some(exit) { is_first_choice(self, exit, room, goal, shut) }
 
   avoided = @obstacle(shut)
   steps_left = steps_between(room, goal, avoided)
@@ -73,6 +67,18 @@ pub fn Resident.next_exit(self, room: Room, goal: Room, shut: Door?) -> Exit? {
   }
 
   none
+}
+
+// Of the ways out that lead nearer, `exit` is the one whose arrow comes first on their card.
+spec fn is_first_choice(who: Resident, exit: Exit, room: Room, goal: Room, shut: Door?) -> Bool {
+  avoided = if who.opens_doors { none } else { shut }
+  room.exits().has(exit)
+    and leads_nearer(exit, room, goal, avoided)
+    and (every other in room.exits() {
+      if leads_nearer(other, room, goal, avoided) {
+        rank(who, exit.direction) <= rank(who, other.direction)
+      }
+    })
 }
 
 spec fn leads_nearer(exit: Exit, room: Room, goal: Room, avoided: Door?) -> Bool {
@@ -93,6 +99,25 @@ spec fn rank(who: Resident, direction: Direction) -> Int {
   }
 }
 
+// Whether these steps are a whole round's walk toward `goal`, as this resident's card has it. Only
+// arriving, using up their pace or opening the shut door ends a walk, and each of those does.
+pub spec fn is_by_the_card(
+  who: Resident,
+  start: Room,
+  goal: Room,
+  shut: Door?,
+  steps: [Exit],
+) -> Bool {
+  (every i in 0..steps.size {
+    is_first_choice(who, steps[i], room_after(start, steps, i), goal, shut)
+  })
+    and (every i in 0..steps.size - 1 { shut != steps[i].door })
+    and steps.size <= who.pace
+    and (room_after(start, steps, steps.size) == goal
+      or steps.size == who.pace
+      or passes_through(steps, shut))
+}
+
 // One round's walk toward `goal`. Opening the shut door takes the rest of the round, so the walk
 // ends just past it.
 pub fn Resident.route(self, start: Room, goal: Room, shut: Door?) -> List<Exit> {
@@ -102,6 +127,7 @@ pub fn Resident.route(self, start: Room, goal: Room, shut: Door?) -> List<Exit> 
   }
 
   claim every step in result { @opens_doors or shut != step.door }
+  claim is_by_the_card(self, start, goal, shut, result)
 
   var steps = List<Exit>(), room = start
   while steps.size < @pace {

@@ -53,6 +53,18 @@ claim every door: Door {
     and door.second.exits().any(exit => exit.door == door)
 }
 
+// An arrow on a card means what it shows: the next room that way, as the house is drawn.
+claim every room: Room {
+  every exit in room.exits() {
+    (exit.to.column - room.column, exit.to.floor - room.floor) == match exit.direction {
+      :left => (-1, 0)
+      :right => (1, 0)
+      :up => (0, -1)
+      :down => (0, 1)
+    }
+  }
+}
+
 fn find_exits(room: Room) -> List<Exit> {
   var exits = List<Exit>()
   for door in Door.all {
@@ -86,6 +98,10 @@ pub spec fn is_path(start: Room, steps: [Exit], end: Room) -> Bool {
 
 pub spec fn room_after(start: Room, steps: [Exit], count: Int) -> Room {
   if 0 < count <= steps.size { steps[count - 1].to } else { start }
+}
+
+pub spec fn passes_through(steps: [Exit], door: Door?) -> Bool {
+  any step in steps { door == step.door }
 }
 
 pub fn Room.place(self) -> Text { "{if self == :landing { "on" } else { "in" }} the {@title}" }
