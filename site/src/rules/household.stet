@@ -1,6 +1,7 @@
 // Everything that there is to know about the house between two rounds. Nothing is hidden from
 // either side.
-import ./cast { Resident, Trick, call_loudness }
+import ./cast { Resident, Trick, call_loudness, call_volume }
+import ./distances { sound_loss }
 import ./house { Door, Room, tin_room }
 import ./walker { Errand, Trust, Walker }
 
@@ -37,6 +38,16 @@ pub fn Household.winner(self) -> Side? {
 // The housekeeper's voice passes through the doors like any other sound. The dog never comes when
 // he's called.
 pub fn Household.allows(self, answer: Answer) -> Bool {
+  // She may always wait, or shut a door that's open.
+  claim if answer == :wait { result }
+  claim if answer is :shut(door) { result == (@shut != door) }
+  claim if answer is :call(who) {
+    result
+      == (who is :colonel | :aunt | :tilly
+        and @calls_left >= 1
+        and call_volume - sound_loss(:laundry, @room(who), @shut) >= who.hearing)
+  }
+
   match answer {
     :wait => true
     :shut(door) => @shut != door

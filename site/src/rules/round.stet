@@ -1,8 +1,8 @@
 // One round. The parrot rings once, the housekeeper answers, the parrot rings again, and whoever
 // hears that second ring walks. The match, the forecast and the opponent all call `play_round`.
-import ./cast { Resident, Trick, call_volume }
+import ./cast { Resident, Trick, call_volume, is_by_the_card }
 import ./distances { sound_loss }
-import ./house { Door, Exit, is_path }
+import ./house { Door, Exit, Room, is_path, passes_through }
 import ./household { Answer, Household }
 import ./walker { Errand, Walker }
 
@@ -31,7 +31,20 @@ pub fn play_round(edit house: Household, move: Move) -> Report {
         and move.answer != :call(who))
   }
 
-  // The same goes for the housekeeper's voice.
+  // Nobody is said to disbelieve a trick unless they've heard it, and have no trust left in it.
+  claim every who: Resident {
+    (result.reactions[Int(who)] == :disbelieves)
+      == (move.trick is some(trick)
+        and trick.volume - sound_loss(trick.source, old house.room(who), doors) >= who.hearing
+        and old house.trust(who, trick) == 0
+        and move.answer != :call(who))
+  }
+
+  // A call is always obeyed, and the housekeeper's voice has to get through the doors too.
+  claim every who: Resident {
+    (result.reactions[Int(who)] == :obeys_call) == (move.answer == :call(who))
+  }
+
   claim every who: Resident {
     if result.reactions[Int(who)] == :obeys_call {
       move.answer == :call(who)
@@ -70,6 +83,40 @@ pub fn play_round(edit house: Household, move: Move) -> Report {
     is_path(old house.room(who), result.walks[Int(who)].steps, house.room(who))
       and result.walks[Int(who)].steps.size <= who.pace
   }
+
+  // Everyone walks toward their goal by their own card, as far as they can, through the doors as
+  // they find them. Somebody who has no goal stays put.
+  claim every who: Resident {
+    if goal_of(who, errand_after(result.reactions[Int(who)], move, old house.errand(who)))
+        is some(goal) {
+      is_by_the_card(
+        who,
+        old house.room(who),
+        goal,
+        still_shut(doors, result, Int(who)),
+        result.walks[Int(who)].steps,
+      )
+    } else {
+      result.walks[Int(who)].steps.is_empty()
+    }
+  }
+
+  // An errand lasts until they arrive.
+  claim every who: Resident {
+    errand = errand_after(result.reactions[Int(who)], move, old house.errand(who))
+    house.errand(who) == (if goal_of(who, errand) == house.room(who) { :idle } else { errand })
+  }
+
+  // The shut door stays shut until somebody walks through it, and that's who is said to open it.
+  claim house.shut == still_shut(doors, result, 4)
+  claim every who: Resident {
+    result.walks[Int(who)].opened_door
+      == passes_through(result.walks[Int(who)].steps, still_shut(doors, result, Int(who)))
+  }
+
+  // Tilly and the dog never open it.
+  claim not result.walks[Int(Resident.tilly)].opened_door
+  claim not result.walks[Int(Resident.dog)].opened_door
 
   // Tea always gets nearer, and every call is counted.
   claim house.rounds_left == old house.rounds_left - 1
@@ -112,6 +159,13 @@ fn listen(who: Resident, edit walker: Walker, shut: Door?, move: Move) -> Reacti
 
 fn walk(who: Resident, edit walker: Walker, edit shut: Door?) -> Walk {
   claim is_path(old walker.room, result.steps, walker.room) and result.steps.size <= who.pace
+  claim if goal_of(who, old walker.errand) is some(goal) {
+    is_by_the_card(who, old walker.room, goal, old shut, result.steps)
+  } else {
+    result.steps.is_empty()
+  }
+
+  claim result.opened_door == passes_through(result.steps, old shut)
 
   goal = walker.errand.goal(who) else return Walk {}
   steps = who.route(walker.room, goal, shut)
@@ -129,4 +183,15 @@ fn walk(who: Resident, edit walker: Walker, edit shut: Door?) -> Walk {
 spec fn errand_after(reaction: Reaction, move: Move, before: Errand) -> Errand {
   if reaction == :obeys_call { return :called_back }
   if reaction == :believes and move.trick is some(trick) { :answering(trick) } else { before }
+}
+
+spec fn goal_of(who: Resident, errand: Errand) -> Room? {
+  if errand is :answering(trick) { return trick.source }
+  if errand == :called_back { some(:parlour) } else { who.haunt }
+}
+
+// The door that's shut once the first `count` residents have walked.
+spec fn still_shut(shut: Door?, report: Report, count: Int) -> Door? {
+  is_opened = any i in 0..4 { i < count and passes_through(report.walks[i].steps, shut) }
+  if is_opened { none } else { shut }
 }
