@@ -2,7 +2,7 @@
 import ./cast { Trick }
 import ./house { Door }
 import ./household { Answer, Household, Side }
-import ./round { Move, Report, play_round }
+import ./round { Move, Report, outcome, play_round }
 
 pub data Round { before: Household, move: Move, report: Report, after: Household }
 
@@ -10,8 +10,19 @@ pub fn Round.shut_for_second_ring(self) -> Door? {
   if @move.answer is :shut(door) { door } else { @before.shut }
 }
 
+// Whether the match was still open, the move was legal, and all went as `play_round` says.
+spec fn is_fair(round: Round) -> Bool {
+  round.before.winner() is none
+    and round.before.allows(round.move.answer)
+    and (round.report, round.after) == outcome(round.before, round.move)
+}
+
 // What a move would do. The player's forecast is made by this, and so is the real round.
 pub fn rehearse(before: Household, move: Move) -> Round {
+  require before.rounds_left > 0 and before.allows(move.answer)
+  claim result.before == before and result.move == move
+  claim (result.report, result.after) == outcome(before, move)
+
   var after = copy before
   report = play_round(edit after, move)
   Round { before, move, report, after }
@@ -30,8 +41,12 @@ pub type Contest {
   // The record has no gaps, so a replay ends where the match did.
   claim every i in 1..@rounds.size { @rounds[i].before == @rounds[i - 1].after }
   claim if @rounds.last() is some(last) { last.after == @house }
+  claim every round in @rounds { is_fair(round) }
 
 pub fn Contest.new(opening: Household) -> Contest {
+  claim result.house == opening and result.rounds.is_empty()
+  claim result.turn is not :housekeeper(_)
+
   Contest { house: opening, rounds: [], turn: turn_between_rounds(opening) }
 }
 
@@ -48,15 +63,21 @@ pub fn Turn.side(self) -> Side? {
 // The first ring. It's ignored if it's out of turn.
 pub fn Contest.ring(edit self, trick: Trick?) {
   // The parrot never moves a piece directly.
-  claim @house == old @house
+  claim @house == old @house and @rounds == old @rounds
+  claim @turn == (if old @turn == :parrot { Turn.housekeeper(trick) } else { old @turn })
 
   if @turn == :parrot { @turn = :housekeeper(trick) }
 }
 
 // The housekeeper's answer, and the rest of the round. It's ignored if it isn't allowed.
 pub fn Contest.answer(edit self, answer: Answer) {
-  claim if old @turn is :housekeeper(_) and old @house.allows(answer) {
-    @rounds.size == old @rounds.size + 1
+  // The record gains one round, which has the noise and the answer that were chosen.
+  claim if old @turn is :housekeeper(rung) and old @house.allows(answer) {
+    @rounds.last() is some(last)
+      and @rounds == old @rounds + [last]
+      and last.before == old @house
+      and last.move == Move { trick: rung, answer }
+      and @turn is not :housekeeper(_)
   } else {
     identical(self, old self)
   }
@@ -75,6 +96,19 @@ pub fn Contest.has_moved(self, side: Side) -> Bool {
 
 // Goes back to just before this side's latest move.
 pub fn Contest.take_back(edit self, side: Side) {
+  claim if side == :parrot and old @turn is :housekeeper(_) {
+    @turn == :parrot and @house == old @house and @rounds == old @rounds
+  } else if (old @rounds).last() is some(undone) {
+    @rounds + [undone] == old @rounds
+      and @house == undone.before
+      and @turn == (if side == :parrot { Turn.parrot } else { :housekeeper(undone.move.trick) })
+  } else {
+    identical(self, old self)
+  }
+
+  // There's something to take back just when `has_moved` says so.
+  claim (self != old self) == old @has_moved(side)
+
   if side == :parrot and @turn is :housekeeper(_) {
     @turn = :parrot
     return

@@ -146,6 +146,16 @@ pub fn play_round(edit house: Household, move: Move) -> Report {
   Report { reactions, walks }
 }
 
+// What `play_round` reports, and the house that it leaves. A claim can't call it directly, since it
+// edits its argument.
+pub spec fn outcome(before: Household, move: Move) -> (Report, Household) {
+  require before.rounds_left > 0 and before.allows(move.answer)
+
+  var house = before
+  report = play_round(edit house, move)
+  (report, house)
+}
+
 fn listen(who: Resident, edit walker: Walker, shut: Door?, move: Move) -> Reaction {
   if move.answer == :call(who) {
     walker.turn_back()
