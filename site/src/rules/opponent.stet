@@ -2,9 +2,10 @@
 // what a move would do only by calling `play_round` on a copy of the house.
 import ./cast { Resident, Trick }
 import ./distances { steps_between }
+import ./forcing { can_force, holds_out, is_forcing }
 import ./house { tin_room }
 import ./household { Answer, Household, Side }
-import ./round { Move, play_round }
+import ./round { Move, outcome, play_round }
 
 // `foresight` is how many rounds it looks ahead. No scene is longer than six.
 pub table Skill | title: Str | foresight: Size {
@@ -69,14 +70,19 @@ pub fn choose_answer(house: Household, trick: Trick?, skill: Skill) -> Answer {
 
 // Who wins from here, if neither side makes a mistake.
 pub fn rightful_winner(house: Household) -> Side {
+  claim (result == :parrot) == can_force(house)
+
   var search = Search {}
   if search.parrot_wins(house) { :parrot } else { :housekeeper }
 }
 
 // Many lines of play meet in the same position, so each position's verdict is kept.
 type Search { verdicts: Map<Household, Bool> = Map() }
+  claim every house, wins in @verdicts { wins == can_force(house) }
 
 fn Search.parrot_wins(edit self, house: Household) -> Bool {
+  claim result == can_force(house)
+
   if house.winner() is some(side) { return side == :parrot }
   if @verdicts.get(house) is some(known) { return known }
   var wins = false
@@ -90,7 +96,13 @@ fn Search.parrot_wins(edit self, house: Household) -> Bool {
 }
 
 fn Search.trick_wins(edit self, house: Household, trick: Trick?) -> Bool {
-  for answer in house.answers() {
+  proved require house.rounds_left > 0
+  claim result == is_forcing(house, trick)
+
+  answers = house.answers()
+  for tried, answer in answers {
+    invariant every earlier in answers[..tried] { not holds_out(house, trick, earlier) }
+
     if not @parrot_wins(after(house, trick, answer)) { return false }
   }
 
@@ -107,6 +119,9 @@ fn Search.rounds_survived(edit self, house: Household) -> Int {
 }
 
 fn after(take house: Household, trick: Trick?, answer: Answer) -> Household {
+  proved require house.rounds_left > 0 and house.allows(answer)
+  claim result == outcome(house, Move { trick, answer }).1
+
   _ = play_round(edit house, Move { trick, answer })
   house
 }

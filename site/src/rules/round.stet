@@ -149,7 +149,10 @@ pub fn play_round(edit house: Household, move: Move) -> Report {
 // What `play_round` reports, and the house that it leaves. A claim can't call it directly, since it
 // edits its argument.
 pub spec fn outcome(before: Household, move: Move) -> (Report, Household) {
+  opaque
+
   require before.rounds_left > 0 and before.allows(move.answer)
+  claim result.1.rounds_left == before.rounds_left - 1
 
   var house = before
   report = play_round(edit house, move)
