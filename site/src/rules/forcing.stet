@@ -29,3 +29,37 @@ pub spec fn holds_out(house: Household, trick: Trick?, answer: Answer) -> Bool {
 
   house.allows(answer) and not can_force(outcome(house, Move { trick, answer }).1)
 }
+
+// Nobody hears or walks any differently for the time that's on the clock.
+pub proof fn clock_changes_nothing(house: Household, move: Move, rounds: Size) {
+  require house.rounds_left > 0 and rounds > 0 and house.allows(move.answer)
+  claim outcome(house.with_tea_in(rounds), move).1 == outcome(house, move).1.with_tea_in(rounds - 1)
+}
+
+// A parrot who can win by tea could still win if tea were later.
+pub proof fn time_helps_the_parrot(house: Household, rounds: Size) {
+  require rounds >= house.rounds_left
+  decreases (house.rounds_left, 1)
+  claim if can_force(house) { can_force(house.with_tea_in(rounds)) }
+
+  if house.winner() is none {
+    prove every trick: Trick? {
+      if is_forcing(house, trick) { is_forcing(house.with_tea_in(rounds), trick) }
+    } by {
+      time_helps_a_trick(house, trick, rounds)
+    }
+  }
+}
+
+pub proof fn time_helps_a_trick(house: Household, trick: Trick?, rounds: Size) {
+  require rounds >= house.rounds_left > 0
+  decreases (house.rounds_left, 0)
+  claim if is_forcing(house, trick) { is_forcing(house.with_tea_in(rounds), trick) }
+
+  prove every answer: Answer {
+    if holds_out(house.with_tea_in(rounds), trick, answer) { holds_out(house, trick, answer) }
+  } by {
+    clock_changes_nothing(house, Move { trick, answer }, rounds)
+    time_helps_the_parrot(outcome(house, Move { trick, answer }).1, rounds - 1)
+  }
+}

@@ -24,6 +24,10 @@ pub fn Household.trust(self, who: Resident, trick: Trick) -> Trust {
   @walkers[Int(who)].trust[Int(trick)]
 }
 
+pub fn Household.with_tea_in(self, rounds: Size) -> Household {
+  Household { ..self, rounds_left: rounds }
+}
+
 pub fn Household.winner(self) -> Side? {
   // The parrot wins just when the dog is in the parlour and nobody else is, even on the stroke of
   // tea.

@@ -2,7 +2,10 @@
 // what a move would do only by calling `play_round` on a copy of the house.
 import ./cast { Resident, Trick }
 import ./distances { steps_between }
-import ./forcing { can_force, holds_out, is_forcing }
+import ./forcing {
+  can_force, clock_changes_nothing, holds_out, is_forcing, time_helps_a_trick,
+  time_helps_the_parrot,
+}
 import ./house { tin_room }
 import ./household { Answer, Household, Side }
 import ./round { Move, outcome, play_round }
@@ -21,15 +24,37 @@ pub const parrot_moves: List<Trick?> = [some(:telephone), some(:kettle), some(:d
 pub fn choose_trick(house: Household, skill: Skill) -> Trick? {
   require house.rounds_left > 0
 
-  var search = Search {}
-  horizon = min(skill.foresight, house.rounds_left)
-  for rounds in 1..=horizon {
-    for trick in parrot_moves {
-      if search.trick_wins(with_tea_in(house, rounds), trick) { return trick }
+  // If any trick is sure to win within as many rounds as it can see, or fewer, so is this one.
+  claim every rounds in 1..=min(skill.foresight, house.rounds_left) {
+    every other: Trick? {
+      if is_forcing(house.with_tea_in(rounds), other) {
+        is_forcing(house.with_tea_in(rounds), result)
+      }
     }
   }
 
-  seen = with_tea_in(house, horizon)
+  var search = Search {}
+  horizon = min(skill.foresight, house.rounds_left)
+  for rounds in 1..horizon + 1 {
+    invariant every fewer in 1..rounds {
+      every other: Trick? { not is_forcing(house.with_tea_in(fewer), other) }
+    }
+
+    for tried, trick in parrot_moves {
+      invariant every other in parrot_moves[..tried] {
+        not is_forcing(house.with_tea_in(rounds), other)
+      }
+
+      if not search.trick_wins(house.with_tea_in(rounds), trick) { continue }
+      prove every more in rounds..=horizon { is_forcing(house.with_tea_in(more), trick) } by {
+        time_helps_a_trick(house.with_tea_in(rounds), trick, more)
+      }
+
+      return trick
+    }
+  }
+
+  seen = house.with_tea_in(horizon)
   var best: Trick? = none, best_score = (-1, 0)
   for trick in parrot_moves {
     var traps = 0
@@ -53,12 +78,37 @@ pub fn choose_answer(house: Household, trick: Trick?, skill: Skill) -> Answer {
   require house.rounds_left > 0
   claim house.allows(result)
 
+  // If any answer is sure to last for as many rounds as she can see, or fewer, so is this one.
+  claim every rounds in 1..=min(skill.foresight, house.rounds_left) {
+    every other: Answer {
+      if holds_out(house.with_tea_in(rounds), trick, other) {
+        holds_out(house.with_tea_in(rounds), trick, result)
+      }
+    }
+  }
+
   var search = Search {}
-  seen = with_tea_in(house, min(skill.foresight, house.rounds_left))
+  seen = house.with_tea_in(min(skill.foresight, house.rounds_left))
   var best = Answer.wait, best_score = (-1, 0, 0)
-  for answer in house.answers() {
+  answers = house.answers()
+  for tried, answer in answers {
+    invariant house.allows(best)
+    invariant every rounds in 1..=seen.rounds_left {
+      if rounds <= best_score.0 {
+        holds_out(house.with_tea_in(rounds), trick, best)
+      } else {
+        every other in answers[..tried] { not holds_out(house.with_tea_in(rounds), trick, other) }
+      }
+    }
+
     next = after(seen, trick, answer)
     score = (search.rounds_survived(next), Int(next.calls_left), -danger(next))
+    prove every rounds in 1..=seen.rounds_left {
+      holds_out(house.with_tea_in(rounds), trick, answer) == (rounds <= score.0)
+    } by {
+      clock_changes_nothing(seen, Move { trick, answer }, rounds)
+    }
+
     if score > best_score {
       best = answer
       best_score = score
@@ -111,8 +161,19 @@ fn Search.trick_wins(edit self, house: Household, trick: Trick?) -> Bool {
 
 // How many more rounds the parrot needs. It's more than there are if the housekeeper can hold out.
 fn Search.rounds_survived(edit self, house: Household) -> Int {
-  for rounds in 0..=house.rounds_left {
-    if @parrot_wins(with_tea_in(house, rounds)) { return rounds }
+  claim every rounds in 0..=house.rounds_left {
+    can_force(house.with_tea_in(rounds)) == (rounds >= result)
+  }
+
+  for rounds in 0..house.rounds_left + 1 {
+    invariant every fewer in 0..rounds { not can_force(house.with_tea_in(fewer)) }
+
+    if not @parrot_wins(house.with_tea_in(rounds)) { continue }
+    prove every more in rounds..=house.rounds_left { can_force(house.with_tea_in(more)) } by {
+      time_helps_the_parrot(house.with_tea_in(rounds), more)
+    }
+
+    return rounds
   }
 
   house.rounds_left + 1
@@ -124,10 +185,6 @@ fn after(take house: Household, trick: Trick?, answer: Answer) -> Household {
 
   _ = play_round(edit house, Move { trick, answer })
   house
-}
-
-fn with_tea_in(house: Household, rounds: Size) -> Household {
-  Household { ..house, rounds_left: rounds }
 }
 
 // This only settles ties. It grows as the people get further from the tin, and the dog nearer.
