@@ -1,9 +1,10 @@
 // Makes up new scenes, by dealing households at random until one is a close thing.
 import random
+import ./forcing { can_force }
 import ./house { Room, tin_room }
 import ./household { Household, Side }
 import ./opponent { rightful_winner }
-import ./scenes { Production }
+import ./scenes { Production, is_fit_to_open }
 import ./walker { Trust, Walker, full_trust }
 
 const titles: [Str; 8] = [
@@ -18,6 +19,20 @@ const titles: [Str; 8] = [
 ]
 
 pub fn made_up_scene(lead: Side, seed: u32) -> Production {
+  claim is_fit_to_open(result.opening)
+
+  // The side that asked for it can win.
+  claim result.lead == lead and can_force(result.opening) == (lead == :parrot)
+
+  // It's a close thing. One call isn't enough for Mrs Latch, though it gets her through three
+  // rounds, and two are.
+  claim can_force(Household { ..result.opening, calls_left: 1 })
+  claim not can_force(Household { ..result.opening, calls_left: 1, rounds_left: 3 })
+  claim not can_force(Household { ..result.opening, calls_left: 2 })
+
+  // It can't be mistaken for one whose prize is kept.
+  claim result.scene is none
+
   var dice = random.new(seed)
   var opening = deal(edit dice)
   while not is_close(opening) { opening = deal(edit dice) }

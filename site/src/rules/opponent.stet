@@ -10,7 +10,7 @@ import ./house { tin_room }
 import ./household { Answer, Household, Side }
 import ./round { Move, outcome, play_round }
 
-// `foresight` is how many rounds it looks ahead. No scene is longer than six.
+// `foresight` is how many rounds it looks ahead.
 pub table Skill | title: Str | foresight: Size {
   dozy          | "Dozy"     | 1
   wily          | "Wily"     | 3

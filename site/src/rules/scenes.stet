@@ -3,6 +3,9 @@ import ./house { Room }
 import ./household { Household, Side }
 import ./walker { Trust, Walker }
 
+// In rounds. A flawless opponent and the prompter have to see this far.
+pub const longest_scene = 6
+
 pub table Scene | title: Str              | lead: Side {
   wrong_number  | "A Wrong Number"        | :parrot
   watched_pot   | "A Watched Pot"         | :housekeeper
@@ -24,11 +27,18 @@ pub table blurb(scene: Scene) -> Str {
 // What's on the stage. `scene` is none if it was improvised.
 pub data Production { title: Text, blurb: Text, lead: Side, opening: Household, scene: Scene? }
 
+// No scene is over before it has begun, and Mrs Latch always has one call or two.
+pub spec fn is_fit_to_open(house: Household) -> Bool {
+  house.winner() is none and house.rounds_left <= longest_scene and 1 <= house.calls_left <= 2
+}
+
 pub fn Scene.production(self) -> Production {
   Production { title: @title, blurb: blurb(self), lead: @lead, opening: @opening(), scene: self }
 }
 
 pub fn Scene.opening(self) -> Household {
+  claim is_fit_to_open(result)
+
   match self {
     :wrong_number => Household {
       walkers: [
