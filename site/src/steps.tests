@@ -2,6 +2,7 @@
 import test_tabs { BrowserTab, css, open_tab, wait }
 import ./audio/output { Loudspeaker }
 import ./audio/synth { Note }
+import ./rules/scenes { Scene }
 
 // Real audio needs Chromium, which is slow to drive.
 pub data Earplugs {}
@@ -31,4 +32,9 @@ pub fn tally(tab: BrowserTab) -> List<Text> { tab.texts(css(".tally > *")) }
 pub fn win_first_scene(tab: BrowserTab) {
   play(tab, "telephone", "Do the telephone")
   play(tab, "telephone", "Do the telephone")
+}
+
+pub fn choose_scene(tab: BrowserTab, scene: Scene) {
+  tab.click(css(".marquee .scene"))
+  tab.click(css(".bill.{scene.name}"))
 }

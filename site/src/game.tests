@@ -1,0 +1,93 @@
+// These play a match on the page and by the rules alone, side by side.
+import test_tabs { BrowserTab, css, wait }
+import ./audio/output { Loudspeaker }
+import ./rules/cast { Resident, Trick }
+import ./rules/house { Door }
+import ./rules/household { Household }
+import ./steps { Earplugs, choose_scene, open_page, tally }
+
+with test_tabs, Loudspeaker = Earplugs {}
+
+fn choose_on_page(tab: BrowserTab, choice: Choice) {
+  tab.click(match choice {
+    :ring(some(trick)) => Text(trick.name)
+    :ring(none) => "silence"
+    :answer(:wait) => "Do nothing"
+    :answer(:shut(door)) => css(".door-target.{door.name}")
+    :answer(:call(who)) => "Call {["Colonel", "Maud", "Tilly"][Int(who)]}"
+  })
+
+  tab.click(css(".turn .primary"))
+}
+
+fn choose_by_rules(edit mirror: Contest, choice: Choice) {
+  match choice {
+    :ring(trick) => mirror.ring(trick)
+    :answer(answer) => mirror.answer(answer)
+  }
+}
+
+fn expect_shown(tab: BrowserTab, house: Household) {
+  expect tally(tab)[1].starts_with("{house.rounds_left} round")
+  expect tally(tab)[2].starts_with("Mrs Latch has {house.calls_left} call")
+  for who in Resident.all {
+    room = house.room(who)
+    expect tab.attribute(css(".actor.{who.name}"), "transform")
+      == "translate({112 + 300 * room.column + 51 * Int(who)} {358 + 200 * room.floor})"
+    for trick in Trick.all {
+      expect tab.count(css(".resident.{who.name} .{trick.name} .full")) == house.trust(who, trick)
+    }
+  }
+
+  shut_doors = Door.all.filter(door => tab.count(css(".door.shut[data-door={door.name}]")) == 1)
+  expect shut_doors == Door.all.filter(door => house.shut == door)
+}
+
+// The player takes `part`, and plays it as well as the page would at the skill `player`.
+fn play_match(tab: BrowserTab, scene: Scene, part: Side, player: Skill, page: Skill) -> Household {
+  tab.type("The page is", page.title)
+  choose_scene(tab, scene)
+  tab.type("You play", "The {part.name}")
+  var mirror = Contest(scene.opening())
+  while mirror.turn.side() is some(side) {
+    choice = best_choice(mirror.house, mirror.turn, if side == part { player } else { page })
+    if side == part {
+      wait(40s)
+      expect_shown(tab, mirror.house)
+      choose_on_page(tab, choice)
+    }
+
+    choose_by_rules(edit mirror, choice)
+  }
+
+  wait(40s)
+  expect_shown(tab, mirror.house)
+  mirror.house
+}
+
+test "the page answers at the chosen skill, and a win pays by that skill" {
+  set_time_limit(2m)
+  (page, verdict, time, biscuits) = each(
+    (Skill.dozy, "The parrot wins", "3:50", 1),
+    (Skill.wily, "The parrot wins", "4:00", 2),
+    (Skill.flawless, "The housekeeper wins", "4:00", 0),
+  )
+  tab = open_page()
+  _ = play_match(tab, :once_bitten, :parrot, :dozy, page)
+  expect tab.texts(css(".verdict")) == [verdict] and tally(tab)[0] == time
+  expect tab.count(css(".desk .won")) == biscuits
+}
+
+test "the page rings at the chosen skill, and a win in the other part pays nothing" {
+  set_time_limit(2m)
+  (page, verdict, shut) = each<(Skill, Str, Door?)>(
+    (Skill.dozy, "The housekeeper wins", some(Door.dining_door)),
+    (Skill.wily, "The housekeeper wins", none),
+    (Skill.flawless, "The parrot wins", none),
+  )
+  tab = open_page()
+  ending = play_match(tab, :vicar, :housekeeper, :wily, page)
+  expect tab.texts(css(".verdict")) == [verdict] and ending.shut == shut
+  tab.click(css(".marquee .scene"))
+  expect tab.count(css(".won")) == 0
+}
