@@ -1,4 +1,22 @@
+import random
 import ./scenes { Scene }
+
+// A whole match of legal moves, which the seed chooses.
+pub fn random_match(scene: Scene, seed: u32) -> Contest {
+  var dice = random.new(seed), contest = Contest(scene.opening())
+  while contest.turn == :parrot {
+    contest.ring(Trick.all.get(dice.below(4)))
+    answers = contest.house.answers()
+    contest.answer(answers[dice.below(answers.size)])
+  }
+
+  contest
+}
+
+// There are enough of these to have every kind of beat, and both endings.
+pub fn sample_matches() -> List<Contest> {
+  Scene.all.flat_map(scene => List.filled_by(40, seed => random_match(scene, u32(seed))))
+}
 
 test "the sides take turns, and nothing moves once the match is won" {
   var contest = Contest(Scene.wrong_number.opening())
