@@ -1,7 +1,7 @@
 import ./effects
 
 // How strong one pitch is over a stretch of time.
-fn strength(samples: [F32], pitch: F64, from: F64, to: F64) -> F64 {
+pub fn strength(samples: [F32], pitch: F64, from: F64, to: F64) -> F64 {
   var sine = 0.0, cosine = 0.0
   for i in sample_count(from)..sample_count(to) {
     angle = tau * pitch * F64(i) / sample_rate

@@ -61,8 +61,11 @@ fn syllables(line: Str) -> List<(F64, F64)> {
     is_in_vowel = vowel is not none
   }
 
+  // A grunt has no vowel in its spelling, but it has to be heard.
+  if found.is_empty() and not line.is_blank() { return syllables("uh") }
   found
 }
 
 expect speech(:resident(:dog), "Woof! Woof! Woof!", 1.0).size == 3
+expect speech(:resident(:dog), "Hrmph. (There is no postman.)", 1.0).size == 1
 expect speech(:resident(:dog), "(Thinks only of biscuits.)", 1.0).is_empty()
