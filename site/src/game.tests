@@ -91,3 +91,17 @@ test "the page rings at the chosen skill, and a win in the other part pays nothi
   tab.click(css(".marquee .scene"))
   expect tab.count(css(".won")) == 0
 }
+
+test "changing the skill while the page is thinking makes it think again" {
+  tab = open_page()
+  tab.type("The page is", "Dozy")
+  choose_scene(tab, :once_bitten)
+  choose_on_page(tab, :ring(:kettle))
+  tab.click("Skip")
+  expect tab.is_visible("The page is thinking…")
+  tab.type("The page is", "Flawless")
+  wait(1s)
+
+  // A dozy page would have slammed the dining room door.
+  expect tab.texts(css(".caption")) == ["Mrs Latch slams the kitchen hatch."]
+}

@@ -67,3 +67,45 @@ test "a made-up scene is kept by Start again, and doesn't replace one that's cho
   wait(1s)
   expect tab.texts(css(".marquee .scene i")) == ["Once Bitten"]
 }
+
+test "lowering the page's skill for just its own move lowers the prize, until a fresh start" {
+  tab = open_page()
+  tab.type("The page is", "Flawless")
+  tab.click("telephone")
+  tab.click("Do the telephone")
+  tab.type("The page is", "Dozy")
+  wait(40s)
+  tab.type("The page is", "Flawless")
+  play(tab, "telephone", "Do the telephone")
+  expect biscuits_in_programme(tab) == 1
+
+  tab.click("Start again")
+  win_first_scene(tab)
+  expect biscuits_in_programme(tab) == 3
+}
+
+test "making one move for the other side forfeits the prize" {
+  tab = open_page()
+  tab.type("You play", "Both, with a friend")
+  play(tab, "silence", "Keep quiet")
+  play(tab, "Call Colonel", "Call Colonel Bourbon back")
+  tab.type("You play", "The parrot")
+  play(tab, "telephone", "Do the telephone")
+  expect tab.is_visible("The parrot wins") and biscuits_in_programme(tab) == 0
+}
+
+test "a lesser win in another tab doesn't replace a better one" {
+  (first, second) = (open_page(), open_page())
+  second.type("The page is", "Dozy")
+  for _ in 0..2 {
+    for tab in [first, second] {
+      tab.click("telephone")
+      tab.click("Do the telephone")
+    }
+
+    wait(40s)
+  }
+
+  expect second.count(css(".desk .won")) == 1
+  expect biscuits_in_programme(first) == 2 and biscuits_in_programme(second) == 2
+}
