@@ -1,9 +1,11 @@
 // These play a match on the page and by the rules alone, side by side.
+import random
 import test_tabs { BrowserTab, css, wait }
 import ./audio/output { Loudspeaker }
 import ./rules/cast { Resident, Trick }
+import ./rules/contest { Turn }
 import ./rules/house { Door }
-import ./rules/household { Household }
+import ./rules/household { Answer, Household }
 import ./steps { Earplugs, choose_scene, open_page, tally }
 
 with test_tabs, Loudspeaker = Earplugs {}
@@ -104,4 +106,74 @@ test "changing the skill while the page is thinking makes it think again" {
 
   // A dozy page would have slammed the dining room door.
   expect tab.texts(css(".caption")) == ["Mrs Latch slams the kitchen hatch."]
+}
+
+// What the keys 1 to 4 stand for, on each side.
+const rings_by_key: [Trick?; 4] = [some(:doorbell), some(:kettle), some(:telephone), none]
+const answers_by_key: [Answer; 4] = [:call(:colonel), :call(:aunt), :call(:tilly), :wait]
+
+// Tries a move at random, which may be a call that's refused.
+fn try_some_move(tab: BrowserTab, mirror: Contest, edit dice: random.Rng) -> Choice {
+  door = Door.all[dice.below(Door.all.size)]
+  if mirror.turn is :housekeeper(_) and mirror.house.shut != door and dice.below(3) == 0 {
+    choose_on_page(tab, :answer(:shut(door)))
+    return :answer(:shut(door))
+  }
+
+  key = dice.below(4)
+  tab.press("{key + 1}")
+  tab.press("g")
+  if mirror.turn == :parrot { :ring(rings_by_key[key]) } else { :answer(answers_by_key[key]) }
+}
+
+test "the page keeps to the rules through any mix of moves, take-backs and fresh starts" {
+  set_time_limit(3m)
+  (part, pages_side) = each<(Casting, Side?)>(
+    (:parrot, some(:housekeeper)),
+    (:housekeeper, some(:parrot)),
+    (:both, none),
+  )
+  tab = open_page()
+  choose_scene(tab, :full_house)
+  tab.type("You play", part.title)
+  tab.focus("Start again")  // A select keeps the keys to itself while it has the focus.
+
+  // `earlier` has the match as it stood before each of the player's moves.
+  fresh = Contest(Scene.full_house.opening())
+  var dice = random.new(u32(Int(part))), mirror = copy fresh, earlier = List<Contest>()
+  for _ in 0..50 {
+    if mirror.turn.side() is some(side) and pages_side == side {
+      choose_by_rules(edit mirror, best_choice(mirror.house, mirror.turn, :wily))
+    }
+
+    wait(30s)
+    expect_shown(tab, mirror.house)
+    expect tab.texts(css(".turn h2")) == [heading(mirror.turn)]
+    expect tab.is_disabled("Take back") == earlier.is_empty()
+    match dice.below(12) {
+      0 => {
+        tab.click("Start again")
+        mirror = copy fresh
+        earlier.clear()
+      }
+      1..=3 => {
+        tab.press("u")
+        if earlier.pop() is some(before) { mirror = before }
+      }
+      else => {
+        before = copy mirror
+        choose_by_rules(edit mirror, try_some_move(tab, before, edit dice))
+        if mirror != before { earlier.push(before) }
+      }
+    }
+  }
+}
+
+fn heading(turn: Turn) -> Text {
+  match turn {
+    :parrot => "Parrot, pick a noise"
+    :housekeeper(some(trick)) => "Mrs Latch, the {trick.name} will ring again"
+    :housekeeper(none) => "Mrs Latch, the parrot is keeping quiet"
+    :over(winner) => "The {winner.name} wins"
+  }
 }
