@@ -35,6 +35,15 @@ test "picking a noise shows its loudness and who'll walk, and moves nobody" {
   expect tab.attribute(css(".actor.colonel"), "transform") == "translate(412 558)"
 }
 
+test "pointing at another noise forecasts it, and leaves the pick as it was" {
+  tab = open_page()
+  tab.click("kettle")
+  tab.hover("doorbell")
+  expect outlooks(tab)[0] == "Hears it at 4. Goes → hall, and loses 1 trust."
+  tab.hover("Do the kettle")
+  expect outlooks(tab)[0] == "Hears it at 4. Goes → dining room → kitchen, and loses 1 trust."
+}
+
 test "the parrot wins the first scene by ringing until Mrs Latch is out of calls" {
   tab = open_page()
   expect tally(tab) == ["3:40", "4 rounds until tea", "Mrs Latch has 1 call"]
