@@ -25,6 +25,9 @@ pub fn Household.trust(self, who: Resident, trick: Trick) -> Trust {
 }
 
 pub fn Household.with_tea_in(self, rounds: Size) -> Household {
+  // The opponent and its claims both call this, so a slip here would otherwise fool them both.
+  claim result.rounds_left == rounds and Household { ..result, rounds_left: @rounds_left } == self
+
   Household { ..self, rounds_left: rounds }
 }
 

@@ -9,6 +9,7 @@ import ./forcing {
 import ./house { tin_room }
 import ./household { Answer, Household, Side }
 import ./round { Move, outcome, play_round }
+import ./scenes { longest_scene }
 
 // `foresight` is how many rounds it looks ahead.
 pub table Skill | title: Str | foresight: Size {
@@ -16,6 +17,9 @@ pub table Skill | title: Str | foresight: Size {
   wily          | "Wily"     | 3
   flawless      | "Flawless" | 6
 }
+
+// The house rules promise that a flawless page looks all the way to tea.
+claim Skill.flawless.foresight >= longest_scene
 
 pub const parrot_moves: List<Trick?> = [some(:telephone), some(:kettle), some(:doorbell), none]
 

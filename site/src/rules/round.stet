@@ -20,6 +20,10 @@ pub data Report { reactions: [Reaction; 4], walks: [Walk; 4] }
 pub fn play_round(edit house: Household, move: Move) -> Report {
   require house.rounds_left > 0 and house.allows(move.answer)
 
+  // Every legal move can be played, so the claims below leave none out.
+  claim never panics
+  claim terminates
+
   // A resident goes after a trick just when it's loud enough for them through the doors as the
   // housekeeper has left them, they still trust it, and she hasn't called them.
   spec doors = if move.answer is :shut(door) { some(door) } else { old house.shut }
