@@ -59,6 +59,7 @@ pub proof fn time_helps_a_trick(house: Household, trick: Trick?, rounds: Size) {
   prove every answer: Answer {
     if holds_out(house.with_tea_in(rounds), trick, answer) { holds_out(house, trick, answer) }
   } by {
+    // The round goes the same way, and leaves him more time than he needed.
     clock_changes_nothing(house, Move { trick, answer }, rounds)
     time_helps_the_parrot(outcome(house, Move { trick, answer }).1, rounds - 1)
   }

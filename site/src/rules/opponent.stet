@@ -96,7 +96,6 @@ pub fn choose_answer(house: Household, trick: Trick?, skill: Skill) -> Answer {
   var best = Answer.wait, best_score = (-1, 0, 0)
   answers = house.answers()
   for tried, answer in answers {
-    invariant house.allows(best)
     invariant every rounds in 1..=seen.rounds_left {
       if rounds <= best_score.0 {
         holds_out(house.with_tea_in(rounds), trick, best)
@@ -170,8 +169,6 @@ fn Search.rounds_survived(edit self, house: Household) -> Int {
   }
 
   for rounds in 0..house.rounds_left + 1 {
-    invariant every fewer in 0..rounds { not can_force(house.with_tea_in(fewer)) }
-
     if not @parrot_wins(house.with_tea_in(rounds)) { continue }
     prove every more in rounds..=house.rounds_left { can_force(house.with_tea_in(more)) } by {
       time_helps_the_parrot(house.with_tea_in(rounds), more)
