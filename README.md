@@ -4,15 +4,18 @@ A game of false alarms, in a doll's house. The parrot imitates the doorbell, the
 
 It's written in Stet, whose pages are experimental, and has only been tried in Chromium.
 
-    stet run --watch    # serves it at http://127.0.0.1:8080, with Node 22.15 or later
-    stet test           # runs the tests, some of them in Chromium
-    stet prove          # proves the claims
-    stet release        # writes the site to site/dist
+    stet run --watch     # serves it at http://127.0.0.1:8080, with Node 22.15 or later
+    stet test            # runs the tests, some of them in Chromium
+    stet test --scripts  # also listens to the built site, with Python 3.10 or later
+    stet prove           # proves the claims
+    stet release         # writes the site to site/dist
 
 ## Playing
 Pick a move to see who would hear it and where they'd walk, and then confirm it. The cards show each resident's habits, tie-breaks and trust. You can play either side, both or neither, and the page plays the rest at one of three skills. "Prompt me" suggests a move, and "Take back" undoes one. Both are free.
 
 The programme has six scenes, and can make up more. Nothing is hidden or left to chance, so each scene favours one side, and casts you in that part. The browser keeps the biscuits that you win in the six scenes, and whether the sound is on. It doesn't keep a match in progress.
+
+The page looks one round ahead when Dozy, three when Wily, and all the way to tea when Flawless. Beating it earns one, two or three biscuits, by the lowest skill at which any move of that match was made. You earn none unless you played the leading part, and only that, throughout.
 
 ## The rules
 - **A round.** The parrot rings once, or keeps quiet. Mrs Latch shuts a door, calls someone back or waits. The parrot rings twice, and people act on that second ring.
@@ -20,30 +23,52 @@ The programme has six scenes, and can make up more. Nothing is hidden or left to
 - **Trust.** Whoever follows a noise to its room, or is there already, discovers the trick and loses 1 trust in that noise. At 0 they ignore it. A new noise or a call turns them aside before they find out.
 - **Walking.** Residents go in the order of their cards, by the fewest rooms, at their own pace. Ties go to the earlier arrow on the card. With no errand, they drift to their favourite room, if they have one.
 - **Doors.** Shutting one blows the last one open. The Colonel and Aunt Maud open a door in their way, and stop just past it. Tilly and the dog go round.
-- **Calls.** Mrs Latch has one or two. A call has to be heard through the doors like any other sound, and sends one person to the parlour.
+- **Calls.** Mrs Latch has one or two. A call has to be heard through the doors like any other sound, and sends one person to the parlour. The dog can't be called.
 - **Winning.** The parrot wins if a round ends with the dog alone in the parlour, even the last round. Otherwise Mrs Latch wins at four o'clock.
 
 ## What's proved
-- Choosing a noise moves nobody. In a round, residents get from room to room only through doors, at no more than their pace.
-- A resident sets out after a noise exactly when it's loud enough through the doors as they then stand, they still trust it, and they haven't just been called. Nobody obeys a call that's too faint.
+**A round**
+- Choosing a noise moves nobody. Mrs Latch may always wait or shut an open door, and may call a person exactly when she has a call left and they'd hear it. Every legal round can be played to its end.
 - A sound's loss between any two rooms is as the rule above says, whichever door is shut. Shutting a door never makes a sound louder than it is with them all open.
+- A resident sets out after a noise exactly when it's loud enough through the doors as they then stand, they still trust it, and they haven't just been called. They're recorded as disbelieving it only if they heard it and have no trust left. Whoever is called obeys, and nobody else does.
+- Each resident walks toward the noise that they're following, the parlour if they've been called, or else their favourite room. An errand lasts until they arrive or are turned aside.
+- Each step goes through a door, leads nearer the goal, and breaks ties in the card's order. A walk ends just when they arrive, use up their pace or open the shut door.
+- The door that Mrs Latch shut last stays shut until the Colonel or Aunt Maud walks through it, and is then open for those who walk after them. Tilly and the dog never open it.
 - Trust falls by exactly one for each discovered trick, and a round changes it in no other way. Nobody is ever following a noise that they've stopped believing.
-- Each step of a route leads nearer its goal, breaks ties in the card's order, and doesn't take Tilly or the dog through the shut door. That a walker has the right goal, and goes as far as they should, is only tested.
-- The list of answers that the opponent searches has exactly the legal ones, and it never gives an illegal one.
-- A match ends exactly when the rule above says, and each round in its record starts where the last one ended.
+
+**A match**
+- It ends exactly when the rule above says. Each round in its record has the noise and the answer that were chosen, starts where the last one ended, and goes by the rules of a round. A move that's illegal or out of turn changes nothing.
+- Taking back returns to just before that side's latest move, and leaves the earlier rounds as they were.
+
+**The opponent**
+- It predicts walkers by the same rules as the match. At any depth, its verdict on who can win is the one that you'd get by trying every line of play.
+- As far ahead as its skill looks, it takes the quickest win that the parrot can force, and holds out for as long as Mrs Latch can. It never gives an illegal answer.
+- The prompter says that a move wins exactly when it does so against any defence, and finds such a move whenever there is one.
+- No scene is over before it begins, or lasts more than six rounds. A made-up one can be won by the side that asked for it. One for the parrot can't be forced in three rounds, and one for Mrs Latch would be lost with a call fewer.
+
+**Where the proofs stop**
+- They cover rules/ alone. No claim says what the page passes to those rules, or what it draws, says or plays.
+- They take the tables as given: the plan of the house, the volumes, the residents' habits, and how far Dozy and Wily look.
+- They don't say that the search ends, or how soon, or that making up a scene ever finds one.
+- They don't say which move the opponent picks among those that win as fast or last as long, or when the parrot can see no win.
 
 ## What's only tested
 - Whole rounds agree with a slow model that shares no tables with the code.
-- The opponent predicts walkers by calling the same `play_round` that the match and your forecast use. That's how the code is built, and no claim says so. Its search agrees with a plain one over two rounds, and by that search the leading side can win each of the six scenes. A made-up scene is checked by it each time that one is made.
-- Page tests read back the cards, the loudness figures, a trail, the clock, the script and the prizes. They also interrupt a walk, the page's thinking, a prompt and a replay.
-- The sounds are measured for pitch, level and length. Nobody has yet judged them by ear.
+- The leading side can win each of the six scenes. A test finds that by running the proved search.
+- The page plays either side at the chosen skill, and pays by it, even if the settings change midway or a second tab is open.
+- The rooms, trust, doors and turn on the page agree with the rules through random moves, take-backs and fresh starts. Other page tests read back the cards, the loudness figures, a trail, the clock and the script, and interrupt a walk, the page's thinking, a prompt and a replay.
+- In 240 sample matches, the farce and the forecast tell what really happened and why, walkers are drawn going through the right doors, and each beat has the right effects and voice.
+- The sounds are measured for pitch, level and length. site/test/listen.py records the built page's output in Chromium, where the doorbell has to be heard at its pitch, and muting or starting again has to cut it off. Nobody has yet judged the sounds by ear.
+
+## What's checked as it runs
+That the page asks to forecast only a legal move, and for advice only while the match is open, is checked on every call.
 
 ## The code
 It's all in site/src.
 
 | Where | What |
 |-|-|
-| rules/ | The house, the habits, a round, a match, the scenes and the opponent. All the claims are here |
+| rules/ | The house, the habits, a round, a match, the scenes and the opponent. All the claims are here, and forcing.stet defines being able to win |
 | words/ | The dialogue, the forecast's sentences, and the script that a match becomes |
 | audio/ | The synthesizer, the voices, the effects and the music |
 | stage/, panels/ | The picture, and the controls beside it |
