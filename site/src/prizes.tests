@@ -109,3 +109,22 @@ test "a lesser win in another tab doesn't replace a better one" {
   expect second.count(css(".desk .won")) == 1
   expect biscuits_in_programme(first) == 2 and biscuits_in_programme(second) == 2
 }
+
+test "a move that's been taken back doesn't lower the prize" {
+  tab = open_page()
+  play(tab, "doorbell", "Do the doorbell")
+  tab.click("Take back")
+  tab.type("The page is", "Flawless")
+  win_first_scene(tab)
+  expect tab.count(css(".desk .won")) == 3 and biscuits_in_programme(tab) == 3
+}
+
+test "a move that the page made for the player doesn't forfeit the prize, once it's taken back" {
+  tab = open_page()
+  tab.type("You play", "The housekeeper")
+  wait(3s)
+  tab.type("You play", "The parrot")
+  tab.click("Take back")
+  win_first_scene(tab)
+  expect tab.count(css(".desk .won")) == 2 and biscuits_in_programme(tab) == 2
+}
