@@ -177,3 +177,102 @@ fn heading(turn: Turn) -> Text {
     :over(winner) => "The {winner.name} wins"
   }
 }
+
+// A match as a scorer would keep it: the settings, and each move that hasn't been taken back.
+data Entry { before: Contest, side: Side, part: Casting, level: Skill }
+
+data Scorecard {
+  scene: Scene,
+  mirror: Contest,
+  part: Casting,
+  level: Skill,
+  moves: List<Entry> = [],
+}
+
+fn Scorecard.note(edit self, choice: Choice) {
+  side = @mirror.turn.side() else panic("the match is open")
+  @moves.push(Entry { before: @mirror, side, part: @part, level: @level })
+  choose_by_rules(edit @mirror, choice)
+}
+
+// This is the rule as README.md gives it.
+fn Scorecard.prize(self) -> Int {
+  if @mirror.turn != :over(@scene.lead) { return 0 }
+  if @moves.any(move => move.part.name != @scene.lead.name) { return 0 }
+  if @moves.any(move => move.level == :dozy) { return 1 }
+  if @moves.any(move => move.level == :wily) { 2 } else { 3 }
+}
+
+// Lets the page reply, and skips the acting.
+fn Scorecard.settle(edit self, tab: BrowserTab) {
+  if @mirror.turn.side() is some(side) and not plays(@part, side) {
+    @note(best_choice(@mirror.house, @mirror.turn, @level))
+  }
+
+  for _ in 0..2 {
+    if tab.is_visible("Skip") { tab.click("Skip") }
+    wait(500ms)
+  }
+
+  expect tab.texts(css(".turn h2")) == [heading(@mirror.turn)]
+  expect tab.count(css(".desk .won")) == @prize()
+}
+
+fn Scorecard.set(edit self, tab: BrowserTab, part: Casting, level: Skill) {
+  tab.type("The page is", level.title)
+  tab.type("You play", part.title)
+  @part = part
+  @level = level
+  @settle(tab)
+}
+
+fn Scorecard.play_well(edit self, tab: BrowserTab) {
+  choice = best_choice(@mirror.house, @mirror.turn, :flawless)
+  choose_on_page(tab, choice)
+  @note(choice)
+  @settle(tab)
+}
+
+fn Scorecard.take_back(edit self, tab: BrowserTab) {
+  latest = @moves.find_last_where(move => plays(@part, move.side)) else return
+  tab.click("Take back")
+  @mirror = @moves[latest].before
+  @moves.truncate(latest)
+  @settle(tab)
+}
+
+test "a win pays by the moves that led to it, whatever else was tried and taken back" {
+  set_time_limit(3m)
+  scene = each(Scene.wrong_number, :watched_pot)
+  var dice = random.new(u32(each(0..6)))
+  tab = open_page()
+  tab.type("The page is", "Flawless")
+  choose_scene(tab, scene)
+  var card = Scorecard {
+    scene,
+    mirror: Contest(scene.opening()),
+    part: only(scene.lead),
+    level: :flawless,
+  }
+
+  card.settle(tab)
+  while card.mirror.turn is not :over(_) {
+    // A detour is a move or two at any settings. Most are taken back, and some are left standing.
+    if dice.below(2) == 0 {
+      kept = card.moves.size + (if dice.below(4) == 0 { 2 } else { 0 })
+      card.set(tab, [Casting.parrot, :housekeeper, :both][dice.below(3)], Skill.all[dice.below(3)])
+      for _ in 0..=dice.below(2) {
+        if card.mirror.turn is not :over(_) { card.play_well(tab) }
+      }
+
+      if dice.below(2) == 0 { card.set(tab, :both, card.level) }
+      for _ in 0..5 {
+        if card.moves.size > kept { card.take_back(tab) }
+      }
+
+      card.set(tab, only(scene.lead), :flawless)
+    } else {
+      card.play_well(tab)
+    }
+  }
+}
