@@ -15,7 +15,7 @@ Pick a move to see who would hear it and where they'd walk, and then confirm it.
 
 The programme has six scenes, and can make up more. Nothing is hidden or left to chance, so each scene favours one side, and casts you in that part. The browser keeps the biscuits that you win in the six scenes, and whether the sound is on. It doesn't keep a match in progress.
 
-The page looks one round ahead when Dozy, three when Wily, and all the way to tea when Flawless. Beating it earns one, two or three biscuits, by the lowest skill at which any move of that match was made. You earn none unless you played the leading part, and only that, throughout.
+The page looks one round ahead when Dozy, three when Wily, and all the way to tea when Flawless. Beating it earns one, two or three biscuits, by the lowest skill at which any move of that match was made. You earn none unless you played the leading part, and only that, throughout. A move that's been taken back doesn't count.
 
 ## The rules
 - **A round.** The parrot rings once, or keeps quiet. Mrs Latch shuts a door, calls someone back or waits. The parrot rings twice, and people act on that second ring.

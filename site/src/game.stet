@@ -23,9 +23,12 @@ pub var casting = Casting.parrot
 pub var skill = Skill.wily
 pub var contest = Contest(Scene.wrong_number.opening())
 
-// The biscuits that a win would earn. Changing the settings midway can lower this, but not raise
-// it.
-pub var stake = prizes.most_biscuits
+// The most biscuits that each move of the match allows, by the settings at which it was made.
+var stakes: List<Int> = []
+tested claim @stakes.size == @contest.move_count()
+
+// The biscuits that a win would earn.
+pub live stake = @stakes.min() else prizes.most_biscuits
 
 // A move is picked first and then confirmed, so that its forecast can be read on a touch screen.
 pub var picked: Choice? = none
@@ -93,6 +96,7 @@ pub fn take_back() {
   if not @can_take_back { return }
   side = side_to_take_back() else return
   @contest.take_back(side)
+  @stakes.truncate(@contest.move_count())
   show.catch_up()
   forget_choice()
 }
@@ -116,7 +120,7 @@ fn put_on(next: Production) {
 }
 
 pub fn restart() {
-  @stake = prizes.most_biscuits
+  @stakes.clear()
   @contest = Contest(@production.opening)
   show.catch_up()
   forget_choice()
@@ -148,7 +152,7 @@ fn play(choice: Choice) {
     :answer(answer) => @contest.answer(answer)
   }
 
-  @stake = if @casting == only(@production.lead) { min(@stake, Int(@skill) + 1) } else { 0 }
+  @stakes.push(if @casting == only(@production.lead) { Int(@skill) + 1 } else { 0 })
   if @contest.turn == :over(@production.lead) and @production.scene is some(scene) {
     prizes.award(scene, @stake)
   }

@@ -90,6 +90,11 @@ pub fn Contest.answer(edit self, answer: Answer) {
   @rounds.push(round)
 }
 
+// A ring and an answer are one move each.
+pub fn Contest.move_count(self) -> Int {
+  2 * @rounds.size + (if @turn is :housekeeper(_) { 1 } else { 0 })
+}
+
 pub fn Contest.has_moved(self, side: Side) -> Bool {
   not @rounds.is_empty() or (side == :parrot and @turn is :housekeeper(_))
 }
