@@ -1,6 +1,6 @@
 import test_tabs { css, wait }
 import ./audio/output { Loudspeaker }
-import ./steps { Earplugs, open_page, outlooks, play, tally }
+import ./steps { Earplugs, choose_scene, open_page, outlooks, play, tally }
 
 with test_tabs, Loudspeaker = Earplugs {}
 
@@ -143,6 +143,19 @@ test "following the prompter beats a flawless parrot" {
   }
 
   expect tab.is_visible("The housekeeper wins") and tab.count(css(".desk .won")) == 3
+}
+
+test "the prompter's praise isn't shown over the forecast of another move" {
+  tab = open_page()
+  choose_scene(tab, :watched_pot)
+  wait(5s)
+  tab.click("Prompt me")
+  wait(1s)
+  tab.hover("Do nothing")
+  expect tab.is_visible("If you do nothing, the dog is alone with the biscuits.")
+  expect not tab.is_visible("Psst! This move keeps you on course to win.")
+  tab.hover("Shut the hall door")
+  expect tab.is_visible("Psst! This move keeps you on course to win.")
 }
 
 test "the prompter says when a scene is lost" {
