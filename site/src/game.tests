@@ -10,15 +10,18 @@ import ./steps { Earplugs, choose_scene, open_page, tally }
 
 with test_tabs, Loudspeaker = Earplugs {}
 
-fn choose_on_page(tab: BrowserTab, choice: Choice) {
-  tab.click(match choice {
+fn control_for(choice: Choice) -> Text {
+  match choice {
     :ring(some(trick)) => Text(trick.name)
     :ring(none) => "silence"
     :answer(:wait) => "Do nothing"
     :answer(:shut(door)) => css(".door-target.{door.name}")
     :answer(:call(who)) => "Call {["Colonel", "Maud", "Tilly"][Int(who)]}"
-  })
+  }
+}
 
+fn choose_on_page(tab: BrowserTab, choice: Choice) {
+  tab.click(control_for(choice))
   tab.click(css(".turn .primary"))
 }
 
@@ -106,6 +109,38 @@ test "changing the skill while the page is thinking makes it think again" {
 
   // A dozy page would have slammed the dining room door.
   expect tab.texts(css(".caption")) == ["Mrs Latch slams the kitchen hatch."]
+}
+
+test "a whisper shows just while the forecast is of the move that it's about" {
+  scene = each(Scene.wrong_number, :watched_pot)
+  tab = open_page()
+  choose_scene(tab, scene)
+  var mirror = Contest(scene.opening())
+  if scene.lead == :housekeeper {
+    choose_by_rules(edit mirror, best_choice(mirror.house, mirror.turn, :wily))
+  }
+
+  wait(5s)
+  tab.click("Prompt me")
+  wait(1s)
+  (advised, _) = advice(mirror.house, mirror.turn)
+  choices = if mirror.turn == :parrot {
+    rings_by_key.map(trick => Choice.ring(trick))
+  } else {
+    mirror.house.answers().map(answer => Choice.answer(answer))
+  }
+
+  // The prompter makes the first pick, and the player makes the rest.
+  for i, picked in [advised] + choices {
+    if i > 0 { tab.click(control_for(picked)) }
+    for pointed_at in choices {
+      tab.hover(control_for(pointed_at))
+      expect tab.is_visible(css(".whisper")) == (pointed_at == advised)
+    }
+
+    tab.hover("Start again")
+    expect tab.is_visible(css(".whisper")) == (picked == advised)
+  }
 }
 
 // What the keys 1 to 4 stand for, on each side.
