@@ -33,9 +33,17 @@ pub live stake = @stakes.min() else prizes.most_biscuits
 // A move is picked first and then confirmed, so that its forecast can be read on a touch screen.
 pub var picked: Choice? = none
 var hovered: Choice? = none
+live considered = @hovered else @picked
 
-// What the prompter thinks of the player's chances against flawless play, if they've asked.
-pub var can_still_win: Bool? = none
+// The prompter's move, if the player has asked for it, and whether it wins against flawless play.
+var whisper: (Choice, Bool)? = none
+
+// The verdict is on that move alone, so it's withheld while the forecast is of another.
+pub live can_still_win: Bool? = if @whisper is some((choice, wins)) and @considered == choice {
+  wins
+} else {
+  none
+}
 
 // Nobody may move until the stage has caught up.
 live side_to_move = if show.is_acting { none } else { @contest.turn.side() }
@@ -43,7 +51,7 @@ live side_to_move = if show.is_acting { none } else { @contest.turn.side() }
 pub live is_players_turn = @side_to_move is some(side) and plays(@casting, side)
 pub live is_pages_turn = @side_to_move is some(side) and not plays(@casting, side)
 pub live is_underdog = @casting == only(@production.lead.other())
-pub live forecast = if @is_players_turn { forecast_for(@hovered else @picked) } else { none }
+pub live forecast = if @is_players_turn { forecast_for(@considered) } else { none }
 pub live can_take_back = side_to_take_back() is some(side) and @contest.has_moved(side)
 
 pub table plays(who: Casting, side: Side) -> Bool {
@@ -67,7 +75,6 @@ pub fn can_pick(choice: Choice) -> Bool {
 pub fn pick(choice: Choice) {
   if not can_pick(choice) { return }
   @picked = choice
-  @can_still_win = none
   @hovered = none
 }
 
@@ -89,7 +96,7 @@ pub action prompt() {
   (house, turn) = (@contest.house, @contest.turn)
   (choice, wins) = await worker.run(() => advice(house, turn)) else advice(house, turn)
   pick(choice)
-  @can_still_win = wins
+  @whisper = (choice, wins)
 }
 
 pub fn take_back() {
@@ -162,7 +169,7 @@ fn play(choice: Choice) {
 
 fn forget_choice() {
   prompt.stop()
-  @can_still_win = none
+  @whisper = none
   @picked = none
   @hovered = none
 }
