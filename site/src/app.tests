@@ -77,6 +77,22 @@ test "a shut door changes the forecast, and the round goes as forecast" {
   expect tab.attribute(css(".actor.tilly"), "transform") == "translate(514 758)"
 }
 
+test "Mrs Latch can see who is still following an earlier noise" {
+  tab = open_page()
+  tab.type("You play", "Both, with a friend")
+  play(tab, "kettle", "Do the kettle")
+  tab.click(css(".door-target.kitchen_hatch"))
+  tab.click("Shut the kitchen hatch")
+  tab.click("Skip")
+  play(tab, "silence", "Keep quiet")
+  expect outlooks(tab) == [
+    "Hears nothing. Stays in the parlour.",
+    "Hears nothing. Carries on to the kettle. Goes → dining room.",
+    "Hears nothing. Carries on to the kettle. Goes → kitchen, and loses 1 trust.",
+    "Hears nothing. Stays in the parlour.",
+  ]
+}
+
 test "the forecast says who'll open a door, and a shut door can muffle a call" {
   tab = open_page()
   tab.type("You play", "Both, with a friend")
