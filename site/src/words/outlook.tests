@@ -48,3 +48,25 @@ test "a forecast gives the true reason, and says all that then happens" {
     expect openers == (if after.shut == shut { 0 } else { 1 })
   }
 }
+
+// Reads a card as a player would, and says where the resident is making for.
+fn goal_by_the_card(text: Str, who: Resident, rung: Trick?) -> Room? {
+  if text.contains("called back") or text.contains("to the tin") { return :parlour }
+  if text.contains("Hears it") { return rung?.source }
+  named = Trick.all.first_where(trick => text.contains("to the {trick.name}"))
+  if named is some(trick) { trick.source } else { who.haunt }
+}
+
+test "a forecast tells the player where each resident is making for" {
+  for round in sample_matches().flat_map(contest => contest.rounds) {
+    for who in Resident.all {
+      goal = match round.report.reactions[Int(who)] {
+        :obeys_call => some(tin_room)
+        :believes => round.move.trick?.source
+        else => round.before.errand(who).goal(who)
+      }
+
+      expect goal_by_the_card(outlook(round, who), who, round.move.trick) == goal
+    }
+  }
+}
