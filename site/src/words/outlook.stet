@@ -5,7 +5,9 @@ import ../rules/house { tin_room }
 import ../rules/household { Household }
 import ./names { name }
 
-pub fn outlook(round: Round, who: Resident) -> Text { "{reason(round, who)} {walking(round, who)}" }
+pub fn outlook(round: Round, who: Resident) -> Text {
+  "{reason(round, who)}{old_errand(round, who)} {walking(round, who)}"
+}
 
 pub fn whereabouts(house: Household, who: Resident) -> Text {
   match house.errand(who) {
@@ -38,6 +40,16 @@ fn reason(round: Round, who: Resident) -> Text {
     :believes => "Hears it at {loudness}."
     :disbelieves => "Doesn't believe it."
     else => "Can't hear it at {loudness}."
+  }
+}
+
+// Somebody whom this round doesn't turn aside goes on with what they were doing.
+fn old_errand(round: Round, who: Resident) -> Text {
+  if round.report.reactions[Int(who)] is :believes | :obeys_call { return "" }
+  match round.before.errand(who) {
+    :idle => ""
+    :answering(trick) => " Carries on to the {trick.name}."
+    :called_back => " Carries on to the tin."
   }
 }
 
