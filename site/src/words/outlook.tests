@@ -1,6 +1,7 @@
 import ../rules/cast { Trick }
-import ../rules/contest { sample_matches }
+import ../rules/contest { Contest, sample_matches }
 import ../rules/house { Room }
+import ../rules/scenes { Scene }
 import ../rules/walker { Walker }
 
 fn report_with(rooms: [Room; 4]) -> Text {
@@ -69,4 +70,15 @@ test "a forecast tells the player where each resident is making for" {
       expect goal_by_the_card(outlook(round, who), who, round.move.trick) == goal
     }
   }
+}
+
+test "somebody who was called from far off is said to carry on to the tin" {
+  var contest = Contest(Scene.last_biscuit.opening())
+  for answer in [household.Answer.call(:aunt), :wait] {
+    contest.ring(none)
+    contest.answer(answer)
+  }
+
+  expect outlook(contest.rounds[1], :aunt)
+    == "Hears nothing. Carries on to the tin. Goes → parlour."
 }
