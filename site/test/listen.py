@@ -174,6 +174,23 @@ def play_by_keys(tab):
     expect_doorbell(tab, start)
 
 
+def play_while_refused(tab):
+    """A browser may suspend a page's audio, as for a phone call, until it next chooses to."""
+    tab.press("1")
+    tab.now()
+    tab.value("ear.context.resume = () => Promise.reject(new DOMException('', 'NotAllowedError'))")
+    tab.value("void ear.context.suspend()")
+    tab.wait_for("ear.context.state == 'suspended'")
+    tab.press("g")
+    tab.wait_for("document.querySelector('.clock').innerText == '3:45'")
+
+    start = tab.now()
+    tab.value("delete ear.context.resume")
+    tab.press("1")
+    peak = max(map(abs, tab.heard(start, after=0, seconds=2)))
+    assert peak < 0.7, f"the sound came back with a peak of {peak}"
+
+
 def in_chromium(address, play):
     program = os.environ.get("CHROME_PATH") or next(
         filter(shutil.which, ["chromium", "chromium-browser", "google-chrome"]), "chromium")
@@ -202,7 +219,7 @@ def main():
     site = functools.partial(Site, directory=os.environ["SITE"])
     server = http.server.ThreadingHTTPServer(("127.0.0.1", 0), site)
     threading.Thread(target=server.serve_forever, daemon=True).start()
-    for play in play_by_mouse, play_by_keys:
+    for play in play_by_mouse, play_by_keys, play_while_refused:
         in_chromium(f"http://127.0.0.1:{server.server_port}/", play)
 
 
