@@ -191,6 +191,11 @@ def play_while_refused(tab):
     assert peak < 0.7, f"the sound came back with a peak of {peak}"
 
 
+def expect_no_clipping(tab):
+    peak = tab.value("ear.samples.reduce((peak, sample) => Math.max(peak, Math.abs(sample)), 0)")
+    assert peak < 1, f"the loudspeaker was overdriven, to {peak}"
+
+
 def in_chromium(address, play):
     program = os.environ.get("CHROME_PATH") or next(
         filter(shutil.which, ["chromium", "chromium-browser", "google-chrome"]), "chromium")
@@ -208,7 +213,9 @@ def in_chromium(address, play):
             [*command, f"--user-data-dir={profile}"], start_new_session=True,
             stdin=subprocess.PIPE, stdout=subprocess.PIPE, stderr=subprocess.DEVNULL)
         try:
-            play(Tab(browser, address))
+            tab = Tab(browser, address)
+            play(tab)
+            expect_no_clipping(tab)
         finally:
             os.killpg(browser.pid, signal.SIGKILL)
             browser.wait()
