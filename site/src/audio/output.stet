@@ -37,6 +37,10 @@ action open_audio() {
 fn start(samples: [F32]) {
   if samples.is_empty() { return }
   context = @audio else return
+
+  // A context that isn't running saves up its sounds, and would play them all at once. The latest
+  // is kept, since the context may just be starting.
+  if context.state != :running { unplug() }
   buffer = context.create_buffer(1, samples.size, sample_rate)
   buffer.copy_to_channel(samples, 0)
   source = AudioBufferSourceNode(context, buffer: buffer)
