@@ -223,6 +223,12 @@ test "the page fits a phone" {
   expect not tab.overflows_horizontally(css("html"))
 }
 
+test "the buttons under the move fit a narrow phone" {
+  tab = open_page()
+  tab.resize(320, 568)
+  expect not tab.overflows_horizontally(css("html"))
+}
+
 test "random clicking never breaks the page" {
   set_time_limit(3m)
   open_page().run_random_steps(80)
