@@ -1,4 +1,4 @@
-import test_tabs { css, wait }
+import test_tabs { BrowserTab, css, wait }
 import ./audio/output { Loudspeaker }
 import ./steps { Earplugs, choose_scene, open_page, outlooks, play, tally }
 
@@ -214,13 +214,37 @@ test "the keys do nothing behind the rules" {
   expect not tab.is_visible("Hearing") and tab.is_disabled(css(".turn .primary"))
 }
 
-test "the page fits a phone" {
+fn expect_to_fit(tab: BrowserTab) {
+  expect not tab.overflows_horizontally(css("html, .desk, .option, .resident h3"))
+}
+
+test "every screen fits a phone" {
+  set_time_limit(2m)
   tab = open_page()
-  tab.resize(360, 740)
-  expect not tab.overflows_horizontally(css("html"))
-  tab.type("You play", "The housekeeper")
-  wait(3s)
-  expect not tab.overflows_horizontally(css("html"))
+  tab.resize(each(320, 360), 740)
+  expect_to_fit(tab)
+  for opener in ["Rules", css(".marquee .scene")] {
+    tab.click(opener)
+    expect not tab.overflows_horizontally(css("dialog"))
+    tab.click("Close")
+  }
+
+  // Winning this scene gives the widest verdict.
+  choose_scene(tab, :watched_pot)
+  for _ in 0..4 {
+    wait(3s)
+    tab.click("Prompt me")
+    wait(1s)
+    expect_to_fit(tab)
+    tab.click(css(".turn .primary"))
+    expect_to_fit(tab)
+    tab.click("Skip")
+  }
+
+  expect tab.is_visible("Next: Waiting for the Vicar") and tab.count(css(".desk .won")) == 2
+  expect_to_fit(tab)
+  tab.click("Watch the farce")
+  expect_to_fit(tab)
 }
 
 test "the buttons under the move fit a narrow phone" {
