@@ -61,4 +61,10 @@ main { display: grid; grid-template-columns: minmax(0, 1fr) 430px; gap: 18px; al
   .option, .tally { font-size: 0.85rem; }
   .option small { font-size: 0.75rem; }
   .trusts { gap: 3px; }
+  .tools button { padding-inline: 2px; }
+}
+
+@media (max-width: 350px) {
+  .option { white-space: normal; }
+  .resident :is(h3, .trusts) { grid-column: 2 / 4; }
 }

@@ -12,7 +12,7 @@
 .turn > .primary { margin-top: auto; font-size: 1.05rem; }
 .turn .prospect { margin-block: auto; font-style: italic; line-height: 1.25; }
 .prospect.raid { font-weight: 700; color: var(--velvet); }
-.tools { display: flex; justify-content: space-between; margin-top: 4px; }
+.tools { display: flex; flex-wrap: wrap; justify-content: space-between; margin-top: 4px; }
 
 .options { display: grid; grid-template-columns: repeat(4, minmax(0, 1fr)); gap: 6px; }
 .option { flex-direction: column; gap: 0; height: auto; padding: 6px 0; font-size: 0.95rem; font-weight: 700; line-height: 1.2; background: #fffdf6; }
@@ -39,7 +39,7 @@
 .trust .full { background: var(--tint); }
 .trust.spent { opacity: 0.35; }
 
-.pair { display: flex; gap: 6px; }
+.pair { display: flex; flex-wrap: wrap; gap: 6px; }
 .pair > * { flex: 1; }
 .pair > button, .skip { background: #efdfb8; }
 :is(.pair > button, .skip):hover { background: #e6d09c; }

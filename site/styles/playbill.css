@@ -20,5 +20,4 @@ dialog.playbill { width: min(800px, 100vw - 16px); max-width: none; color: var(-
 .clauses > div { padding-bottom: 10px; break-inside: avoid; }
 .clauses h3 { margin: 0; font-size: 1.05rem; color: var(--velvet); }
 .clauses p { margin: 0; line-height: 1.3; }
-.playbill .pair { flex-wrap: wrap; }
-.playbill .pair > * { flex-basis: 280px; }
+.playbill .pair > * { flex-basis: 280px; height: auto; white-space: normal; }
