@@ -1,6 +1,7 @@
 import ../rules/cast { Trick }
 import ../rules/contest { Contest, sample_matches }
 import ../rules/house { Room }
+import ../rules/household { Answer }
 import ../rules/scenes { Scene }
 import ../rules/walker { Walker }
 
@@ -74,7 +75,7 @@ test "a forecast tells the player where each resident is making for" {
 
 test "somebody who was called from far off is said to carry on to the tin" {
   var contest = Contest(Scene.last_biscuit.opening())
-  for answer in [household.Answer.call(:aunt), :wait] {
+  for answer in [Answer.call(:aunt), :wait] {
     contest.ring(none)
     contest.answer(answer)
   }
