@@ -19,6 +19,15 @@ pub fn best_choice(house: Household, turn: Turn, level: Skill) -> Choice {
     if is_winning(seen, turn, other) { is_winning(seen, turn, result) }
   }
 
+  // The same goes for any earlier tea, so no move wins sooner or holds out longer.
+  claim every rounds in 1..=seen.rounds_left {
+    every other: Choice {
+      if is_winning(house.with_tea_in(rounds), turn, other) {
+        is_winning(house.with_tea_in(rounds), turn, result)
+      }
+    }
+  }
+
   if turn is :housekeeper(trick) { return :answer(choose_answer(house, trick, level)) }
   :ring(choose_trick(house, level))
 }

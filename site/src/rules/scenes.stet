@@ -33,6 +33,10 @@ pub spec fn is_fit_to_open(house: Household) -> Bool {
 }
 
 pub fn Scene.production(self) -> Production {
+  // The page plays this opening, and pays the prize to this scene's lead.
+  claim result.opening == @opening() and is_fit_to_open(result.opening)
+  claim result.lead == @lead and result.scene == self
+
   Production { title: @title, blurb: blurb(self), lead: @lead, opening: @opening(), scene: self }
 }
 
