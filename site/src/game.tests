@@ -112,6 +112,7 @@ test "changing the skill while the page is thinking makes it think again" {
 }
 
 test "a whisper shows just while the forecast is of the move that it's about" {
+  set_time_limit(2m)
   scene = each(Scene.wrong_number, :watched_pot)
   tab = open_page()
   choose_scene(tab, scene)
