@@ -87,3 +87,24 @@ test "starting again from a paused replay gives a match that plays" {
   wait(10s)
   expect tally(tab)[0] == "3:45" and tab.is_visible("Parrot, pick a noise")
 }
+
+test "a minute after the farce has ended, Save the script is where it was" {
+  set_time_limit(2m)
+  tab = open_page()
+  win_first_scene(tab)
+  expect tab.is_visible("The parrot wins") and tally(tab)[0] == "3:50"
+  tab.click("Watch the farce")
+  place = tab.bounding_box("Save the script")
+  lines = tab.count(css(".script li"))
+  expect becomes_true(2m, () => tab.is_visible("MY CUSTARD CREAMS!"))
+  wait(65s)
+  expect not tab.is_visible("Next: A Watched Pot")
+  expect tab.bounding_box("Save the script") == place
+
+  tab.click("Save the script")
+  saved = tab.downloads()[0].text()
+  expect saved.lines().count(line => line.starts_with("[")) == lines
+  expect saved.ends_with("Curtain.]\nMRS LATCH: MY CUSTARD CREAMS!\n")
+  tab.click("Leave the theatre")
+  expect tab.is_visible("Next: A Watched Pot")
+}
