@@ -1,6 +1,7 @@
-import test_tabs { becomes_true, css, wait }
+import test_tabs { BrowserTab, becomes_true, css, wait }
 import ./audio/output { Loudspeaker }
-import ./steps { Earplugs, open_page, outlooks, tally, win_first_scene }
+import ./rules/household { Side }
+import ./steps { Earplugs, open_page, outlooks, play, tally, win_first_scene }
 
 with test_tabs, Loudspeaker = Earplugs {}
 
@@ -107,4 +108,54 @@ test "a minute after the farce has ended, Save the script is where it was" {
   expect saved.ends_with("Curtain.]\nMRS LATCH: MY CUSTARD CREAMS!\n")
   tab.click("Leave the theatre")
   expect tab.is_visible("Next: A Watched Pot")
+}
+
+fn place_in_farce(tab: BrowserTab) -> Int {
+  tab.value("Place in the farce").to_int() else panic("a slider holds a number")
+}
+
+test "however a farce gets to its end, it stops there, and only the player leaves the theatre" {
+  set_time_limit(3m)
+  (winner, width, lines_from_end, way_out) = each(
+    (Side.parrot, 1280, 0, "Leave the theatre"),
+    (Side.parrot, 360, 2, "Take back"),
+    (Side.housekeeper, 1280, 2, "Start again"),
+    (Side.housekeeper, 360, 0, "the G key"),
+  )
+  tab = open_page()
+  tab.resize(width, 1200)
+  if winner == :parrot {
+    win_first_scene(tab)
+  } else {
+    for _ in 0..4 { play(tab, "silence", "Keep quiet") }
+  }
+
+  tab.click("Watch the farce")
+  last = tab.count(css(".script li")) - 1
+  tab.type("Place in the farce", "{last - lines_from_end}")
+  expect becomes_true(20s, () => place_in_farce(tab) == last)
+  controls = css(".desk button, .desk input")
+  (places, last_line) = (tab.bounding_boxes(controls), tab.texts(css(".caption")))
+
+  // A pause in the last line isn't the end.
+  for label in ["Pause", "Play"] { tab.click(label) }
+  expect place_in_farce(tab) == last
+  wait(10s)
+  expect tab.bounding_boxes(controls) == places and tab.texts(css(".caption")) == last_line
+  expect place_in_farce(tab) == last
+
+  tab.click("Play")
+  expect place_in_farce(tab) == 0
+  expect becomes_true(6s, () => place_in_farce(tab) == 1)
+
+  // Winding back from the end plays on from there.
+  tab.type("Place in the farce", "{last}")
+  wait(6s)
+  tab.type("Place in the farce", "{last - 1}")
+  tab.click("Play")
+  expect place_in_farce(tab) == last - 1
+  expect becomes_true(15s, () => tab.is_visible("Play"))
+
+  if way_out == "the G key" { tab.press("g") } else { tab.click(way_out) }
+  expect tab.count(css(".curtain, .script")) == 0
 }
