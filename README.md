@@ -12,13 +12,15 @@ It's written in Stet, whose pages are experimental, and has only been tried in C
 
 ## Questions for the owner
 The spec leaves these open. Each says what the page does today.
-- **Should a match be harder to lose?** A reload, "Start again", "Next" or any scene in the programme discards the match and its farce without asking. All but "Start again" discard a made-up scene too. When a farce ends, "Next" appears where "Save the script" was, so a late click does the same. The page could keep the last match, or ask first.
+- **Should a match be harder to lose?** A reload, "Start again", "Next" or any scene in the programme discards the match and its farce without asking. All but "Start again" discard a made-up scene too. The page could keep the last match, or ask first.
 - **Should the prize show during a match?** In Mrs Latch's scenes the page rings at once, so raising its skill after that earns no more until you start again, and nothing says so.
 - **Should the prompter cost anything?** Following it earns all three biscuits in any scene.
 - **Should the keys work in a drop-down list?** They don't, so after picking a door there it takes Tab and Enter, and not G. If they did, typing "the study" to find a door would take a move back.
 
 ## Playing
 Pick a move to see who would hear it and where they'd walk, and then confirm it. The cards show each resident's habits, tie-breaks and trust, and any errand that they're on. You can play either side, both or neither, and the page plays the rest at one of three skills. "Prompt me" suggests a move, and "Take back" undoes one. Both are free.
+
+A farce stops on its last line, and the page stays in the theatre until you leave. "Play" then starts it from the beginning.
 
 The programme has six scenes, and can make up more. Nothing is hidden or left to chance, so each scene favours one side, and casts you in that part. The browser keeps the biscuits that you win in the six scenes, and whether the sound is on. It doesn't keep a match in progress.
 
@@ -64,6 +66,7 @@ The page looks one round ahead when Dozy, three when Wily, and all the way to te
 - The leading side can win each of the six scenes. A test finds that by running the proved search.
 - The page plays either side at the chosen skill, and pays by it, even if the settings change midway, moves are taken back or a second tab is open.
 - The prompter's verdict shows only with the forecast of the move that it's about.
+- A farce's controls stay where they are when it ends.
 - Every screen fits a phone that's 320 or 360 pixels wide.
 - The rooms, trust, doors and turn on the page agree with the rules through random moves, take-backs and fresh starts. Other page tests read back the cards, the loudness figures, a trail, the clock and the script, and interrupt a walk, the page's thinking, a prompt and a replay.
 - In 240 sample matches, the farce and the forecast tell what really happened and why, walkers are drawn going through the right doors, and each beat has the right effects and voice.

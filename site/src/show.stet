@@ -21,6 +21,9 @@ pub live beats = script_of(game.contest)
 pub live beat: Beat? = @beats.get(@cue)
 pub live is_acting = @cue < @beats.size
 
+// The farce has been played to the end of its last line.
+live has_ended = @is_replay and @cue == @beats.size - 1 and @progress >= 1.0
+
 // The house as the audience has seen it so far.
 pub live house = @beat?.house else game.contest.house
 
@@ -46,11 +49,13 @@ pub fn seek(index: Int) {
   go_to(index)
 }
 
-// A line that was interrupted is said again from its start.
+// A line that was interrupted is said again from its start, and so is a farce that has ended.
 pub fn toggle_pause() {
   Loudspeaker.hush()
   @is_paused = not @is_paused
-  if not @is_paused { go_to(@cue) }
+  if not @is_paused {
+    go_to(if @has_ended { 0 } else { @cue })
+  }
 }
 
 pub fn toggle_sound() {
@@ -91,5 +96,6 @@ task perform {
     last_frame = now
   }
 
-  go_to(@cue + 1)
+  // Only the player leaves the theatre, so that no control changes under their hand.
+  if @has_ended { @is_paused = true } else { go_to(@cue + 1) }
 }

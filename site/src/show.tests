@@ -74,6 +74,7 @@ test "the farce replays the match from its opening, and can be paused, wound on 
   tab.type("Place in the farce", "10")
   tab.click("Play")
   wait(6s)
+  tab.click("Leave the theatre")
   expect tab.is_visible("The parrot wins") and tab.count(css(".curtain")) == 0
 }
 
