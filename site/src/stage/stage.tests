@@ -1,7 +1,8 @@
 // These measure the picture as Chromium draws it.
-import test_tabs { becomes_true, css, wait }
+import test_tabs { BoundingBox, BrowserTab, becomes_true, css, wait }
 import ../audio/output { Loudspeaker }
-import ../steps { Earplugs, open_page }
+import ../steps { Earplugs, open_page, play }
+import ../words/names { name }
 
 with test_tabs, Loudspeaker = Earplugs {}
 
@@ -19,4 +20,54 @@ test "the Colonel's words go with him to the study" {
   expect tab.count(css(".colonel .walking")) == 1
   later = tab.bounding_box(css(".bubble"))
   expect later.x > start.x and later.y < start.y
+}
+
+// An element's box, in the units that the picture is drawn in.
+fn in_picture(box: BoundingBox, picture: BoundingBox) -> BoundingBox {
+  scale = layout.width / picture.width
+  BoundingBox {
+    x: (box.x - picture.x) * scale,
+    y: (box.y - picture.y) * scale,
+    width: box.width * scale,
+    height: box.height * scale,
+  }
+}
+
+fn feet_of(tab: BrowserTab, who: Resident) -> (F64, F64)? {
+  transform = try tab.attribute(css(".actor.{who.name}"), "transform")
+  (x, y) = transform.replace("translate(", "").replace(")", "").cut(' ')
+  (try x.to_float(), try (try y).to_float())
+}
+
+test "all through a farce, a bubble is inside the picture and just over the resident who speaks" {
+  set_time_limit(3m)
+  tab = open_page()
+  tab.resize(each(320, 1280), 900)
+
+  // This takes everyone for a walk, between them to all four corners of the house.
+  tab.type("You play", "Both, with a friend")
+  for trick in ["kettle", "doorbell", "telephone"] {
+    play(tab, trick, "Do the {trick}")
+    play(tab, "Do nothing", "Get on with the washing")
+  }
+
+  tab.click("Watch the farce")
+  var walkers = Set<Resident>()
+  while tab.is_visible("Pause") {
+    bubble = in_picture(tab.bounding_box(css(".bubble")), tab.bounding_box(css(".house")))
+    expect 0.0 <= bubble.x and bubble.x + bubble.width <= layout.width
+    expect 0.0 <= bubble.y and bubble.y + bubble.height <= layout.height
+
+    speaker = tab.texts(css(".script [aria-current=true] b"))[0]
+    if Resident.all.first_where(who => speaker.starts_with(name(who))) is some(who) {
+      (x, y) = feet_of(tab, who) else panic("an actor is placed by a translation")
+      expect bubble.x < x < bubble.x + bubble.width
+      expect 60.0 < y - (bubble.y + bubble.height) < 140.0
+      if tab.count(css(".walking")) == 1 { walkers.add(who) }
+    }
+
+    wait(600ms)
+  }
+
+  expect walkers.size == Resident.all.size
 }
