@@ -100,9 +100,8 @@ table bubble_lift(speaker: Speaker) -> F64 {
   else              => 132.0
 }
 
-// The words stay where they were said, since a moving bubble is hard to read.
 view Bubble(beat: Beat) {
-  at = pose(beat.speaker, beat, 0.0).at
+  at = pose(beat.speaker, beat, show.progress).at
 
   <p
     class="bubble"

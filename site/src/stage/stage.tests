@@ -16,7 +16,7 @@ test "the Colonel's words go with him to the study" {
 
   expect becomes_true(20s, () => tab.is_visible("Colonel Bourbon marches to the study."))
   start = tab.bounding_box(css(".bubble"))
-  wait(1400ms)
+  wait(1800ms)
   expect tab.count(css(".colonel .walking")) == 1
   later = tab.bounding_box(css(".bubble"))
   expect later.x > start.x and later.y < start.y
