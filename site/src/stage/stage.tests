@@ -71,3 +71,23 @@ test "all through a farce, a bubble is inside the picture and just over the resi
 
   expect walkers.size == Resident.all.size
 }
+
+// Whether the staircase up to this hatch passes through the box. Its steps and its back stand out
+// a little to each side of the line that a walker takes.
+fn stairs_cross(door: Door, box: BoundingBox) -> Bool {
+  (foot, top) = (layout.stair_foot(door), layout.threshold(door))
+  List.filled_by(21, i => F64(i) / 20.0).any(share => {
+    (x, y) = (foot.x + (top.x - foot.x) * share, foot.y + (top.y - foot.y) * share)
+    box.overlaps(BoundingBox { x: x - 17.0, y: y - 5.0, width: 34.0, height: 10.0 })
+  })
+}
+
+test "the cellar's name is clear of its stairs, and the dining room's of its hatch's outline" {
+  tab = open_page()
+  tab.type("You play", "Both, with a friend")
+  play(tab, "silence", "Keep quiet")
+  cellar = tab.bounding_box(css(".room-name", text: "cellar"))
+  expect not stairs_cross(:cellar_hatch, in_picture(cellar, tab.bounding_box(css(".house"))))
+  dining_room = tab.bounding_box(css(".room-name", text: "dining room"))
+  expect not dining_room.overlaps(tab.bounding_box(css(".door-target.study_hatch")))
+}
