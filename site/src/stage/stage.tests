@@ -1,6 +1,7 @@
 // These measure the picture as Chromium draws it.
 import test_tabs { BoundingBox, BrowserTab, becomes_true, css, wait }
 import ../audio/output { Loudspeaker }
+import ../rules/house { Room }
 import ../steps { Earplugs, open_page, play }
 import ../words/names { name }
 
@@ -90,4 +91,26 @@ test "the cellar's name is clear of its stairs, and the dining room's of its hat
   expect not stairs_cross(:cellar_hatch, in_picture(cellar, tab.bounding_box(css(".house"))))
   dining_room = tab.bounding_box(css(".room-name", text: "dining room"))
   expect not dining_room.overlaps(tab.bounding_box(css(".door-target.study_hatch")))
+}
+
+test "every room's name is in its room, and clear of the stairs, the doors and the loudness figures" {
+  set_time_limit(2m)
+  tab = open_page()
+
+  // The names are larger up to 520 pixels.
+  tab.resize(each(320, 520, 521, 1280), 900)
+  tab.type("You play", "Both, with a friend")
+  play(tab, "kettle", "Do the kettle")
+  picture = tab.bounding_box(css(".house"))
+  obstacles = tab.bounding_boxes(css(".door, .door-target, .loudness"))
+  expect obstacles.size == 2 * Door.all.size + Room.all.size
+  for room in Room.all {
+    drawn = tab.bounding_box(css(".room-name", text: room.title))
+    expect not obstacles.any(obstacle => obstacle.overlaps(drawn))
+
+    (box, corner) = (in_picture(drawn, picture), layout.corner(room))
+    expect not Door.all.any(door => door.is_hatch() and stairs_cross(door, box))
+    expect corner.x < box.x and box.x + box.width < corner.x + layout.room_width
+    expect corner.y < box.y + box.height / 2.0 < corner.y + layout.room_height
+  }
 }
