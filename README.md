@@ -67,7 +67,7 @@ The page looks one round ahead when Dozy, three when Wily, and all the way to te
 - The page plays either side at the chosen skill, and pays by it, even if the settings change midway, moves are taken back or a second tab is open.
 - The prompter's verdict shows only with the forecast of the move that it's about.
 - A farce's controls stay where they are when it ends.
-- A walker's speech bubble goes with them, and stays inside the picture.
+- A walker's speech bubble goes with them, and stays inside the picture. No room's name is crossed by the stairs or a hatch's outline.
 - Every screen fits a phone that's 320 or 360 pixels wide.
 - The rooms, trust, doors and turn on the page agree with the rules through random moves, take-backs and fresh starts. Other page tests read back the cards, the loudness figures, a trail, the clock and the script, and interrupt a walk, the page's thinking, a prompt and a replay.
 - In 240 sample matches, the farce and the forecast tell what really happened and why, walkers are drawn going through the right doors, and each beat has the right effects and voice.

@@ -17,6 +17,14 @@ table wall_color(room: Room) -> Literal {
   :kitchen     => "#efe4c6"
 }
 
+// How far across a room the middle of its name is. That's clear of the stairs and the hatch above.
+table name_place(room: Room) -> F64 {
+  :parlour or :dining_room => 167.0
+  :cellar                  => 182.0
+  :kitchen                 => 95.0
+  else                     => 140.0
+}
+
 pub view Scenery() {
   <g aria-hidden="true">
     <defs>
@@ -41,7 +49,14 @@ pub view Scenery() {
       stroke-dasharray="60 140"
     />
     for room in Room.all {
-      <text class="room-name" x={corner(room).x + 140.0} y={corner(room).y + 21.0}>
+      // The longest name only just fits on a phone, so its width can't be left to the font.
+      <text
+        class="room-name"
+        x={corner(room).x + name_place(room)}
+        y={corner(room).y + 21.0}
+        textLength={if room == :dining_room { some(134) } else { none }}
+        lengthAdjust="spacingAndGlyphs"
+      >
         {room.title}
       </text>
     }
