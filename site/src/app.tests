@@ -137,6 +137,14 @@ test "a player who takes the other part is told that the scene is against them" 
   expect tab.is_visible("Mrs Latch, the telephone will ring again")
 }
 
+test "a flawless page opens The Last Biscuit with the doorbell" {
+  tab = open_page()
+  tab.type("The page is", "Flawless")
+  choose_scene(tab, :last_biscuit)
+  wait(5s)
+  expect tab.is_visible("Mrs Latch, the doorbell will ring again")
+}
+
 test "the page can play both sides" {
   tab = open_page()
   tab.type("You play", "Nobody, just watch")

@@ -50,3 +50,15 @@ test "the housekeeper uses a door where one will do, and a call where none will"
   expect choose_answer(house, :kettle, :dozy) is :shut(:dining_door | :kitchen_hatch)
   expect choose_answer(house, :telephone, :dozy) is :call(_)
 }
+
+test "a flawless parrot opens The Last Biscuit with the doorbell, to which 14 answers of 15 lose" {
+  set_time_limit(2m)
+  house = Scene.last_biscuit.opening()
+  tricks: List<Trick?> = [some(:doorbell), some(:kettle), some(:telephone), none]
+  losing = tricks.map(trick => {
+    house.answers().count(answer => rightful_winner(after(house, trick, answer)) == :parrot)
+  })
+
+  expect house.answers().size == 15 and losing == [14, 4, 4, 4]
+  expect choose_trick(house, :flawless) == :doorbell
+}
