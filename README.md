@@ -34,6 +34,7 @@ The page looks one round ahead when Dozy, three when Wily, and all the way to te
 - **Doors.** Shutting one blows the last one open. The Colonel and Aunt Maud open a door in their way, and stop just past it. Tilly and the dog go round.
 - **Calls.** Mrs Latch has one or two. A call has to be heard through the doors like any other sound, and sends one person to the parlour. The dog can't be called.
 - **Winning.** The parrot wins if a round ends with the dog alone in the parlour, even the last round. Otherwise Mrs Latch wins at four o'clock.
+- **The page's parrot.** When it sees no sure win, it plays the noise, or silence, to which the most legal answers lose, as far ahead as its skill looks. That's what makes Mrs Latch's scenes hard.
 
 ## What's proved
 **A round**
@@ -52,14 +53,15 @@ The page looks one round ahead when Dozy, three when Wily, and all the way to te
 **The opponent**
 - It predicts walkers by the same rules as the match. At any depth, its verdict on who can win is the one that you'd get by trying every line of play.
 - As far ahead as its skill looks, it takes the quickest win that the parrot can force, and holds out for as long as Mrs Latch can. It never gives an illegal answer.
+- When the parrot sees no sure win, no other noise, nor silence, has more legal answers that lose within as many rounds as it looks. That's one when Dozy, three when Wily, and all that are left when Flawless.
 - The prompter says that a move wins exactly when it does so against any defence, and finds such a move whenever there is one.
 - No scene is over before it begins, or lasts more than six rounds. A made-up one can be won by the side that asked for it. One for the parrot can't be forced in three rounds, and one for Mrs Latch would be lost with a call fewer.
 
 **Where the proofs stop**
 - They cover rules/ alone. No claim says what the page passes to those rules, or what it draws, says or plays.
-- They take the tables as given: the plan of the house, the volumes, the residents' habits, and how far Dozy and Wily look.
+- They take the tables as given: the plan of the house, the volumes and the residents' habits.
 - They don't say that the search ends, or how soon, or that making up a scene ever finds one.
-- They don't say which move the opponent picks among those that win as fast or last as long, or when the parrot can see no win.
+- They don't say which move the opponent picks among those that win as fast, last as long or have as many losing answers.
 
 ## What's only tested
 - Whole rounds agree with a slow model that shares no tables with the code.

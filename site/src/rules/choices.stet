@@ -1,7 +1,7 @@
 // A move for whichever side has the turn.
 import ./cast { Trick }
 import ./contest { Turn, rehearse }
-import ./forcing { holds_out, is_forcing }
+import ./forcing { holds_out, is_forcing, losing_answers }
 import ./household { Answer, Household }
 import ./opponent { Skill, choose_answer, choose_trick, rightful_winner }
 import ./round { Move }
@@ -26,6 +26,11 @@ pub fn best_choice(house: Household, turn: Turn, level: Skill) -> Choice {
         is_winning(house.with_tea_in(rounds), turn, result)
       }
     }
+  }
+
+  // A parrot that sees no sure win leaves Mrs Latch the most ways to go wrong.
+  claim if result is :ring(rung) and not (any trick: Trick? { is_forcing(seen, trick) }) {
+    every other: Trick? { losing_answers(seen, other) <= losing_answers(seen, rung) }
   }
 
   if turn is :housekeeper(trick) { return :answer(choose_answer(house, trick, level)) }

@@ -30,6 +30,13 @@ pub spec fn holds_out(house: Household, trick: Trick?, answer: Answer) -> Bool {
   house.allows(answer) and not can_force(outcome(house, Move { trick, answer }).1)
 }
 
+// How many of her legal answers to this trick would let him force a win.
+pub spec fn losing_answers(house: Household, trick: Trick?) -> Int {
+  require house.rounds_left > 0
+
+  house.answers().count(answer => not holds_out(house, trick, answer))
+}
+
 // Nobody hears or walks any differently for the time that's on the clock.
 pub proof fn clock_changes_nothing(house: Household, move: Move, rounds: Size) {
   require house.rounds_left > 0 and rounds > 0 and house.allows(move.answer)

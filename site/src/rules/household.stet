@@ -68,8 +68,9 @@ const all_answers: List<Answer> = [Answer.wait]
   + Resident.all.map(who => Answer.call(who))
 
 pub fn Household.answers(self) -> List<Answer> {
-  // The opponent weighs every answer that a player could give, and no other.
+  // The opponent weighs every answer that a player could give, once, and no other.
   claim every answer: Answer { result.has(answer) == @allows(answer) }
+  claim every answer: Answer { result.count_of(answer) <= 1 }
 
   all_answers.filter(answer => @allows(answer))
 }

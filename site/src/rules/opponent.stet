@@ -3,7 +3,7 @@
 import ./cast { Resident, Trick }
 import ./distances { steps_between }
 import ./forcing {
-  can_force, clock_changes_nothing, holds_out, is_forcing, time_helps_a_trick,
+  can_force, clock_changes_nothing, holds_out, is_forcing, losing_answers, time_helps_a_trick,
   time_helps_the_parrot,
 }
 import ./house { tin_room }
@@ -18,7 +18,8 @@ pub table Skill | title: Str | foresight: Size {
   flawless      | "Flawless" | 6
 }
 
-// The house rules promise that a flawless page looks all the way to tea.
+// The house rules promise one round, three, and all the way to tea.
+claim Skill.dozy.foresight == 1 and Skill.wily.foresight == 3
 claim Skill.flawless.foresight >= longest_scene
 
 pub const parrot_moves: List<Trick?> = [some(:telephone), some(:kettle), some(:doorbell), none]
@@ -34,6 +35,14 @@ pub fn choose_trick(house: Household, skill: Skill) -> Trick? {
       if is_forcing(house.with_tea_in(rounds), other) {
         is_forcing(house.with_tea_in(rounds), result)
       }
+    }
+  }
+
+  // If none is, no trick has more answers that lose, as far ahead as it can see.
+  spec in_sight = house.with_tea_in(min(skill.foresight, house.rounds_left))
+  claim if not (any trick: Trick? { is_forcing(in_sight, trick) }) {
+    every other: Trick? {
+      losing_answers(in_sight, other) <= losing_answers(in_sight, result)
     }
   }
 
@@ -60,9 +69,15 @@ pub fn choose_trick(house: Household, skill: Skill) -> Trick? {
 
   seen = house.with_tea_in(horizon)
   var best: Trick? = none, best_score = (-1, 0)
-  for trick in parrot_moves {
+  for tried, trick in parrot_moves {
+    invariant best_score.0 == (if tried == 0 { -1 } else { losing_answers(seen, best) })
+    invariant every other in parrot_moves[..tried] { losing_answers(seen, other) <= best_score.0 }
+
     var traps = 0
-    for answer in seen.answers() {
+    answers = seen.answers()
+    for counted, answer in answers {
+      invariant traps == answers[..counted].count(earlier => not holds_out(seen, trick, earlier))
+
       if search.parrot_wins(after(seen, trick, answer)) { traps += 1 }
     }
 
