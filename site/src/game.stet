@@ -2,33 +2,24 @@
 import worker
 import ./prizes
 import ./rules/choices { Choice, advice, best_choice }
-import ./rules/contest { Contest, Round, rehearse }
+import ./rules/contest { Round, rehearse }
 import ./rules/household { Side }
-import ./rules/improvise { made_up_scene }
+import ./rules/matches { Casting, Match, Settings, only, plays }
 import ./rules/opponent { Skill }
 import ./rules/round { Move }
-import ./rules/scenes { Production, Scene }
+import ./rules/scenes { Scene }
 import ./show
 
-// Which parts the player takes. The page takes the rest.
-pub table Casting | title: Str {
-  parrot          | "The parrot"
-  housekeeper     | "The housekeeper"
-  both            | "Both, with a friend"
-  neither         | "Nobody, just watch"
-}
+var current = Match(:scene(:wrong_number))
 
-pub var production = Scene.wrong_number.production()
-pub var casting = Casting.parrot
-pub var skill = Skill.wily
-pub var contest = Contest(Scene.wrong_number.opening())
-
-// The most biscuits that each move of the match allows, by the settings at which it was made.
-var stakes: List<Int> = []
-tested claim @stakes.size == @contest.move_count()
+pub live production = @current.production
+pub live casting = @current.record.settings.casting
+pub live skill = @current.record.settings.skill
+pub live contest = @current.contest
 
 // The biscuits that a win would earn.
-pub live stake = @stakes.min() else prizes.most_biscuits
+pub live stake =
+  @current.record.moves.map(move => stake_at(move.settings)).min() else prizes.most_biscuits
 
 // A move is picked first and then confirmed, so that its forecast can be read on a touch screen.
 pub var picked: Choice? = none
@@ -54,23 +45,11 @@ pub live is_underdog = @casting == only(@production.lead.other())
 pub live forecast = if @is_players_turn { forecast_for(@considered) } else { none }
 pub live can_take_back = side_to_take_back() is some(side) and @contest.has_moved(side)
 
-pub table plays(who: Casting, side: Side) -> Bool {
-  :both        | _            => true
-  :parrot      | :parrot      => true
-  :housekeeper | :housekeeper => true
-  _            | _            => false
+fn stake_at(settings: Settings) -> Int {
+  if settings.casting == only(@production.lead) { Int(settings.skill) + 1 } else { 0 }
 }
 
-fn only(side: Side) -> Casting {
-  if side == :parrot { :parrot } else { :housekeeper }
-}
-
-pub fn can_pick(choice: Choice) -> Bool {
-  @is_players_turn and match choice {
-    :ring(_) => @contest.turn == :parrot
-    :answer(answer) => @contest.turn is :housekeeper(_) and @contest.house.allows(answer)
-  }
-}
+pub fn can_pick(choice: Choice) -> Bool { @is_players_turn and @current.allows(choice) }
 
 pub fn pick(choice: Choice) {
   if not can_pick(choice) { return }
@@ -102,43 +81,42 @@ pub action prompt() {
 pub fn take_back() {
   if not @can_take_back { return }
   side = side_to_take_back() else return
-  @contest.take_back(side)
-  @stakes.truncate(@contest.move_count())
+  @current.take_back(side)
   show.catch_up()
   forget_choice()
 }
 
-pub fn begin(next: Production) {
+pub fn begin(scene: Scene) {
   make_up_scene.stop()
-  put_on(next)
+  put_on(Match(:scene(scene)))
 }
 
 pub action make_up_scene(lead: Side) {
   restart if running
 
   seed = u32(Random.below(1_000_000_000))
-  put_on(await worker.run(() => made_up_scene(lead, seed)) else made_up_scene(lead, seed))
+  put_on(await worker.run(() => Match(:made_up(lead, seed))) else Match(:made_up(lead, seed)))
 }
 
-fn put_on(next: Production) {
-  @production = next
-  @casting = only(next.lead)
-  restart()
+fn put_on(take next: Match) {
+  next.set_skill(@skill)
+  @current = next
+  show.catch_up()
+  forget_choice()
 }
 
 pub fn restart() {
-  @stakes.clear()
-  @contest = Contest(@production.opening)
+  @current.restart()
   show.catch_up()
   forget_choice()
 }
 
 pub fn recast(new_casting: Casting) {
-  @casting = new_casting
+  @current.recast(new_casting)
   forget_choice()
 }
 
-pub fn set_skill(new_skill: Skill) { @skill = new_skill }
+pub fn set_skill(new_skill: Skill) { @current.set_skill(new_skill) }
 
 task play_for_the_page {
   run while @is_pages_turn
@@ -154,12 +132,7 @@ fn think(level: Skill) -> Choice {
 }
 
 fn play(choice: Choice) {
-  match choice {
-    :ring(trick) => @contest.ring(trick)
-    :answer(answer) => @contest.answer(answer)
-  }
-
-  @stakes.push(if @casting == only(@production.lead) { Int(@skill) + 1 } else { 0 })
+  @current.play(choice)
   if @contest.turn == :over(@production.lead) and @production.scene is some(scene) {
     prizes.award(scene, @stake)
   }

@@ -3,7 +3,7 @@ import random
 import test_tabs { BrowserTab, css, wait }
 import ./audio/output { Loudspeaker }
 import ./rules/cast { Resident, Trick }
-import ./rules/contest { Turn }
+import ./rules/contest { Contest, Turn }
 import ./rules/house { Door }
 import ./rules/household { Answer, Household }
 import ./steps { Earplugs, choose_scene, open_page, tally }

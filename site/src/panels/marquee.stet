@@ -1,6 +1,7 @@
 // The title, and the settings beside it.
 import icons { Icon }
-import ../game { Casting }
+import ../game
+import ../rules/matches { Casting }
 import ../rules/opponent { Skill }
 import ../show
 import ./house_rules { HouseRules }

@@ -21,7 +21,7 @@ pub view Programme(on.close) {
         <Bill
           scene={scene}
           on.choose={
-            game.begin(scene.production())
+            game.begin(scene)
             on.close()
           }
         />

@@ -22,7 +22,7 @@ pub view Verdict(winner: Side) {
   <div class="pair">
     if winner == game.production.lead and game.stake > 0 { <Biscuits count={game.stake}/> }
     if game.production.scene is some(scene) and Scene.all.get(Int(scene) + 1) is some(next) {
-      <button on.click={game.begin(next.production())}>"Next: {next.title}"</button>
+      <button on.click={game.begin(next)}>"Next: {next.title}"</button>
     } else {
       <button
         aria-busy={game.make_up_scene.running}

@@ -1,0 +1,155 @@
+// A whole match: its scene, its settings and the moves that stand. Those make up its record, and
+// everything else about it follows from them.
+import ./choices { Choice }
+import ./contest { Contest }
+import ./household { Side }
+import ./improvise { made_up_scene }
+import ./opponent { Skill }
+import ./scenes { Production, Scene }
+
+// Which parts the player takes. The page takes the rest.
+pub table Casting | title: Str {
+  parrot          | "The parrot"
+  housekeeper     | "The housekeeper"
+  both            | "Both, with a friend"
+  neither         | "Nobody, just watch"
+}
+
+pub table plays(who: Casting, side: Side) -> Bool {
+  :both        | _            => true
+  :parrot      | :parrot      => true
+  :housekeeper | :housekeeper => true
+  _            | _            => false
+}
+
+pub fn only(side: Side) -> Casting {
+  if side == :parrot { :parrot } else { :housekeeper }
+}
+
+// A made-up scene is known by its seed, so no record can have an opening of its own invention.
+pub type Source = scene(Scene) | made_up(lead: Side, seed: u32)
+
+pub fn Source.production(self) -> Production {
+  match self {
+    :scene(scene) => scene.production()
+    :made_up(lead, seed) => made_up_scene(lead, seed)
+  }
+}
+
+pub data Settings { casting: Casting, skill: Skill }
+
+// A move, and the settings at which it was made.
+pub data Entry { choice: Choice, settings: Settings }
+
+pub data Record { source: Source, settings: Settings, moves: List<Entry> }
+
+pub type Match {
+  pub readonly record: Record,
+  pub readonly production: Production,
+  pub readonly contest: Contest,
+}
+  // Play began at the scene's own opening. A Contest has only legal rounds from there on.
+  claim @production == @record.source.production() and @contest.opening() == @production.opening
+  // The record has just the moves that were made.
+  claim @record.moves.size == @contest.move_count()
+  claim every i, round in @contest.rounds {
+    @record.moves[2 * i].choice == :ring(round.move.trick)
+      and @record.moves[2 * i + 1].choice == :answer(round.move.answer)
+  }
+  claim if @contest.turn is :housekeeper(trick) {
+    @record.moves[2 * @contest.rounds.size].choice == :ring(trick)
+  }
+
+// The player has the leading part.
+pub fn Match.new(source: Source) -> Match {
+  claim result.record.source == source and result.record.moves.is_empty()
+
+  production = source.production()
+  settings = Settings { casting: only(production.lead), skill: :wily }
+  contest = Contest(production.opening)
+  Match { record: Record { source, settings, moves: [] }, production, contest }
+}
+
+pub fn Match.allows(self, choice: Choice) -> Bool {
+  match choice {
+    :ring(_) => @contest.turn == :parrot
+    :answer(answer) => @contest.turn is :housekeeper(_) and @contest.house.allows(answer)
+  }
+}
+
+pub fn Match.play(edit self, choice: Choice) {
+  require @allows(choice)
+  claim @record == Record {
+    ..old @record,
+    moves: old @record.moves + [Entry { choice, settings: @record.settings }],
+  }
+
+  match choice {
+    :ring(trick) => @contest.ring(trick)
+    :answer(answer) => @contest.answer(answer)
+  }
+
+  @record.moves.push(Entry { choice, settings: @record.settings })
+}
+
+pub fn Match.take_back(edit self, side: Side) {
+  @contest.take_back(side)
+  @record.moves.truncate(@contest.move_count())
+}
+
+pub fn Match.restart(edit self) {
+  claim @record == Record { ..old @record, moves: [] }
+
+  @contest = Contest(@production.opening)
+  @record.moves.clear()
+}
+
+pub fn Match.recast(edit self, casting: Casting) { @record.settings.casting = casting }
+
+pub fn Match.set_skill(edit self, skill: Skill) { @record.settings.skill = skill }
+
+// Plays a record through from its scene's opening. It's none if any move breaks the rules.
+pub fn restore(record: Record) -> Match? {
+  claim if result is some(restored) { restored.record == record }
+
+  // Whatever match the record was taken from, that very match comes back.
+  claim every left: Match {
+    if left.record == record { result == left }
+  }
+
+  var restored = Match(record.source)
+  for played, entry in record.moves {
+    invariant restored.record.source == record.source
+    invariant restored.record.moves == record.moves[..played]
+
+    prove every left: Match {
+      if left.record == record { restored.allows(entry.choice) }
+    } by {
+      if left.record == record { retraces(restored, left, restored.contest.rounds.size) }
+    }
+
+    if not restored.allows(entry.choice) { return none }
+    restored.record.settings = entry.settings
+    restored.play(entry.choice)
+  }
+
+  restored.record.settings = record.settings
+  prove every left: Match {
+    if left.record == record { restored == left }
+  } by {
+    if left.record == record { retraces(restored, left, restored.contest.rounds.size) }
+  }
+
+  restored
+}
+
+// The same moves in the same scene give the same rounds.
+proof fn retraces(early: Match, late: Match, rounds: Size) {
+  require early.record.source == late.record.source and rounds <= early.contest.rounds.size
+  require early.record.moves.size <= late.record.moves.size
+  require early.record.moves == late.record.moves[..early.record.moves.size]
+  decreases rounds
+  claim every i in 0..rounds { early.contest.rounds[i] == late.contest.rounds[i] }
+
+  if rounds > 0 { retraces(early, late, rounds - 1) }
+}

@@ -1,0 +1,43 @@
+import random
+import ./cast { Trick }
+
+// A match of legal moves, take-backs and changes of settings, which may stop at any point.
+fn wander(source: Source, seed: u32) -> Match {
+  var dice = random.new(seed), wandering = Match(source)
+  for _ in 0..dice.below(30) {
+    answers = wandering.contest.house.answers()
+    match (dice.below(8), wandering.contest.turn) {
+      (0, _) => wandering.take_back(Side.all[dice.below(2)])
+      (1, _) => wandering.recast(Casting.all[dice.below(4)])
+      (2, _) => wandering.set_skill(Skill.all[dice.below(3)])
+      (_, :parrot) => wandering.play(:ring(Trick.all.get(dice.below(4))))
+      (_, :housekeeper(_)) => wandering.play(:answer(answers[dice.below(answers.size)]))
+      (_, :over(_)) => {}
+    }
+  }
+
+  wandering
+}
+
+test "a match comes back from its record" (scene: Scene, seed: u32) {
+  left = wander(:scene(scene), seed)
+  expect restore(left.record) == left
+}
+
+fn first_scene_with(choices: [Choice]) -> Match? {
+  settings = Settings { casting: :both, skill: :wily }
+  moves = choices.map(choice => Entry { choice, settings })
+  restore(Record { source: :scene(:wrong_number), settings, moves })
+}
+
+test "a record that breaks the rules gives no match" {
+  (ring, call, wait) =
+    (Choice.ring(:telephone), Choice.answer(:call(:colonel)), Choice.answer(:wait))
+  expect first_scene_with([ring, call, ring, wait])?.contest.turn == :over(:parrot)
+
+  expect first_scene_with([wait]) is none
+  expect first_scene_with([ring, ring]) is none
+  expect first_scene_with([ring, :answer(:call(:dog))]) is none
+  expect first_scene_with([ring, call, ring, call]) is none
+  expect first_scene_with([ring, call, ring, wait, ring]) is none
+}
