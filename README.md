@@ -12,7 +12,7 @@ It's written in Stet, whose pages are experimental, and has only been tried in C
 
 ## Questions for the owner
 The spec leaves these open. Each says what the page does today.
-- **Should a match be harder to lose?** A reload, "Start again", "Next" or any scene in the programme discards the match and its farce without asking. All but "Start again" discard a made-up scene too. The page could keep the last match, or ask first.
+- **Should a match be harder to lose?** "Start again", "Next" or any scene in the programme discards the match and its farce without asking. All but "Start again" discard a made-up scene too. The page could keep the last match, or ask first.
 - **Should the prize show during a match?** In Mrs Latch's scenes the page rings at once, so raising its skill after that earns no more until you start again, and nothing says so.
 - **Should the prompter cost anything?** Following it earns all three biscuits in any scene.
 - **Should the keys work in a drop-down list?** They don't, so after picking a door there it takes Tab and Enter, and not G. If they did, typing "the study" to find a door would take a move back.
@@ -22,7 +22,9 @@ Pick a move to see who would hear it and where they'd walk, and then confirm it.
 
 A farce stops on its last line, and the page stays in the theatre until you leave. "Play" then starts it from the beginning.
 
-The programme has six scenes, and can make up more. Nothing is hidden or left to chance, so each scene favours one side, and casts you in that part. The browser keeps the biscuits that you win in the six scenes, and whether the sound is on. It doesn't keep a match in progress.
+The programme has six scenes, and can make up more. Nothing is hidden or left to chance, so each scene favours one side, and casts you in that part. The browser keeps the biscuits that you win in the six scenes, and whether the sound is on.
+
+It keeps your match too: the scene, the moves that stand, the parts, the skill and the prize. After a reload nothing is acted again, and the page moves if it's its turn. Each open tab has a match of its own, and a reload gives the one that was changed last. A kept match that's damaged or breaks the rules is dropped, and the first scene opens.
 
 The page looks one round ahead when Dozy, three when Wily, and all the way to tea when Flawless. Beating it earns one, two or three biscuits, by the lowest skill at which any move of that match was made. You earn none unless you played the leading part, and only that, throughout. A move that's been taken back doesn't count.
 
@@ -49,6 +51,7 @@ The page looks one round ahead when Dozy, three when Wily, and all the way to te
 **A match**
 - It ends exactly when the rule above says. Each round in its record has the noise and the answer that were chosen, starts where the last one ended, and goes by the rules of a round. A move that's illegal or out of turn changes nothing.
 - Taking back returns to just before that side's latest move, and leaves the earlier rounds as they were.
+- A match's record can be written as JSON and read back, and then gives that very match: the same scene, house, rounds and settings, and the settings at which each move was made. Whatever a record holds, it gives either no match or one that was played legally from its scene's opening.
 
 **The opponent**
 - It predicts walkers by the same rules as the match. At any depth, its verdict on who can win is the one that you'd get by trying every line of play.
@@ -68,6 +71,7 @@ The page looks one round ahead when Dozy, three when Wily, and all the way to te
 - The leading side can win each of the six scenes. A test finds that by running the proved search.
 - The page plays either side at the chosen skill, and pays by it, even if the settings change midway, moves are taken back or a second tab is open.
 - The prompter's verdict shows only with the forecast of the move that it's about.
+- The page keeps the record after each change, and opens with it. One that's reloaded at random moments goes on just as one that never is. Other tests have two tabs, damaged records and full storage.
 - A farce's controls stay where they are when it ends.
 - A walker's speech bubble goes with them, and stays inside the picture. No room's name is crossed by the stairs or a hatch's outline.
 - Every screen fits a phone that's 320 or 360 pixels wide.
@@ -87,6 +91,9 @@ It's all in site/src.
 | words/ | The dialogue, the forecast's sentences, and the script that a match becomes |
 | audio/ | The synthesizer, the voices, the effects and the music |
 | stage/, panels/ | The picture, and the controls beside it |
-| game.stet, show.stet | The match in progress, and how much of its script has been acted |
+| shelf.stet, prizes.stet | The match and the biscuits, which the browser keeps |
+| game.stet, show.stet | What the player and the page do in the match, and how much of its script has been acted |
+
+A made-up scene is kept as its seed. A change to improvise.stet, or to the rules that it tries scenes by, would give people's kept matches another house, and a test in shelf.tests watches for that.
 
 The page uses Stet's look, icons, dialogs, tooltips and shortcuts. It leaves out data_table, since the four residents are cards whose fixed order is a rule, and tabs, since the cards have to stay in sight during a move. It leaves out toasts too, since a prompt has to stay beside the move that it's about.

@@ -8,18 +8,17 @@ import ./rules/matches { Casting, Match, Settings, only, plays }
 import ./rules/opponent { Skill }
 import ./rules/round { Move }
 import ./rules/scenes { Scene }
+import ./shelf
 import ./show
 
-var current = Match(:scene(:wrong_number))
-
-pub live production = @current.production
-pub live casting = @current.record.settings.casting
-pub live skill = @current.record.settings.skill
-pub live contest = @current.contest
+pub live production = shelf.current.production
+pub live casting = shelf.current.record.settings.casting
+pub live skill = shelf.current.record.settings.skill
+pub live contest = shelf.current.contest
 
 // The biscuits that a win would earn.
 pub live stake =
-  @current.record.moves.map(move => stake_at(move.settings)).min() else prizes.most_biscuits
+  shelf.current.record.moves.map(move => stake_at(move.settings)).min() else prizes.most_biscuits
 
 // A move is picked first and then confirmed, so that its forecast can be read on a touch screen.
 pub var picked: Choice? = none
@@ -49,7 +48,7 @@ fn stake_at(settings: Settings) -> Int {
   if settings.casting == only(@production.lead) { Int(settings.skill) + 1 } else { 0 }
 }
 
-pub fn can_pick(choice: Choice) -> Bool { @is_players_turn and @current.allows(choice) }
+pub fn can_pick(choice: Choice) -> Bool { @is_players_turn and shelf.current.allows(choice) }
 
 pub fn pick(choice: Choice) {
   if not can_pick(choice) { return }
@@ -81,7 +80,7 @@ pub action prompt() {
 pub fn take_back() {
   if not @can_take_back { return }
   side = side_to_take_back() else return
-  @current.take_back(side)
+  shelf.change(it => it.take_back(side))
   show.catch_up()
   forget_choice()
 }
@@ -100,23 +99,23 @@ pub action make_up_scene(lead: Side) {
 
 fn put_on(take next: Match) {
   next.set_skill(@skill)
-  @current = next
+  shelf.change(it => it = copy next)
   show.catch_up()
   forget_choice()
 }
 
 pub fn restart() {
-  @current.restart()
+  shelf.change(it => it.restart())
   show.catch_up()
   forget_choice()
 }
 
 pub fn recast(new_casting: Casting) {
-  @current.recast(new_casting)
+  shelf.change(it => it.recast(new_casting))
   forget_choice()
 }
 
-pub fn set_skill(new_skill: Skill) { @current.set_skill(new_skill) }
+pub fn set_skill(new_skill: Skill) { shelf.change(it => it.set_skill(new_skill)) }
 
 task play_for_the_page {
   run while @is_pages_turn
@@ -132,7 +131,7 @@ fn think(level: Skill) -> Choice {
 }
 
 fn play(choice: Choice) {
-  @current.play(choice)
+  shelf.change(it => it.play(choice))
   if @contest.turn == :over(@production.lead) and @production.scene is some(scene) {
     prizes.award(scene, @stake)
   }

@@ -17,6 +17,7 @@ test "a win earns biscuits by the page's skill, and the best result is kept" {
   win_first_scene(tab)
   expect tab.count(css(".desk .won")) == 2
   tab.reload()
+  tab.click("Start again")
   tab.type("The page is", "Dozy")
   win_first_scene(tab)
   expect tab.count(css(".desk .won")) == 1 and biscuits_in_programme(tab) == 2

@@ -1,10 +1,11 @@
 import random
 import test_tabs { BrowserTab, css, open_tab, wait }
 import ./audio/output { Loudspeaker }
+import ./rules/cast { Trick }
 import ./rules/house { Door }
 import ./rules/opponent { Skill }
 import ./rules/scenes { Scene }
-import ./steps { Earplugs, choose_scene, open_page, play, tally }
+import ./steps { Earplugs, choose_scene, open_page, outlooks, play, tally, win_first_scene }
 
 with test_tabs, Loudspeaker = Earplugs {}
 
@@ -70,4 +71,102 @@ test "a page that's reloaded at any moment goes on just as one that never is" {
     if dice.below(3) == 0 { reloaded.reload() }
     expect snapshot(reloaded) == snapshot(steady)
   }
+}
+
+fn title(tab: BrowserTab) -> Text { tab.texts(css(".marquee .scene i"))[0] }
+
+test "a reload acts nothing again, and the page moves if it's its turn" {
+  tab = open_page()
+  tab.click("telephone")
+  tab.click("Do the telephone")
+  sounds = Loudspeaker.play.calls.size
+  tab.reload()
+  expect tab.is_visible("The page is thinking…") and Loudspeaker.play.calls.size == sounds
+  wait(500ms)
+  expect tab.texts(css(".caption")) == ["Mrs Latch calls Colonel Bourbon back."]
+  tab.reload()
+  expect tab.is_visible("Parrot, pick a noise") and tally(tab)[0] == "3:45"
+}
+
+test "a made-up scene outlasts a reload" {
+  set_time_limit(2m)
+  tab = open_page()
+  tab.click(css(".marquee .scene"))
+  tab.click("Make up a scene for the {each("parrot", "housekeeper")}")
+  wait(5s)
+  tab.press("4")
+  tab.press("g")
+  wait(40s)
+  left = snapshot(tab)
+  tab.reload()
+  expect snapshot(tab) == left and tally(tab)[0] == "3:40" and title(tab) != "A Wrong Number"
+}
+
+// If this fails, the matches that people have kept would come back in some other house.
+test "a seed that was kept still makes up the same scene" {
+  set_time_limit(2m)
+  tab = open_page()
+  settings = `"settings":{"casting":"parrot","skill":"wily"}`
+  tab.store(:local, "match", `{"source":{"made_up":["parrot",7]},"moves":[],` + settings + "\}")
+  tab.reload()
+  expect title(tab) == "A Fine Kettle"
+  expect tally(tab) == ["3:35", "5 rounds until tea", "Mrs Latch has 1 call"]
+  expect outlooks(tab)
+    == ["dining room", "parlour", "cellar", "cellar"].map(room => "Is in the {room}.")
+  expect Trick.all.map(trick => tab.count(css(".{trick.name} .full"))) == [8, 4, 5]
+}
+
+test "two tabs leave each other's match alone, and a reload gives the one that was changed last" {
+  set_time_limit(2m)
+  (first, second) = (open_page(), open_page())
+  choose_scene(second, :vicar)
+  for tab in [first, second] {
+    tab.click("telephone")
+    tab.click("Do the telephone")
+  }
+
+  wait(40s)
+  expect title(first) == "A Wrong Number" and tally(first)[0] == "3:45"
+  expect title(second) == "Waiting for the Vicar" and tally(second)[0] == "3:40"
+
+  (changed, other) = if each(true, false) { (first, second) } else { (second, first) }
+  untouched = snapshot(other)
+  changed.type("The page is", "Dozy")
+  expect snapshot(other) == untouched
+  other.reload()
+  expect snapshot(other) == snapshot(changed)
+}
+
+test "a kept match that's damaged or breaks the rules is dropped, and the rest is kept" {
+  set_time_limit(2m)
+  tab = open_page()
+  tab.click("Sound")
+  win_first_scene(tab)
+  text = tab.stored(:local, "match") else panic("the match has been kept")
+  damaged = each(
+    text.replace(`{"shut":"dining_door"}`, `{"call":"colonel"}`),
+    text.replace(`{"ring":"telephone"}`, `{"answer":"wait"}`),
+    text.replace("wrong_number", "wrong_scene"),
+    text.replace(`{"scene":"wrong_number"}`, `{"made_up":["parrot",-1]}`),
+    text.first_bytes(text.size - 2),
+    "null",
+  )
+  tab.store(:local, "match", damaged)
+  tab.reload()
+  expect title(tab) == "A Wrong Number" and tally(tab)[0] == "3:40" and tab.is_disabled("Take back")
+  expect tab.attribute("Sound", "aria-pressed") == "false"
+  tab.click(css(".marquee .scene"))
+  expect tab.count(css(".bill.wrong_number .won")) == 2
+  tab.click("Close")
+
+  play(tab, "telephone", "Do the telephone")
+  tab.reload()
+  expect tally(tab)[0] == "3:45"
+}
+
+test "a match goes on when the browser can't keep it" {
+  tab = open_page()
+  tab.set_storage_full(true)
+  win_first_scene(tab)
+  expect tab.is_visible("The parrot wins")
 }

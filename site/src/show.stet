@@ -4,12 +4,14 @@ import storage
 import ./audio/music { accompaniment }
 import ./audio/output { Loudspeaker }
 import ./audio/score { score }
-import ./game
+import ./shelf
 import ./stage/blocking { seconds_for }
 import ./words/script { Beat, script_of }
 
-// A match begins just after the overture, which is kept for the replay.
-pub var cue = 1
+pub live beats = script_of(shelf.current.contest)
+
+// Nothing is acted as the page opens. Even the overture is kept for the replay.
+pub var cue = @beats.size
 pub var progress = 0.0
 pub var is_replay = false
 pub var is_paused = false
@@ -17,7 +19,6 @@ pub var is_paused = false
 // This changes even when a beat is begun again, which `cue` doesn't.
 var beats_begun = 0
 
-pub live beats = script_of(game.contest)
 pub live beat: Beat? = @beats.get(@cue)
 pub live is_acting = @cue < @beats.size
 
@@ -25,7 +26,7 @@ pub live is_acting = @cue < @beats.size
 live has_ended = @is_replay and @cue == @beats.size - 1 and @progress >= 1.0
 
 // The house as the audience has seen it so far.
-pub live house = @beat?.house else game.contest.house
+pub live house = @beat?.house else shelf.current.contest.house
 
 pub live is_muted = @muted.value
 live muted = storage.slot("muted", false)
@@ -39,7 +40,7 @@ pub fn catch_up() {
 }
 
 pub fn replay() {
-  if game.contest.turn is not :over(_) { return }
+  if shelf.current.contest.turn is not :over(_) { return }
   @is_replay = true
   seek(0)
 }

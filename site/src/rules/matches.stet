@@ -1,5 +1,6 @@
 // A whole match: its scene, its settings and the moves that stand. Those make up its record, and
 // everything else about it follows from them.
+import json { Json }
 import ./choices { Choice }
 import ./contest { Contest }
 import ./household { Side }
@@ -42,6 +43,7 @@ pub data Settings { casting: Casting, skill: Skill }
 pub data Entry { choice: Choice, settings: Settings }
 
 pub data Record { source: Source, settings: Settings, moves: List<Entry> }
+Record is Json
 
 pub type Match {
   pub readonly record: Record,
@@ -141,6 +143,11 @@ pub fn restore(record: Record) -> Match? {
   }
 
   restored
+}
+
+// Nothing is lost in the text that the browser keeps.
+pub proof fn reads_back(record: Record) {
+  claim json.try_decode<Record>(json.encode(record)) == record
 }
 
 // The same moves in the same scene give the same rounds.
