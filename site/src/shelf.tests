@@ -170,3 +170,59 @@ test "a match goes on when the browser can't keep it" {
   win_first_scene(tab)
   expect tab.is_visible("The parrot wins")
 }
+
+fn offer(tab: BrowserTab) -> Text? {
+  tab.click(css(".marquee .scene"))
+  found = tab.texts(css("dialog button")).first_where(label => label.starts_with("Back to"))
+  tab.click("Close")
+  found
+}
+
+fn go_back_to(tab: BrowserTab, scene_title: Str) {
+  tab.click(css(".marquee .scene"))
+  tab.click("Back to {scene_title}")
+}
+
+fn farce(tab: BrowserTab) -> List<Text> {
+  tab.click("Watch the farce")
+  lines = tab.texts(css(".script li"))
+  tab.click("Leave the theatre")
+  lines
+}
+
+test "a match that Next replaced can be gone back to after a reload, with its prize and its farce" {
+  set_time_limit(2m)
+  tab = open_page()
+  win_first_scene(tab)
+  lines = farce(tab)
+  tab.click("Next: A Watched Pot")
+  wait(5s)
+  expect tab.has_text(css(".turn h2"), "Mrs Latch, the")
+  choose_scene(tab, :once_bitten)
+  tab.reload()
+  expect offer(tab) == "Back to A Wrong Number"
+
+  go_back_to(tab, "A Wrong Number")
+  expect tab.is_visible("The parrot wins") and tally(tab)[0] == "3:50"
+  expect tab.count(css(".desk .won")) == 2 and farce(tab) == lines
+  expect offer(tab) is none
+}
+
+test "going back to a made-up scene sets the present match aside, and it starts again as itself" {
+  set_time_limit(2m)
+  tab = open_page()
+  tab.click(css(".marquee .scene"))
+  tab.click("Make up a scene for the parrot")
+  wait(5s)
+  (made_up, opening) = (title(tab), tab.screen())
+  play(tab, "kettle", "Do the kettle")
+  left = tab.screen()
+  choose_scene(tab, :wrong_number)
+  play(tab, "telephone", "Do the telephone")
+
+  go_back_to(tab, made_up)
+  expect tab.screen() == left and tally(tab)[1] == "4 rounds until tea"
+  expect offer(tab) == "Back to A Wrong Number"
+  tab.click("Start again")
+  expect tab.screen() == opening
+}
