@@ -226,3 +226,57 @@ test "going back to a made-up scene sets the present match aside, and it starts 
   tab.click("Start again")
   expect tab.screen() == opening
 }
+
+type Progress = nothing | ring | round | whole_match
+type Replacement = start_again | next | programme | make_up | go_back
+
+// The player has both parts, and so can stop anywhere.
+fn get_as_far_as(tab: BrowserTab, progress: Progress) {
+  tab.type("You play", "Both, with a friend")
+  tab.focus("Start again")  // A select keeps the keys to itself while it has the focus.
+  for _ in 0..[0, 1, 2, 8][Int(progress)] {
+    for key in ["4", "g", "g"] { tab.press(key) }
+  }
+}
+
+test "whatever replaces a match, it's set aside just if it has a whole round" {
+  set_time_limit(3m)
+  (progress, replacement) = (Progress.all[each(0..4)], Replacement.all[each(0..5)])
+  if replacement == :next and progress != :whole_match { return }
+  tab = open_page()
+  choose_scene(tab, :vicar)
+  get_as_far_as(tab, :round)
+  earlier = tab.screen()
+  choose_scene(tab, :wrong_number)
+  tab.type("The page is", "Dozy")
+  get_as_far_as(tab, progress)
+  present = tab.screen()
+
+  match replacement {
+    :start_again => tab.click("Start again")
+    :next => tab.click("Next: A Watched Pot")
+    :programme => choose_scene(tab, :wrong_number)
+    :make_up => {
+      tab.click(css(".marquee .scene"))
+      tab.click("Make up a scene for the parrot")
+    }
+    :go_back => {
+      go_back_to(tab, "Waiting for the Vicar")
+      expect tab.screen() == earlier
+    }
+  }
+
+  wait(2s)
+  offered = offer(tab)
+  tab.reload()
+  expect offer(tab) == offered
+  if progress is :round | :whole_match {
+    go_back_to(tab, "A Wrong Number")
+    expect tab.screen() == present
+  } else if replacement == :go_back {
+    expect offered is none
+  } else {
+    go_back_to(tab, "Waiting for the Vicar")
+    expect tab.screen() == earlier
+  }
+}
