@@ -12,7 +12,6 @@ It's written in Stet, whose pages are experimental, and has only been tried in C
 
 ## Questions for the owner
 The spec leaves these open. Each says what the page does today.
-- **Should a match be harder to lose?** "Start again", "Next" or any scene in the programme discards the match and its farce without asking. All but "Start again" discard a made-up scene too. The page could keep the last match, or ask first.
 - **Should the prize show during a match?** In Mrs Latch's scenes the page rings at once, so raising its skill after that earns no more until you start again, and nothing says so.
 - **Should the prompter cost anything?** Following it earns all three biscuits in any scene.
 - **Should the keys work in a drop-down list?** They don't, so after picking a door there it takes Tab and Enter, and not G. If they did, typing "the study" to find a door would take a move back.
@@ -25,6 +24,8 @@ A farce stops on its last line, and the page stays in the theatre until you leav
 The programme has six scenes, and can make up more. Nothing is hidden or left to chance, so each scene favours one side, and casts you in that part. The browser keeps the biscuits that you win in the six scenes, and whether the sound is on.
 
 It keeps your match too: the scene, the moves that stand, the parts, the skill and the prize. After a reload nothing is acted again, and the page moves if it's its turn. Each open tab has a match of its own, and a reload gives the one that was changed last. A kept match that's damaged or breaks the rules is dropped, and the first scene opens.
+
+When another match replaces one that has a whole round, that one is set aside, in place of any earlier one. The programme offers it as "Back to" and its title. Going back restores it as a reload would, and sets the present match aside by the same rule, or else leaves nothing set aside. Each open tab has its own, and a reload gives the one that was set aside last, unless it's been gone back to.
 
 The page looks one round ahead when Dozy, three when Wily, and all the way to tea when Flawless. Beating it earns one, two or three biscuits, by the lowest skill at which any move of that match was made. You earn none unless you played the leading part, and only that, throughout. A move that's been taken back doesn't count.
 
@@ -72,6 +73,7 @@ The page looks one round ahead when Dozy, three when Wily, and all the way to te
 - The page plays either side at the chosen skill, and pays by it, even if the settings change midway, moves are taken back or a second tab is open.
 - The prompter's verdict shows only with the forecast of the move that it's about.
 - The page keeps the record after each change, and opens with it. One that's reloaded at random moments goes on just as one that never is. Other tests have two tabs, damaged records and full storage.
+- Each way of replacing a match sets it aside just if it has a whole round, and it comes back as it was left.
 - A farce's controls stay where they are when it ends.
 - A walker's speech bubble goes with them, and stays inside the picture. No room's name is crossed by the stairs or a hatch's outline.
 - Every screen fits a phone that's 320 or 360 pixels wide.
@@ -91,7 +93,7 @@ It's all in site/src.
 | words/ | The dialogue, the forecast's sentences, and the script that a match becomes |
 | audio/ | The synthesizer, the voices, the effects and the music |
 | stage/, panels/ | The picture, and the controls beside it |
-| shelf.stet, prizes.stet | The match and the biscuits, which the browser keeps |
+| shelf.stet, prizes.stet | The match, the one that's set aside and the biscuits, which the browser keeps |
 | game.stet, show.stet | What the player and the page do in the match, and how much of its script has been acted |
 
 A made-up scene is kept as its seed. A change to improvise.stet, or to the rules that it tries scenes by, would give people's kept matches another house, and a test in shelf.tests watches for that.

@@ -253,6 +253,10 @@ test "every screen fits a phone" {
   expect_to_fit(tab)
   tab.click("Watch the farce")
   expect_to_fit(tab)
+
+  tab.click("Start again")
+  tab.click(css(".marquee .scene"))
+  expect tab.is_visible("Back to A Watched Pot") and not tab.overflows_horizontally(css("dialog"))
 }
 
 test "the buttons under the move fit a narrow phone" {

@@ -99,13 +99,16 @@ pub action make_up_scene(lead: Side) {
 
 fn put_on(take next: Match) {
   next.set_skill(@skill)
-  shelf.change(it => it = copy next)
+  shelf.put_on(next)
   show.catch_up()
   forget_choice()
 }
 
-pub fn restart() {
-  shelf.change(it => it.restart())
+pub fn restart() { put_on(shelf.current.restarted()) }
+
+pub fn go_back() {
+  make_up_scene.stop()
+  shelf.go_back()
   show.catch_up()
   forget_choice()
 }

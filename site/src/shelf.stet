@@ -1,16 +1,36 @@
-// This tab's match. The browser keeps its record, which is read only as the page opens, so another
-// tab can't change a match that's under way.
+// This tab's match, and the one that it has set aside. The browser keeps their records, which are
+// read only as the page opens, so another tab can't change either.
 import storage
 import ./rules/matches { Match, Record, restore }
 
+// They're kept apart, so that a move in one tab doesn't erase what another has set aside.
 live kept = storage.slot<Record?>("match", none)
+live kept_aside = storage.slot<Record?>("set-aside", none)
 
 pub var current = restored(@kept.value) else Match(:scene(:wrong_number))
+pub var set_aside = restored(@kept_aside.value)
 
 // The match changes only through this, so no change goes unkept.
 pub fn change(make_change: fn(edit Match)) {
   make_change(edit @current)
   @kept.set(@current.record)
+}
+
+pub fn put_on(next: Match) {
+  if not @current.contest.rounds.is_empty() {
+    @set_aside = @current
+    @kept_aside.set(@current.record)
+  }
+
+  change(it => it = copy next)
+}
+
+pub fn go_back() {
+  earlier = @set_aside.take() else return
+
+  // Another tab may have set a match aside since, and that one stays.
+  @kept_aside.change(it => if it == earlier.record { it = none })
+  put_on(earlier)
 }
 
 fn restored(record: Record?) -> Match? { restore(try record) }

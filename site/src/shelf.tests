@@ -39,7 +39,7 @@ fn settle(tab: BrowserTab) {
 // Does one of the things that change a match. The same seed gives the same step.
 fn take_some_step(tab: BrowserTab, seed: u32) {
   var dice = random.new(seed)
-  match dice.below(14) {
+  match dice.below(15) {
     0 => choose_scene(tab, Scene.all[dice.below(2)])
     1 => tab.click("Start again")
     2 => tab.type(
@@ -48,6 +48,10 @@ fn take_some_step(tab: BrowserTab, seed: u32) {
     )
     3 | 4 => tab.type("The page is", Skill.all[dice.below(3)].title)
     5 | 6 => if tab.is_enabled("Take back") { tab.click("Take back") }
+    7 => if offer(tab) is some(label) {
+      tab.click(css(".marquee .scene"))
+      tab.click(label)
+    }
     else => if tab.is_enabled("Prompt me") {
       tab.click("Prompt me")
       wait(500ms)
@@ -279,4 +283,43 @@ test "whatever replaces a match, it's set aside just if it has a whole round" {
     go_back_to(tab, "Waiting for the Vicar")
     expect tab.screen() == earlier
   }
+}
+
+test "one tab's play doesn't erase the match that another has set aside" {
+  set_time_limit(2m)
+  first = open_page()
+  get_as_far_as(first, :round)
+  choose_scene(first, :vicar)
+  second = open_page()
+  get_as_far_as(first, :round)
+  first.click("Start again")
+
+  expect offer(second) == "Back to A Wrong Number"
+  go_back_to(second, "A Wrong Number")
+  play(second, "silence", "Keep quiet")
+  expect offer(second) is none and offer(first) == "Back to Waiting for the Vicar"
+  first.reload()
+  expect title(first) == "A Wrong Number" and offer(first) == "Back to Waiting for the Vicar"
+}
+
+test "a set-aside match that breaks the rules is dropped, and the present one is kept" {
+  tab = open_page()
+  win_first_scene(tab)
+  choose_scene(tab, :vicar)
+  text = tab.stored(:local, "set-aside") else panic("the match has been set aside")
+  tab.store(:local, "set-aside", text.replace(`{"shut":"dining_door"}`, `{"call":"colonel"}`))
+  tab.reload()
+  expect title(tab) == "Waiting for the Vicar" and offer(tab) is none
+}
+
+test "a scene that's still being made up doesn't replace a match that's been gone back to" {
+  set_time_limit(2m)
+  tab = open_page()
+  win_first_scene(tab)
+  tab.click("Start again")
+  tab.click(css(".marquee .scene"))
+  tab.click("Make up a scene for the parrot")
+  go_back_to(tab, "A Wrong Number")
+  wait(5s)
+  expect title(tab) == "A Wrong Number" and tab.is_visible("The parrot wins")
 }

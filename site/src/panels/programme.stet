@@ -1,9 +1,11 @@
 // The list of scenes.
+import icons { Icon }
 import widgets/dialog
 import ../game
 import ../prizes
 import ../rules/household { Side }
 import ../rules/scenes { Scene, blurb }
+import ../shelf
 import ../stage/figures { Housekeeper, Parrot }
 
 pub view Programme(on.close) {
@@ -12,6 +14,18 @@ pub view Programme(on.close) {
       <h2>"The programme"</h2>
       <button class="ghost" on.click={on.close()}>"Close"</button>
     </header>
+    if shelf.set_aside is some(earlier) {
+      <div class="pair">
+        <button
+          on.click={
+            game.go_back()
+            on.close()
+          }
+        >
+          <Icon name={icons.undo_2}/>"Back to {earlier.production.title}"
+        </button>
+      </div>
+    }
     <p>
       "The leading part can always be won. Play it for one biscuit against a dozy page, "
       "two against a wily one, or three against a flawless one."

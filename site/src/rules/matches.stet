@@ -99,11 +99,11 @@ pub fn Match.take_back(edit self, side: Side) {
   @record.moves.truncate(@contest.move_count())
 }
 
-pub fn Match.restart(edit self) {
-  claim @record == Record { ..old @record, moves: [] }
+pub fn Match.restarted(self) -> Match {
+  claim result.record == Record { ..@record, moves: [] }
 
-  @contest = Contest(@production.opening)
-  @record.moves.clear()
+  record = Record { ..@record, moves: [] }
+  Match { record, production: @production, contest: Contest(@production.opening) }
 }
 
 pub fn Match.recast(edit self, casting: Casting) { @record.settings.casting = casting }
