@@ -1,6 +1,6 @@
 import test_tabs { BrowserTab, css, wait }
 import ./audio/output { Loudspeaker }
-import ./steps { Earplugs, open_page, outlooks, play, tally, win_first_scene }
+import ./steps { Earplugs, choose_scene, open_page, outlooks, play, tally, win_first_scene }
 
 with test_tabs, Loudspeaker = Earplugs {}
 
@@ -128,4 +128,46 @@ test "a move that the page made for the player doesn't forfeit the prize, once i
   tab.click("Take back")
   win_first_scene(tab)
   expect tab.count(css(".desk .won")) == 2 and biscuits_in_programme(tab) == 2
+}
+
+fn prize(tab: BrowserTab) -> List<Text> { tab.texts(css(".prize")) }
+
+test "choosing Flawless before Mrs Latch's first move makes the page ring afresh, for three" {
+  set_time_limit(2m)
+  tab = open_page()
+  choose_scene(tab, :last_biscuit)
+  wait(5s)
+  expect tab.is_visible("Mrs Latch, the kettle will ring again")
+  before = prize(tab)
+  tab.type("The page is", "Flawless")
+  wait(500ms)
+  expect tab.texts(css(".caption")) == ["The parrot does the doorbell."]
+  wait(5s)
+  expect tab.is_visible("Mrs Latch, the doorbell will ring again") and tally(tab)[0] == "3:30"
+  expect before == ["Two biscuits to be won."] and prize(tab) == ["Three biscuits to be won."]
+
+  for _ in 0..6 {
+    tab.click("Prompt me")
+    wait(1s)
+    tab.click(css(".turn .primary"))
+    wait(40s)
+  }
+
+  expect tab.is_visible("The housekeeper wins") and tab.count(css(".desk .won")) == 3
+  tab.click(css(".marquee .scene"))
+  expect tab.count(css(".bill.last_biscuit .won")) == 3
+}
+
+test "a move against Dozy leaves one biscuit to be won, which is said, kept and paid" {
+  tab = open_page()
+  tab.type("The page is", "Dozy")
+  play(tab, "telephone", "Do the telephone")
+  tab.type("The page is", "Flawless")
+  expect prize(tab) == ["One biscuit to be won. A move was made against Dozy."]
+  tab.reload()
+  expect tab.value("The page is") == "flawless"
+  expect prize(tab) == ["One biscuit to be won. A move was made against Dozy."]
+  play(tab, "telephone", "Do the telephone")
+  expect tab.is_visible("The parrot wins") and tab.count(css(".desk .won")) == 1
+  expect biscuits_in_programme(tab) == 1
 }
