@@ -239,6 +239,24 @@ fn Scorecard.prize(self) -> Int {
   if @moves.any(move => move.level == :wily) { 2 } else { 3 }
 }
 
+// What a win would pay if the player made every move from here at the present settings, and why
+// that's less than the skill pays.
+fn Scorecard.offer(self) -> Text {
+  lead = @scene.lead.name
+  if @part.name != lead {
+    return "No biscuits to be won. They're for playing just the {lead}."
+  }
+
+  if @moves.any(move => move.part.name != lead) {
+    return "No biscuits to be won. You haven't played just the {lead}."
+  }
+
+  levels = @moves.map(move => move.level) + [@level]
+  lowest = Skill.all.first_where(level => levels.has(level)) else panic("there's a skill")
+  reason = if lowest == @level { "" } else { " A move was made against {lowest.title}." }
+  "{["One biscuit", "Two biscuits", "Three biscuits"][Int(lowest)]} to be won.{reason}"
+}
+
 // Lets the page reply, and skips the acting.
 fn Scorecard.settle(edit self, tab: BrowserTab) {
   if @mirror.turn.side() is some(side) and not plays(@part, side) {
@@ -252,10 +270,20 @@ fn Scorecard.settle(edit self, tab: BrowserTab) {
 
   expect tab.texts(css(".turn h2")) == [heading(@mirror.turn)]
   expect tab.count(css(".desk .won")) == @prize()
+  expect tab.texts(css(".prize")) == (if @mirror.turn is :over(_) { [] } else { [@offer()] })
 }
 
 fn Scorecard.set(edit self, tab: BrowserTab, part: Casting, level: Skill) {
   tab.type("The page is", level.title)
+  if @part == :housekeeper
+      and level != @level
+      and @moves is [opening]
+      and opening.part != :parrot
+      and opening.part != :both {
+    @mirror = opening.before
+    @moves.clear()
+  }
+
   tab.type("You play", part.title)
   @part = part
   @level = level
@@ -311,4 +339,26 @@ test "a win pays by the moves that led to it, whatever else was tried and taken 
       card.play_well(tab)
     }
   }
+}
+
+test "a new skill withdraws just the page's own opening ring, and just for Mrs Latch's player" {
+  set_time_limit(3m)
+  (rung_as, part) = (each(Casting.housekeeper, :both), each(Casting.housekeeper, :parrot, :both))
+  (first, second) = each((Skill.dozy, Skill.flawless), (Skill.flawless, Skill.wily))
+  tab = open_page()
+  tab.type("The page is", first.title)
+  choose_scene(tab, :watched_pot)
+  mirror = Contest(Scene.watched_pot.opening())
+  var card = Scorecard { scene: :watched_pot, mirror, part: :housekeeper, level: first }
+  card.set(tab, rung_as, first)
+  if rung_as == :both { card.play_well(tab) }
+  card.set(tab, part, first)
+  card.set(tab, part, second)
+
+  // Once she has answered, a new skill withdraws nothing until that's taken back.
+  card.set(tab, :housekeeper, second)
+  card.play_well(tab)
+  card.set(tab, :housekeeper, first)
+  card.take_back(tab)
+  card.set(tab, :housekeeper, second)
 }
