@@ -12,7 +12,6 @@ It's written in Stet, whose pages are experimental, and has only been tried in C
 
 ## Questions for the owner
 The spec leaves these open. Each says what the page does today.
-- **Should the prize show during a match?** In Mrs Latch's scenes the page rings at once, so raising its skill after that earns no more until you start again, and nothing says so.
 - **Should the prompter cost anything?** Following it earns all three biscuits in any scene.
 - **Should the keys work in a drop-down list?** They don't, so after picking a door there it takes Tab and Enter, and not G. If they did, typing "the study" to find a door would take a move back.
 
@@ -27,7 +26,7 @@ It keeps your match too: the scene, the moves that stand, the parts, the skill a
 
 When another match replaces one that has a whole round, that one is set aside, in place of any earlier one. The programme offers it as "Back to" and its title. Going back restores it as a reload would, and sets the present match aside by the same rule, or else leaves nothing set aside. Each open tab has its own, and a reload gives the one that was set aside last, unless it's been gone back to.
 
-The page looks one round ahead when Dozy, three when Wily, and all the way to tea when Flawless. Beating it earns one, two or three biscuits, by the lowest skill at which any move of that match was made. You earn none unless you played the leading part, and only that, throughout. A move that's been taken back doesn't count.
+The page looks one round ahead when Dozy, three when Wily, and all the way to tea when Flawless. Beating it earns one, two or three biscuits, by the lowest skill at which any move of that match was made. You earn none unless you played the leading part, and only that, throughout. A move that's been taken back doesn't count. An open match shows what a win would earn if the settings stay as they are, and says why if that's fewer than the chosen skill pays.
 
 ## The rules
 - **A round.** The parrot rings once, or keeps quiet. Mrs Latch shuts a door, calls someone back or waits. The parrot rings twice, and people act on that second ring.
@@ -53,6 +52,7 @@ The page looks one round ahead when Dozy, three when Wily, and all the way to te
 - It ends exactly when the rule above says. Each round in its record has the noise and the answer that were chosen, starts where the last one ended, and goes by the rules of a round. A move that's illegal or out of turn changes nothing.
 - Taking back returns to just before that side's latest move, and leaves the earlier rounds as they were.
 - A match's record can be written as JSON and read back, and then gives that very match: the same scene, house, rounds and settings, and the settings at which each move was made. Whatever a record holds, it gives either no match or one that was played legally from its scene's opening.
+- The prize is as "Playing" says, counting the present settings too while the match is open. No move changes it, so if the settings are left alone and nothing is taken back, it's the same at the end.
 
 **The opponent**
 - It predicts walkers by the same rules as the match. At any depth, its verdict on who can win is the one that you'd get by trying every line of play.
@@ -63,14 +63,14 @@ The page looks one round ahead when Dozy, three when Wily, and all the way to te
 
 **Where the proofs stop**
 - They cover rules/ alone. No claim says what the page passes to those rules, or what it draws, says or plays.
-- They take the tables as given: the plan of the house, the volumes and the residents' habits.
+- They take the tables as given: the plan of the house, the volumes, the residents' habits, and what each skill pays.
 - They don't say that the search ends, or how soon, or that making up a scene ever finds one.
 - They don't say which move the opponent picks among those that win as fast, last as long or have as many losing answers.
 
 ## What's only tested
 - Whole rounds agree with a slow model that shares no tables with the code.
 - The leading side can win each of the six scenes. A test finds that by running the proved search.
-- The page plays either side at the chosen skill, and pays by it, even if the settings change midway, moves are taken back or a second tab is open.
+- The page plays either side at the chosen skill, and pays by it, even if the settings change midway, moves are taken back or a second tab is open. At each turn it shows that prize, and the reason for a smaller one.
 - The prompter's verdict shows only with the forecast of the move that it's about.
 - The page keeps the record after each change, and opens with it. One that's reloaded at random moments goes on just as one that never is. Other tests have two tabs, damaged records and full storage.
 - Each way of replacing a match sets it aside just if it has a whole round, and it comes back as it was left.

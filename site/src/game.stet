@@ -4,7 +4,7 @@ import ./prizes
 import ./rules/choices { Choice, advice, best_choice }
 import ./rules/contest { Round, rehearse }
 import ./rules/household { Side }
-import ./rules/matches { Casting, Match, Settings, only, plays }
+import ./rules/matches { Casting, Match, only, plays }
 import ./rules/opponent { Skill }
 import ./rules/round { Move }
 import ./rules/scenes { Scene }
@@ -15,10 +15,7 @@ pub live production = shelf.current.production
 pub live casting = shelf.current.record.settings.casting
 pub live skill = shelf.current.record.settings.skill
 pub live contest = shelf.current.contest
-
-// The biscuits that a win would earn.
-pub live stake =
-  shelf.current.record.moves.map(move => stake_at(move.settings)).min() else prizes.most_biscuits
+pub live prize = shelf.current.prize()
 
 // A move is picked first and then confirmed, so that its forecast can be read on a touch screen.
 pub var picked: Choice? = none
@@ -43,10 +40,6 @@ pub live is_pages_turn = @side_to_move is some(side) and not plays(@casting, sid
 pub live is_underdog = @casting == only(@production.lead.other())
 pub live forecast = if @is_players_turn { forecast_for(@considered) } else { none }
 pub live can_take_back = side_to_take_back() is some(side) and @contest.has_moved(side)
-
-fn stake_at(settings: Settings) -> Int {
-  if settings.casting == only(@production.lead) { Int(settings.skill) + 1 } else { 0 }
-}
 
 pub fn can_pick(choice: Choice) -> Bool { @is_players_turn and shelf.current.allows(choice) }
 
@@ -136,7 +129,7 @@ fn think(level: Skill) -> Choice {
 fn play(choice: Choice) {
   shelf.change(it => it.play(choice))
   if @contest.turn == :over(@production.lead) and @production.scene is some(scene) {
-    prizes.award(scene, @stake)
+    prizes.award(scene, @prize)
   }
 
   forget_choice()

@@ -3,8 +3,6 @@ import json { Json }
 import storage
 import ./rules/scenes { Scene }
 
-pub const most_biscuits = 3
-
 data Winnings { by_scene: Map<Text, Int> = Map() }
 Winnings is Json
 

@@ -6,9 +6,10 @@
 .clock { font-size: 1.25rem; color: var(--velvet); }
 
 /* It keeps one height, so that the cards below it stay still from turn to turn. */
-.turn { display: flex; flex-direction: column; gap: 7px; min-height: 232px; padding-top: 8px; }
+.turn { display: flex; flex-direction: column; gap: 7px; min-height: 252px; padding-top: 6px; }
 .turn h2 { margin: 0; font-size: 1.2rem; }
 .turn p { margin: 0; }
+.prize { font-size: 0.875rem; line-height: 1.1; color: #8a5212; }
 .turn > .primary { margin-top: auto; font-size: 1.05rem; }
 .turn .prospect { margin-block: auto; font-style: italic; line-height: 1.25; }
 .prospect.raid { font-weight: 700; color: var(--velvet); }

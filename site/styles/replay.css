@@ -35,7 +35,7 @@
 
 .script {
   position: relative;
-  max-height: max(300px, 100dvh - 410px);
+  max-height: max(300px, 100dvh - 430px);
   margin: 0;
   padding: 6px;
   overflow-y: auto;

@@ -4,6 +4,7 @@ import widgets/dialog
 import ../game
 import ../prizes
 import ../rules/household { Side }
+import ../rules/matches { most_biscuits }
 import ../rules/scenes { Scene, blurb }
 import ../shelf
 import ../stage/figures { Housekeeper, Parrot }
@@ -76,7 +77,7 @@ view Bill(scene: Scene, on.choose) {
 }
 
 pub view Biscuits(count: Int) {
-  <span class="biscuits" role="img" aria-label="{count} of {prizes.most_biscuits} biscuits won">
-    for i in 0..prizes.most_biscuits { <i class.won={i < count}></i> }
+  <span class="biscuits" role="img" aria-label="{count} of {most_biscuits} biscuits won">
+    for i in 0..most_biscuits { <i class.won={i < count}></i> }
   </span>
 }

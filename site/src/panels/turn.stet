@@ -5,9 +5,11 @@ import ../rules/cast { Resident, Trick, call_loudness }
 import ../rules/choices { Choice }
 import ../rules/house { Door }
 import ../rules/household { Household }
+import ../shelf
 import ../show
 import ../words/names { answer_title, clock_time, short_name }
 import ../words/outlook { tin_report }
+import ../words/prize { prize_on_offer }
 import ./cast_list { TrickIcon }
 import ./replay { ReplayControls }
 import ./verdict { Verdict }
@@ -21,6 +23,10 @@ pub view Tally(house: Household) {
 }
 
 pub view TurnPanel() {
+  // To the audience, a match is open until its last round has been acted.
+  if not show.is_replay and (show.is_acting or game.contest.turn is not :over(_)) {
+    <p class="prize" role="status">{prize_on_offer(shelf.current)}</p>
+  }
   match game.contest.turn {
     _ if show.is_replay => <ReplayControls/>
     _ if show.is_acting => <Action/>

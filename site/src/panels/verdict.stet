@@ -20,7 +20,7 @@ pub view Verdict(winner: Side) {
     </p>
   }
   <div class="pair">
-    if winner == game.production.lead and game.stake > 0 { <Biscuits count={game.stake}/> }
+    if winner == game.production.lead and game.prize > 0 { <Biscuits count={game.prize}/> }
     if game.production.scene is some(scene) and Scene.all.get(Int(scene) + 1) is some(next) {
       <button on.click={game.begin(next)}>"Next: {next.title}"</button>
     } else {

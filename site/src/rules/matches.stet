@@ -8,6 +8,8 @@ import ./improvise { made_up_scene }
 import ./opponent { Skill }
 import ./scenes { Production, Scene }
 
+pub const most_biscuits = 3
+
 // Which parts the player takes. The page takes the rest.
 pub table Casting | title: Str {
   parrot          | "The parrot"
@@ -79,8 +81,37 @@ pub fn Match.allows(self, choice: Choice) -> Bool {
   }
 }
 
+// The biscuits that a win earns. While the match is open there's a move still to make, so the
+// present settings count as well as those of the moves that stand.
+pub fn Match.prize(self) -> Int {
+  claim 0 <= result <= most_biscuits
+  claim every biscuits in 1..=most_biscuits {
+    (result >= biscuits)
+      == ((every entry in @record.moves { earns(entry.settings, @production.lead, biscuits) })
+        and (@contest.turn is :over(_) or earns(@record.settings, @production.lead, biscuits)))
+  }
+
+  var prize = if @contest.turn is :over(_) { most_biscuits } else { @stake(@record.settings) }
+  for entry in @record.moves { prize = min(prize, @stake(entry.settings)) }
+  prize
+}
+
+fn Match.stake(self, settings: Settings) -> Int {
+  if settings.casting == only(@production.lead) { settings.skill.biscuits } else { 0 }
+}
+
+// Whether the player has the leading part alone, against a page that pays at least this much.
+spec fn earns(settings: Settings, lead: Side, biscuits: Int) -> Bool {
+  plays(settings.casting, lead)
+    and not plays(settings.casting, lead.other())
+    and settings.skill.biscuits >= biscuits
+}
+
 pub fn Match.play(edit self, choice: Choice) {
   require @allows(choice)
+
+  // No move changes the prize, so the one that's shown is the one that a win pays.
+  claim @prize() == old @prize()
   claim @record == Record {
     ..old @record,
     moves: old @record.moves + [Entry { choice, settings: @record.settings }],

@@ -11,11 +11,11 @@ import ./household { Answer, Household, Side }
 import ./round { Move, outcome, play_round }
 import ./scenes { longest_scene }
 
-// `foresight` is how many rounds it looks ahead.
-pub table Skill | title: Str | foresight: Size {
-  dozy          | "Dozy"     | 1
-  wily          | "Wily"     | 3
-  flawless      | "Flawless" | 6
+// `foresight` is how many rounds it looks ahead, and `biscuits` is the prize for beating it.
+pub table Skill | title: Str | foresight: Size | biscuits: Size {
+  dozy          | "Dozy"     | 1               | 1
+  wily          | "Wily"     | 3               | 2
+  flawless      | "Flawless" | 6               | 3
 }
 
 // The house rules promise one round, three, and all the way to tea.
