@@ -28,6 +28,8 @@ When another match replaces one that has a whole round, that one is set aside, i
 
 The page looks one round ahead when Dozy, three when Wily, and all the way to tea when Flawless. Beating it earns one, two or three biscuits, by the lowest skill at which any move of that match was made. You earn none unless you played the leading part, and only that, throughout. A move that's been taken back doesn't count. An open match shows what a win would earn if the settings stay as they are, and says why if that's fewer than the chosen skill pays.
 
+If you play only Mrs Latch, and the only move that stands is the page's own opening ring, changing the skill withdraws that ring. The page then rings afresh at the new skill.
+
 ## The rules
 - **A round.** The parrot rings once, or keeps quiet. Mrs Latch shuts a door, calls someone back or waits. The parrot rings twice, and people act on that second ring.
 - **Hearing.** A sound starts where the real thing is, loses 1 at each open door and 3 at a shut one, and takes the way that loses least. A resident reacts only if enough is left for their ears.
@@ -53,6 +55,7 @@ The page looks one round ahead when Dozy, three when Wily, and all the way to te
 - Taking back returns to just before that side's latest move, and leaves the earlier rounds as they were.
 - A match's record can be written as JSON and read back, and then gives that very match: the same scene, house, rounds and settings, and the settings at which each move was made. Whatever a record holds, it gives either no match or one that was played legally from its scene's opening.
 - The prize is as "Playing" says, counting the present settings too while the match is open. No move changes it, so if the settings are left alone and nothing is taken back, it's the same at the end.
+- A change of skill withdraws the opening ring just when "Playing" says, and never any other move.
 
 **The opponent**
 - It predicts walkers by the same rules as the match. At any depth, its verdict on who can win is the one that you'd get by trying every line of play.

@@ -74,8 +74,7 @@ pub fn take_back() {
   if not @can_take_back { return }
   side = side_to_take_back() else return
   shelf.change(it => it.take_back(side))
-  show.catch_up()
-  forget_choice()
+  reset_stage()
 }
 
 pub fn begin(scene: Scene) {
@@ -93,8 +92,7 @@ pub action make_up_scene(lead: Side) {
 fn put_on(take next: Match) {
   next.set_skill(@skill)
   shelf.put_on(next)
-  show.catch_up()
-  forget_choice()
+  reset_stage()
 }
 
 pub fn restart() { put_on(shelf.current.restarted()) }
@@ -102,8 +100,7 @@ pub fn restart() { put_on(shelf.current.restarted()) }
 pub fn go_back() {
   make_up_scene.stop()
   shelf.go_back()
-  show.catch_up()
-  forget_choice()
+  reset_stage()
 }
 
 pub fn recast(new_casting: Casting) {
@@ -111,7 +108,11 @@ pub fn recast(new_casting: Casting) {
   forget_choice()
 }
 
-pub fn set_skill(new_skill: Skill) { shelf.change(it => it.set_skill(new_skill)) }
+pub fn set_skill(new_skill: Skill) {
+  moves_before = @contest.move_count()
+  shelf.change(it => it.set_skill(new_skill))
+  if @contest.move_count() < moves_before { reset_stage() }
+}
 
 task play_for_the_page {
   run while @is_pages_turn
@@ -132,6 +133,12 @@ fn play(choice: Choice) {
     prizes.award(scene, @prize)
   }
 
+  forget_choice()
+}
+
+// The match has changed by something other than a move, so there's nothing to act.
+fn reset_stage() {
+  show.catch_up()
   forget_choice()
 }
 

@@ -171,3 +171,24 @@ test "a move against Dozy leaves one biscuit to be won, which is said, kept and 
   expect tab.is_visible("The parrot wins") and tab.count(css(".desk .won")) == 1
   expect biscuits_in_programme(tab) == 1
 }
+
+test "a withdrawn ring takes its acting, and the answer that was picked for it, with it" {
+  tab = open_page()
+  choose_scene(tab, :last_biscuit)
+  wait(500ms)
+  expect tab.texts(css(".caption")) == ["The parrot does the kettle."]
+  if each(false, true) {
+    tab.click("Skip")
+    tab.click("Prompt me")
+    wait(1s)
+    expect tab.count(css(".whisper")) == 1
+  }
+
+  tab.type("The page is", "Flawless")
+  expect tab.is_visible("The page is thinking…") and prize(tab) == ["Three biscuits to be won."]
+  wait(500ms)
+  expect tab.texts(css(".caption")) == ["The parrot does the doorbell."]
+  expect prize(tab) == ["Three biscuits to be won."]
+  wait(5s)
+  expect tab.count(css(".whisper")) == 0 and tab.is_disabled(css(".turn .primary"))
+}

@@ -6,7 +6,7 @@ import ./contest { Contest }
 import ./household { Side }
 import ./improvise { made_up_scene }
 import ./opponent { Skill }
-import ./scenes { Production, Scene }
+import ./scenes { Production, Scene, is_fit_to_open }
 
 pub const most_biscuits = 3
 
@@ -54,6 +54,7 @@ pub type Match {
 }
   // Play began at the scene's own opening. A Contest has only legal rounds from there on.
   claim @production == @record.source.production() and @contest.opening() == @production.opening
+  claim is_fit_to_open(@production.opening)
   // The record has just the moves that were made.
   claim @record.moves.size == @contest.move_count()
   claim every i, round in @contest.rounds {
@@ -139,7 +140,33 @@ pub fn Match.restarted(self) -> Match {
 
 pub fn Match.recast(edit self, casting: Casting) { @record.settings.casting = casting }
 
-pub fn Match.set_skill(edit self, skill: Skill) { @record.settings.skill = skill }
+// The page rings before Mrs Latch's player has had time to choose its skill, so a new skill
+// withdraws that ring.
+pub fn Match.set_skill(edit self, skill: Skill) {
+  spec is_withdrawn = skill != old @record.settings.skill
+    and old @record.settings.casting == :housekeeper
+    and old @record.moves.size == 1
+    and old @record.moves[0].settings.casting is :housekeeper | :neither
+  claim @record == Record {
+    source: old @record.source,
+    settings: Settings { ..old @record.settings, skill },
+    moves: if is_withdrawn { [] } else { old @record.moves },
+  }
+
+  // A player who has only ever had the leading part, and hasn't moved, plays for the whole prize.
+  claim if skill != old @record.settings.skill
+      and old @prize() > 0
+      and not old @contest.has_moved(@production.lead) {
+    @prize() == skill.biscuits
+  }
+
+  if skill == @record.settings.skill { return }
+  @record.settings.skill = skill
+  [opening] = @record.moves else return
+  if @record.settings.casting == :housekeeper and not plays(opening.settings.casting, :parrot) {
+    @take_back(:parrot)
+  }
+}
 
 // Plays a record through from its scene's opening. It's none if any move breaks the rules.
 pub fn restore(record: Record) -> Match? {
