@@ -3,6 +3,7 @@
 import json { Json }
 import ./choices { Choice }
 import ./contest { Contest }
+import ./forcing { can_force }
 import ./household { Side }
 import ./improvise { made_up_scene }
 import ./opponent { Skill }
@@ -33,6 +34,13 @@ pub fn only(side: Side) -> Casting {
 pub type Source = scene(Scene) | made_up(lead: Side, seed: u32)
 
 pub fn Source.production(self) -> Production {
+  // Match's claims take a scene's opening from here, so a slip here would otherwise fool them.
+  claim result.scene == (if self is :scene(scene) { some(scene) } else { none })
+  claim match self {
+    :scene(scene) => result.lead == scene.lead and result.opening == scene.opening()
+    :made_up(lead, _) => result.lead == lead and can_force(result.opening) == (lead == :parrot)
+  }
+
   match self {
     :scene(scene) => scene.production()
     :made_up(lead, seed) => made_up_scene(lead, seed)
@@ -127,6 +135,9 @@ pub fn Match.play(edit self, choice: Choice) {
 }
 
 pub fn Match.take_back(edit self, side: Side) {
+  // The moves that stand keep the settings at which they were made.
+  claim @record == Record { ..old @record, moves: (old @record.moves)[..@contest.move_count()] }
+
   @contest.take_back(side)
   @record.moves.truncate(@contest.move_count())
 }
@@ -204,8 +215,8 @@ pub fn restore(record: Record) -> Match? {
 }
 
 // Nothing is lost in the text that the browser keeps.
-pub proof fn reads_back(record: Record) {
-  claim json.try_decode<Record>(json.encode(record)) == record
+pub proof fn reads_back(record: Record?) {
+  claim json.try_decode<Record?>(json.encode(record)) == some(record)
 }
 
 // The same moves in the same scene give the same rounds.
