@@ -10,13 +10,8 @@ It's written in Stet, whose pages are experimental, and has only been tried in C
     stet prove           # proves the claims
     stet release         # writes the site to site/dist
 
-## Questions for the owner
-The spec leaves these open. Each says what the page does today.
-- **Should the prompter cost anything?** Following it earns all three biscuits in any scene.
-- **Should the keys work in a drop-down list?** They don't, so after picking a door there it takes Tab and Enter, and not G. If they did, typing "the study" to find a door would take a move back.
-
 ## Playing
-Pick a move to see who would hear it and where they'd walk, and then confirm it. The cards show each resident's habits, tie-breaks and trust, and any errand that they're on. You can play either side, both or neither, and the page plays the rest at one of three skills. "Prompt me" suggests a move, and "Take back" undoes one. Both are free.
+Pick a move to see who would hear it and where they'd walk, and then confirm it. The cards show each resident's habits, tie-breaks and trust, and any errand that they're on. You can play either side, both or neither, and the page plays the rest at one of three skills. "Prompt me" suggests a move, and "Take back" undoes one. Both are free. The keys that "Rules" lists do nothing while a drop-down list has the focus, so after picking a door there it takes Tab and Enter, and not G.
 
 A farce stops on its last line, and the page stays in the theatre until you leave. "Play" then starts it from the beginning.
 
@@ -85,15 +80,15 @@ If you play only Mrs Latch, and the only move that stands is the page's own open
 - The sounds are measured for pitch, level and length. site/test/listen.py records the built page's output in Chromium, where the doorbell has to be heard at its pitch, and muting or starting again has to cut it off. Sound that the browser has held back mustn't come out all at once. Nobody has yet judged the sounds by ear.
 
 ## What's checked as it runs
-That the page asks to forecast only a legal move, and for advice only while the match is open, is checked on every call.
+That the page plays, or asks to forecast, only a legal move, and asks for advice only while the match is open, is checked on every call.
 
 ## The code
 It's all in site/src.
 
 | Where | What |
 |-|-|
-| rules/ | The house, the habits, a round, a match, the scenes and the opponent. All the proved claims are here, and forcing.stet defines being able to win |
-| words/ | The dialogue, the forecast's sentences, and the script that a match becomes |
+| rules/ | The house, the habits, a round, a match and its record, the scenes and the opponent. All the proved claims are here, and forcing.stet defines being able to win |
+| words/ | The dialogue, the sentences for the forecast and the prize, and the script that a match becomes |
 | audio/ | The synthesizer, the voices, the effects and the music |
 | stage/, panels/ | The picture, and the controls beside it |
 | shelf.stet, prizes.stet | The match, the one that's set aside and the biscuits, which the browser keeps |
