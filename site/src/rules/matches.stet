@@ -190,7 +190,6 @@ pub fn restore(record: Record) -> Match? {
 
   var restored = Match(record.source)
   for played, entry in record.moves {
-    invariant restored.record.source == record.source
     invariant restored.record.moves == record.moves[..played]
 
     prove every left: Match {

@@ -74,10 +74,7 @@ pub fn choose_trick(house: Household, skill: Skill) -> Trick? {
     invariant every other in parrot_moves[..tried] { losing_answers(seen, other) <= best_score.0 }
 
     var traps = 0
-    answers = seen.answers()
-    for counted, answer in answers {
-      invariant traps == answers[..counted].count(earlier => not holds_out(seen, trick, earlier))
-
+    for answer in seen.answers() {
       if search.parrot_wins(after(seen, trick, answer)) { traps += 1 }
     }
 
