@@ -25,6 +25,22 @@ The page looks one round ahead when Dozy, three when Wily, and all the way to te
 
 If you play only Mrs Latch, and the only move that stands is the page's own opening ring, changing the skill withdraws that ring. The page then rings afresh at the new skill.
 
+## The critic
+A critic goes over each finished match. He's silent while a match is open, and until its last round has been acted.
+
+**The marks.** A side *has the win* if it can win against any defence, looking all the way to tea. Every move that stands gets one mark, whoever made it and at whatever skill:
+- **On course.** Its side had the win, and still has.
+- **Blunder.** Its side had the win, and no longer has. Its *better moves* are all the legal ones that would have kept the win. Noises go doorbell, kettle, telephone, silence. Answers go calls in card order, waiting, then doors as their list has them.
+- **No hope.** Its side didn't have the win.
+
+**The verdict** names the turning point, which is the last blunder. A move's time is the clock as its round began. If nobody blundered, it names the side that the scene favours. Until the critic has finished, it says that he's writing, and "Read the notices" can't be pressed. A farce that's asked for then starts when he's done, unless the match has been taken back or replaced.
+
+**The notices** list every move with its mark, and open at the turning point, or else the first move. Picking a move, or a better one, shows the house as it stood before it, with that move's forecast. Nothing can be played from there. Closing them or reloading returns to the verdict. Taking back or replacing the match closes them too, but changing the parts or the skill doesn't, and nor does just looking at the programme.
+
+**"Try again from here"** is offered at each blunder by a side that you now play. It sets the finished match aside, and puts on one with just the moves before that blunder, at the present parts and skill. Those moves keep the settings at which they were made, the page's opening ring too, so the prize is what taking back that far would give.
+
+**In the farce** he heckles from his box straight after each blunder, never twice in the same words, and his stage direction names the first better move.
+
 ## The rules
 - **A round.** The parrot rings once, or keeps quiet. Mrs Latch shuts a door, calls someone back or waits. The parrot rings twice, and people act on that second ring.
 - **Hearing.** A sound starts where the real thing is, loses 1 at each open door and 3 at a shut one, and takes the way that loses least. A resident reacts only if enough is left for their ears.
