@@ -57,7 +57,7 @@ pub fn advice(house: Household, turn: Turn) -> (Choice, Bool) {
 }
 
 // Whether the side that has the turn may make this move, and can then win against any defence.
-spec fn is_winning(house: Household, turn: Turn, choice: Choice) -> Bool {
+pub spec fn is_winning(house: Household, turn: Turn, choice: Choice) -> Bool {
   require house.rounds_left > 0
 
   match (turn, choice) {

@@ -142,8 +142,10 @@ pub fn rightful_winner(house: Household) -> Side {
 }
 
 // Many lines of play meet in the same position, so each position's verdict is kept.
-type Search { verdicts: Map<Household, Bool> = Map() }
+pub type Search { verdicts: Map<Household, Bool> = Map() }
   claim every house, wins in @verdicts { wins == can_force(house) }
+
+pub fn Search.new() -> Search { Search {} }
 
 fn Search.parrot_wins(edit self, house: Household) -> Bool {
   claim result == can_force(house)
@@ -160,7 +162,7 @@ fn Search.parrot_wins(edit self, house: Household) -> Bool {
   wins
 }
 
-fn Search.trick_wins(edit self, house: Household, trick: Trick?) -> Bool {
+pub fn Search.trick_wins(edit self, house: Household, trick: Trick?) -> Bool {
   proved require house.rounds_left > 0
   claim result == is_forcing(house, trick)
 
@@ -172,6 +174,13 @@ fn Search.trick_wins(edit self, house: Household, trick: Trick?) -> Bool {
   }
 
   true
+}
+
+pub fn Search.answer_holds(edit self, house: Household, trick: Trick?, answer: Answer) -> Bool {
+  proved require house.rounds_left > 0
+  claim result == holds_out(house, trick, answer)
+
+  house.allows(answer) and not @parrot_wins(after(house, trick, answer))
 }
 
 // How many more rounds the parrot needs. It's more than there are if the housekeeper can hold out.
