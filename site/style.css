@@ -1,5 +1,6 @@
 @import "stet/look";
 @import "./styles/acting.css";
+@import "./styles/notices.css";
 @import "./styles/panels.css";
 @import "./styles/playbill.css";
 @import "./styles/replay.css";

@@ -1,9 +1,11 @@
 // The end of a match.
 import icons { Icon }
+import ../critic
 import ../game
 import ../rules/household { Side }
 import ../rules/scenes { Scene }
 import ../show
+import ../words/criticism { summing_up }
 import ../words/names { clock_time }
 import ./programme { Biscuits }
 
@@ -19,6 +21,13 @@ pub view Verdict(winner: Side) {
       "Tea is served, with every biscuit present. The cloth goes over the cage."
     </p>
   }
+  <p class="summing-up" role="status">
+    if critic.review is some(review) {
+      {summing_up(review, game.production.lead)}
+    } else {
+      "The critic is writing…"
+    }
+  </p>
   <div class="pair">
     if winner == game.production.lead and game.prize > 0 { <Biscuits count={game.prize}/> }
     if game.production.scene is some(scene) and Scene.all.get(Int(scene) + 1) is some(next) {

@@ -1,0 +1,26 @@
+// The critic's words for moves and their marks.
+import ../rules/choices { Choice }
+import ../rules/household { Side }
+import ../rules/review { Review }
+import ./names { clock_time, short_name }
+
+pub fn move_name(choice: Choice) -> Text {
+  match choice {
+    :ring(some(trick)) => "the {trick.name}"
+    :ring(none) => "silence"
+    :answer(:call(:colonel)) => "calling the Colonel"
+    :answer(:call(who)) => "calling {short_name(who)}"
+    :answer(:wait) => "waiting"
+    :answer(:shut(door)) => "shutting the {door.title}"
+  }
+}
+
+// `lead` is the side that the scene favours.
+pub fn summing_up(review: Review, lead: Side) -> Text {
+  at = review.turning_point()
+    else return "Nobody blundered, and the scene favours the {lead.name}."
+  notice = review.notices[at]
+  whose = if notice.side() == :parrot { "the parrot's" } else { "Mrs Latch's" }
+  time = clock_time(notice.house.rounds_left)
+  "The turning point was {whose} blunder at {time}: {move_name(notice.choice)}."
+}
