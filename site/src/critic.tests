@@ -1,6 +1,13 @@
-import test_tabs { BrowserTab, css, wait }
+import test_tabs { BrowserTab, css, open_tab, wait }
 import ./audio/output { Loudspeaker }
-import ./steps { Earplugs, choose_scene, open_page, play, tally, win_first_scene }
+import ./rules/cast { Resident }
+import ./rules/choices { Choice }
+import ./rules/contest { random_match }
+import ./rules/house { Door }
+import ./rules/scenes { Scene }
+import ./steps {
+  Earplugs, choose_scene, control_for, open_page, outlooks, play, tally, win_first_scene,
+}
 
 with test_tabs, Loudspeaker = Earplugs {}
 
@@ -22,12 +29,36 @@ fn ring_for_the_vicar(tab: BrowserTab, trick: Str, times: Int) {
 
 fn verdict(tab: BrowserTab) -> List<Text> { tab.texts(css(".clock, .verdict, .summing-up")) }
 
+// Each move's time, side and mark, and then its better moves.
+fn notices(tab: BrowserTab) -> List<Text> {
+  List.filled_by(tab.count(css(".notices li")), at => {
+    tab.texts(in_notice(at, ":is(.notice > *, .better button)")).join(" | ")
+  })
+}
+
+fn in_notice(at: Int, selector: Str) -> Text { css(".notices li:nth-child({at + 1}) {selector}") }
+
+fn picked_move(tab: BrowserTab) -> Text {
+  tab.texts(css(".notice[aria-pressed=true] > *, .better [aria-pressed=true]")).join(" | ")
+}
+
+fn blunders(tab: BrowserTab) -> List<Text> { notices(tab).filter(it => it.contains("Blunder")) }
+
 const no_blunder = "Nobody blundered, and the scene favours the parrot."
 
 test "with no blunder, the verdict names the side that the scene favours" {
   tab = open_page()
   win_first_scene(tab)
   expect verdict(tab) == ["3:50", "The parrot wins", no_blunder]
+
+  tab.click("Read the notices")
+  expect notices(tab) == [
+    "3:40 | The parrot: the telephone | On course",
+    "3:40 | Mrs Latch: calling the Colonel | No hope",
+    "3:45 | The parrot: the telephone | On course",
+    "3:45 | Mrs Latch: shutting the dining room door | No hope",
+  ]
+  expect picked_move(tab) == "3:40 | The parrot: the telephone | On course"
 }
 
 test "four doorbells lose A Wrong Number at the first, and taking back leaves no word of it" {
@@ -38,6 +69,14 @@ test "four doorbells lose A Wrong Number at the first, and taking back leaves no
     "The housekeeper wins",
     "The turning point was the parrot's blunder at 3:40: the doorbell.",
   ]
+
+  tab.click("Read the notices")
+  expect blunders(tab)
+    == ["3:40 | The parrot: the doorbell | Blunder | the kettle | the telephone | silence"]
+  expect tab.texts(css(".mark")) == [
+    "Blunder", "On course", "No hope", "On course", "No hope", "On course", "No hope", "On course",
+  ]
+  expect tab.count(css(".mark svg")) == 1
   tab.click("Take back")
   expect_silence(tab)
 }
@@ -109,4 +148,178 @@ test "a made-up scene is reviewed too" {
   wait(3m)
   expect verdict(tab)[1..]
     == ["The {lead} wins", "Nobody blundered, and the scene favours the {lead}."]
+}
+
+test "the notices open at the turning point, and forecast each better move" {
+  tab = open_page()
+  lose_a_watched_pot(tab)
+  tab.click("Read the notices")
+  expect notices(tab) == [
+    "3:40 | The parrot: the kettle | No hope",
+    "3:40 | Mrs Latch: waiting | Blunder | shutting the hall door | shutting the dining room door"
+      + " | shutting the kitchen hatch",
+  ]
+  expect picked_move(tab) == "3:40 | Mrs Latch: waiting | Blunder"
+  expect tally(tab) == ["3:40", "4 rounds until tea", "Mrs Latch has 1 call"]
+  expect tab.is_visible("If you do nothing, the dog is alone with the biscuits.")
+
+  tab.click("shutting the dining room door")
+  expect picked_move(tab) == "shutting the dining room door"
+  expect outlooks(tab)[0] == "Can't hear it at 2. Stays in the parlour."
+  expect tab.has_text(css(".prospect"), "After that, the tin is guarded by Colonel Bourbon")
+  tab.click("shutting the hall door")
+  expect outlooks(tab)[3] == "Doesn't believe it. Goes → nursery → landing."
+
+  tab.press("g")
+  tab.reload()
+  expect verdict(tab)[..2] == ["3:45", "The parrot wins"]
+  tab.click(css(".marquee .scene"))
+  expect not tab.has_text(css("dialog"), "Back to")
+}
+
+test "five kettles for the vicar are three blunders, and the last is the turning point" {
+  set_time_limit(2m)
+  tab = open_page()
+  ring_for_the_vicar(tab, "kettle", 5)
+  expect verdict(tab) == [
+    "4:00",
+    "The housekeeper wins",
+    "The turning point was the parrot's blunder at 3:50: the kettle.",
+  ]
+  tab.click("Read the notices")
+  expect blunders(tab) == [
+    "3:35 | The parrot: the kettle | Blunder | the doorbell",
+    "3:45 | Mrs Latch: shutting the dining room door | Blunder | shutting the kitchen hatch",
+    "3:50 | The parrot: the kettle | Blunder | the telephone",
+  ]
+  expect picked_move(tab) == "3:50 | The parrot: the kettle | Blunder"
+
+  marked = notices(tab)
+  for part in ["Both, with a friend", "Nobody, just watch"] {
+    tab.type("You play", part)
+    expect notices(tab) == marked
+  }
+}
+
+// All that's shown of the house, the cards, the clock and the forecast.
+data Position { words: List<Text>, places: List<Text?>, counts: List<Int> }
+
+fn position(tab: BrowserTab) -> Position {
+  Position {
+    words: tab.texts(css(".tally, .outlook, .loudness, .prospect")),
+    places: Resident.all.map(who => tab.attribute(css(".actor.{who.name}"), "transform")),
+    counts: Door.all.map(door => tab.count(css(".shut[data-door={door.name}]")))
+      + Resident.all.map(who => tab.count(css(".resident.{who.name} .full")))
+      + Resident.all.map(who => tab.count(css(".trail.{who.name}")))
+      + [tab.count(css(".raided, .feasting"))],
+  }
+}
+
+// Plays both parts, and gives the position that showed as each move was about to be confirmed.
+fn play_through(tab: BrowserTab, scene: Scene, seed: u32) -> List<Position> {
+  choose_scene(tab, scene)
+  tab.type("You play", "Both, with a friend")
+  var shown = List<Position>()
+  for round in random_match(scene, seed).rounds {
+    for choice in [Choice.ring(round.move.trick), :answer(round.move.answer)] {
+      tab.click(control_for(choice))
+      shown.push(position(tab))
+      tab.click(css(".turn .primary"))
+      tab.click("Skip")
+    }
+  }
+
+  wait(1s)
+  shown
+}
+
+test "each move in the notices shows just what showed before it in play" {
+  set_time_limit(3m)
+  (scene, seed) = each((Scene.full_house, u32(21)), (Scene.once_bitten, u32(48)))
+  tab = open_page()
+  in_play = play_through(tab, scene, seed)
+  tab.click("Read the notices")
+  expect notices(tab).size == in_play.size
+  for at, shown in reverse in_play {
+    tab.click(in_notice(at, ".notice"))
+    expect position(tab) == shown
+  }
+}
+
+fn kept(tab: BrowserTab) -> List<Text?> {
+  ["match", "set-aside", "biscuits"].map(key => tab.stored(:local, key))
+}
+
+test "nothing can be played from the notices, and reading them changes nothing that's kept" {
+  set_time_limit(2m)
+  tab = open_page()
+  win_first_scene(tab)
+  lose_a_watched_pot(tab)
+  (screen, before) = (tab.screen(), kept(tab))
+  expect before.all(text => text is not none)
+  tab.click("Read the notices")
+  for target in [in_notice(0, ".notice"), in_notice(1, ".notice"), "shutting the hall door"] {
+    tab.click(target)
+    shown = tab.screen()
+    for key in ["1", "2", "3", "4", "p", "g"] { tab.press(key) }
+    wait(1s)
+    expect tab.screen() == shown and tab.count(css(".door-target")) == 0
+  }
+
+  tab.click("Close the notices")
+  expect tab.screen() == screen and kept(tab) == before
+}
+
+test "the tools and the programme do from the notices just what they do from the verdict" {
+  set_time_limit(3m)
+  way_out = each("Take back", "Start again", "Back to A Wrong Number", css(".bill.vicar"))
+  (reading, not_reading) = (open_page(), open_tab("/", browser: "another"))
+  not_reading.set_frame_rate(5)
+  for tab in [reading, not_reading] {
+    hurry_through(tab, ["3", "4"])
+    lose_a_watched_pot(tab)
+  }
+
+  reading.click("Read the notices")
+  for tab in [reading, not_reading] {
+    if not tab.is_visible(way_out) { tab.click(css(".marquee .scene")) }
+    tab.click(way_out)
+  }
+
+  wait(1s)
+  expect reading.screen() == not_reading.screen() and kept(reading) == kept(not_reading)
+}
+
+fn expect_focus_in_sight(tab: BrowserTab) {
+  (button, list) = (tab.bounding_box(css(":focus")), tab.bounding_box(css(".notices")))
+  expect list.y <= button.y and button.y + button.height <= list.y + list.height
+
+  // The house and the list fit on the screen together.
+  expect list.y + list.height - tab.bounding_box(css(".house")).y <= 640.0
+}
+
+test "a dozen better moves or more can be reached by keyboard, on a narrow phone" {
+  set_time_limit(2m)
+  (scene, seed, at, count) =
+    each((Scene.full_house, u32(21), 1, 12), (Scene.wrong_number, u32(23), 5, 14))
+  tab = open_page()
+  tab.resize(320, 640)
+  _ = play_through(tab, scene, seed)
+  tab.press_in("Read the notices", "enter")
+  expect tab.is_focused(css(".notice[aria-pressed=true]"))
+  expect_focus_in_sight(tab)
+  expect not tab.overflows_horizontally(css("html, .desk, .notices, .notices button"))
+
+  tab.focus(in_notice(at, ".notice"))
+  better = tab.texts(in_notice(at, ".better button"))
+  expect better.size == count
+  for name in better {
+    tab.press("tab")
+    tab.press("enter")
+    expect picked_move(tab) == name
+    expect_focus_in_sight(tab)
+  }
+
+  tab.press_in("Close the notices", "enter")
+  expect tab.is_focused("Read the notices")
 }

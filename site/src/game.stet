@@ -1,9 +1,10 @@
 // The match in progress, and what the player is thinking of doing in it.
 import worker
+import ./critic
 import ./prizes
 import ./rules/choices { Choice, advice, best_choice }
-import ./rules/contest { Round, rehearse }
-import ./rules/household { Side }
+import ./rules/contest { Round, Turn, rehearse }
+import ./rules/household { Household, Side }
 import ./rules/matches { Casting, Match, only, plays }
 import ./rules/opponent { Skill }
 import ./rules/round { Move }
@@ -38,8 +39,15 @@ live side_to_move = if show.is_acting { none } else { @contest.turn.side() }
 pub live is_players_turn = @side_to_move is some(side) and plays(@casting, side)
 pub live is_pages_turn = @side_to_move is some(side) and not plays(@casting, side)
 pub live is_underdog = @casting == only(@production.lead.other())
-pub live forecast = if @is_players_turn { forecast_for(@considered) } else { none }
 pub live can_take_back = side_to_take_back() is some(side) and @contest.has_moved(side)
+
+pub live forecast = if critic.notice is some(notice) and critic.picked is some((_, choice)) {
+  forecast_for(notice.house, notice.turn, choice)
+} else if @is_players_turn {
+  forecast_for(@contest.house, @contest.turn, @considered)
+} else {
+  none
+}
 
 pub fn can_pick(choice: Choice) -> Bool { @is_players_turn and shelf.current.allows(choice) }
 
@@ -138,6 +146,7 @@ fn play(choice: Choice) {
 
 // The match has changed by something other than a move, so there's nothing to act.
 fn reset_stage() {
+  critic.close()
   show.catch_up()
   forget_choice()
 }
@@ -150,15 +159,15 @@ fn forget_choice() {
 }
 
 // Until the housekeeper has chosen, the forecast supposes that she does nothing.
-fn forecast_for(choice: Choice?) -> Round? {
-  move = match (@contest.turn, choice) {
+fn forecast_for(house: Household, turn: Turn, choice: Choice?) -> Round? {
+  move = match (turn, choice) {
     (:parrot, some(:ring(trick))) => Move { trick, answer: :wait }
     (:housekeeper(trick), some(:answer(answer))) => Move { trick, answer }
     (:housekeeper(trick), _) => Move { trick, answer: :wait }
     else => return none
   }
 
-  rehearse(@contest.house, move)
+  rehearse(house, move)
 }
 
 fn side_to_take_back() -> Side? {

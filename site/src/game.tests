@@ -6,19 +6,9 @@ import ./rules/cast { Resident, Trick }
 import ./rules/contest { Contest, Turn }
 import ./rules/house { Door }
 import ./rules/household { Answer, Household }
-import ./steps { Earplugs, choose_scene, open_page, tally }
+import ./steps { Earplugs, choose_scene, control_for, open_page, tally }
 
 with test_tabs, Loudspeaker = Earplugs {}
-
-fn control_for(choice: Choice) -> Text {
-  match choice {
-    :ring(some(trick)) => Text(trick.name)
-    :ring(none) => "silence"
-    :answer(:wait) => "Do nothing"
-    :answer(:shut(door)) => css(".door-target.{door.name}")
-    :answer(:call(who)) => "Call {["Colonel", "Maud", "Tilly"][Int(who)]}"
-  }
-}
 
 fn choose_on_page(tab: BrowserTab, choice: Choice) {
   tab.click(control_for(choice))

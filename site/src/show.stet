@@ -4,6 +4,7 @@ import storage
 import ./audio/music { accompaniment }
 import ./audio/output { Loudspeaker }
 import ./audio/score { score }
+import ./critic
 import ./shelf
 import ./stage/blocking { seconds_for }
 import ./words/script { Beat, script_of }
@@ -25,8 +26,8 @@ pub live is_acting = @cue < @beats.size
 // The farce has been played to the end of its last line.
 live has_ended = @is_replay and @cue == @beats.size - 1 and @progress >= 1.0
 
-// The house as the audience has seen it so far.
-pub live house = @beat?.house else shelf.current.contest.house
+// The house as the audience has seen it so far, or as it stood before a move in the notices.
+pub live house = @beat?.house else critic.notice?.house else shelf.current.contest.house
 
 pub live is_muted = @muted.value
 live muted = storage.slot("muted", false)

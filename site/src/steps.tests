@@ -2,6 +2,7 @@
 import test_tabs { BrowserTab, css, open_tab, wait }
 import ./audio/output { Loudspeaker }
 import ./audio/synth { Note }
+import ./rules/choices { Choice }
 import ./rules/scenes { Scene }
 
 // Real audio needs Chromium, which is slow to drive.
@@ -18,6 +19,16 @@ pub fn play(tab: BrowserTab, option: Str, confirmation: Str) {
   tab.click(option)
   tab.click(confirmation)
   wait(40s)
+}
+
+pub fn control_for(choice: Choice) -> Text {
+  match choice {
+    :ring(some(trick)) => Text(trick.name)
+    :ring(none) => "silence"
+    :answer(:wait) => "Do nothing"
+    :answer(:shut(door)) => css(".door-target.{door.name}")
+    :answer(:call(who)) => "Call {["Colonel", "Maud", "Tilly"][Int(who)]}"
+  }
 }
 
 pub fn open_page() -> BrowserTab {

@@ -1,5 +1,6 @@
 // The panel in which the player makes a move.
 import icons { Icon }
+import ../critic
 import ../game
 import ../rules/cast { Resident, Trick, call_loudness }
 import ../rules/choices { Choice }
@@ -8,9 +9,10 @@ import ../rules/household { Household }
 import ../shelf
 import ../show
 import ../words/names { answer_title, clock_time, short_name }
-import ../words/outlook { tin_report }
 import ../words/prize { prize_on_offer }
 import ./cast_list { TrickIcon }
+import ./notices { Notices }
+import ./prospect { Prospect }
 import ./replay { ReplayControls }
 import ./verdict { Verdict }
 
@@ -30,6 +32,7 @@ pub view TurnPanel() {
   match game.contest.turn {
     _ if show.is_replay => <ReplayControls/>
     _ if show.is_acting => <Action/>
+    _ if critic.picked is not none and critic.review is some(review) => <Notices review={review}/>
     :over(winner) => <Verdict winner={winner}/>
     _ if game.is_pages_turn => <h2>"The page is thinking…"</h2>
     :parrot => <ParrotsTurn/>
@@ -60,7 +63,7 @@ view ParrotsTurn() {
       <Icon name={icons.volume_off}/>"silence"<small>"let them walk"</small>
     </Option>
   </div>
-  <Confirmation condition="If Mrs Latch does nothing"/>
+  <Confirmation/>
 }
 
 view HousekeepersTurn(trick: Trick?) {
@@ -80,9 +83,7 @@ view HousekeepersTurn(trick: Trick?) {
     </Option>
   </div>
   <DoorPicker/>
-  <Confirmation
-    condition={if game.forecast?.move.answer == :wait { "If you do nothing" } else { "After that" }}
-  />
+  <Confirmation/>
 }
 
 view CallOption(who: Resident) {
@@ -136,7 +137,7 @@ view Option(choice: Choice, children: view(), ...button) {
   </button>
 }
 
-view Confirmation(condition: Str) {
+view Confirmation() {
   if game.can_still_win is some(wins) {
     <p class="whisper" role="status">
       if wins {
@@ -147,9 +148,7 @@ view Confirmation(condition: Str) {
     </p>
   }
   if game.forecast is some(round) {
-    <p class="prospect" class.raid={round.after.winner() == :parrot}>
-      "{condition}, {tin_report(round.after)}."
-    </p>
+    <Prospect round={round} turn={game.contest.turn}/>
   } else {
     <p class="prospect">
       "Lure everyone out of the parlour before tea, so that the dog is alone with the biscuits."

@@ -29,6 +29,11 @@ pub view Verdict(winner: Side) {
     }
   </p>
   <div class="pair">
+    <button id="read-notices" disabled={critic.review is none} on.click={critic.open()}>
+      <Icon name={icons.newspaper}/>"Read the notices"
+    </button>
+  </div>
+  <div class="pair">
     if winner == game.production.lead and game.prize > 0 { <Biscuits count={game.prize}/> }
     if game.production.scene is some(scene) and Scene.all.get(Int(scene) + 1) is some(next) {
       <button on.click={game.begin(next)}>"Next: {next.title}"</button>

@@ -64,7 +64,7 @@ fn is_raided() -> Bool {
   if show.beat is some(beat) {
     beat.act == :finale(:parrot)
   } else {
-    game.contest.turn == :over(:parrot)
+    show.house.winner() == :parrot
   }
 }
 

@@ -1,8 +1,19 @@
 // The critic's words for moves and their marks.
 import ../rules/choices { Choice }
 import ../rules/household { Side }
-import ../rules/review { Review }
+import ../rules/review { Mark, Review }
 import ./names { clock_time, short_name }
+
+pub table mark_title(mark: Mark) -> Str {
+  :on_course  => "On course"
+  :blunder(_) => "Blunder"
+  :no_hope    => "No hope"
+}
+
+pub table side_title(side: Side) -> Str {
+  :parrot      => "The parrot"
+  :housekeeper => "Mrs Latch"
+}
 
 pub fn move_name(choice: Choice) -> Text {
   match choice {
@@ -17,8 +28,7 @@ pub fn move_name(choice: Choice) -> Text {
 
 // `lead` is the side that the scene favours.
 pub fn summing_up(review: Review, lead: Side) -> Text {
-  at = review.turning_point()
-    else return "Nobody blundered, and the scene favours the {lead.name}."
+  at = review.turning_point() else return "Nobody blundered, and the scene favours the {lead.name}."
   notice = review.notices[at]
   whose = if notice.side() == :parrot { "the parrot's" } else { "Mrs Latch's" }
   time = clock_time(notice.house.rounds_left)

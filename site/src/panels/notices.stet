@@ -1,0 +1,59 @@
+// The critic's notices, which go over a finished match move by move.
+import icons { Icon }
+import ../critic
+import ../game
+import ../rules/choices { Choice }
+import ../rules/review { Review }
+import ../words/criticism { mark_title, move_name, side_title }
+import ../words/names { clock_time }
+import ./prospect { Prospect }
+
+pub view Notices(review: Review) {
+  first_pick = critic.first_pick(review)
+
+  <h2>"The notices"</h2>
+  <ol
+    class="notices"
+    aria-label="Every move, with its mark"
+    on.mount={Window.scroll_into_view("move-{first_pick}")}
+  >
+    for at, notice in review.notices key at {
+      <li id="move-{at}" class.blunder={notice.mark is :blunder(_)}>
+        <Move class="plain notice" at={at} choice={notice.choice} autofocus={at == first_pick}>
+          <b>{clock_time(notice.house.rounds_left)}</b>
+          <span>"{side_title(notice.side())}: {move_name(notice.choice)}"</span>
+          <span class="mark">
+            if notice.mark is :blunder(_) { <Icon name={icons.triangle_alert}/> }
+            {mark_title(notice.mark)}
+          </span>
+        </Move>
+        if notice.mark is :blunder(better) {
+          <div class="better" role="group" aria-label="Better than {move_name(notice.choice)}">
+            <i>"Better:"</i>
+            for i, choice in better key i {
+              <Move class="small" at={at} choice={choice}>{move_name(choice)}</Move>
+            }
+          </div>
+        }
+      </li>
+    }
+  </ol>
+  if game.forecast is some(round) and critic.notice is some(shown) {
+    <div role="status"><Prospect round={round} turn={shown.turn}/></div>
+  }
+  <button
+    class="primary"
+    on.click={
+      critic.close()
+      Window.focus("read-notices")
+    }
+  >
+    "Close the notices"
+  </button>
+}
+
+view Move(at: Int, choice: Choice, children: view(), ...button) {
+  <button aria-pressed={critic.picked == (at, choice)} on.click={critic.pick(at, choice)} ...>
+    children()
+  </button>
+}
