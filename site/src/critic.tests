@@ -44,6 +44,7 @@ fn picked_move(tab: BrowserTab) -> Text {
 
 fn blunders(tab: BrowserTab) -> List<Text> { notices(tab).filter(it => it.contains("Blunder")) }
 
+const try_again = "Try again from here"
 const no_blunder = "Nobody blundered, and the scene favours the parrot."
 
 test "with no blunder, the verdict names the side that the scene favours" {
@@ -59,6 +60,7 @@ test "with no blunder, the verdict names the side that the scene favours" {
     "3:45 | Mrs Latch: shutting the dining room door | No hope",
   ]
   expect picked_move(tab) == "3:40 | The parrot: the telephone | On course"
+  expect not tab.is_visible(try_again)
 }
 
 test "four doorbells lose A Wrong Number at the first, and taking back leaves no word of it" {
@@ -177,6 +179,10 @@ test "the notices open at the turning point, and forecast each better move" {
   expect not tab.has_text(css("dialog"), "Back to")
 }
 
+fn places_to_try_again(tab: BrowserTab) -> List<Int> {
+  List.filled_by(12, at => at).filter(at => tab.is_visible(in_notice(at, ".try-again")))
+}
+
 test "five kettles for the vicar are three blunders, and the last is the turning point" {
   set_time_limit(2m)
   tab = open_page()
@@ -195,10 +201,13 @@ test "five kettles for the vicar are three blunders, and the last is the turning
   expect picked_move(tab) == "3:50 | The parrot: the kettle | Blunder"
 
   marked = notices(tab)
-  for part in ["Both, with a friend", "Nobody, just watch"] {
-    tab.type("You play", part)
-    expect notices(tab) == marked
-  }
+  expect places_to_try_again(tab) == [0, 6]
+  tab.type("You play", "Both, with a friend")
+  expect notices(tab) == marked and places_to_try_again(tab) == [0, 5, 6]
+  tab.type("You play", "The housekeeper")
+  expect notices(tab) == marked and places_to_try_again(tab) == [5]
+  tab.type("You play", "Nobody, just watch")
+  expect notices(tab) == marked and places_to_try_again(tab).is_empty()
 }
 
 // All that's shown of the house, the cards, the clock and the forecast.
@@ -322,4 +331,85 @@ test "a dozen better moves or more can be reached by keyboard, on a narrow phone
 
   tab.press_in("Close the notices", "enter")
   expect tab.is_focused("Read the notices")
+}
+
+fn prize(tab: BrowserTab) -> List<Text> { tab.texts(css(".prize")) }
+
+test "trying again keeps the page's opening ring, and sets the lost match aside with its notices" {
+  set_time_limit(2m)
+  tab = open_page()
+  lose_a_watched_pot(tab)
+  tab.click("Read the notices")
+  marked = notices(tab)
+  tab.click("shutting the hall door")
+  tab.type("The page is", "Flawless")
+  sounds = Loudspeaker.play.calls.size
+  tab.click(try_again)
+  expect_silence(tab)
+  expect tally(tab)[0] == "3:40" and tab.is_visible("Mrs Latch, the kettle will ring again")
+  expect tab.is_disabled("Pick a move to see who'll walk") and Loudspeaker.play.calls.size == sounds
+  expect prize(tab) == ["Two biscuits to be won. A move was made against Wily."]
+  expect tab.value("The page is") == "flawless" and tab.value("You play") == "housekeeper"
+
+  screen = tab.screen()
+  tab.reload()
+  expect tab.screen() == screen
+  tab.click(css(".marquee .scene"))
+  tab.click("Back to A Watched Pot")
+  wait(1s)
+  tab.click("Read the notices")
+  expect notices(tab) == marked
+}
+
+test "the winner may try again from a blunder too, and keeps the biscuit that was won" {
+  set_time_limit(2m)
+  tab = open_page()
+  ring_for_the_vicar(tab, "telephone", 3)
+  expect tab.count(css(".desk .won")) == 1
+    and verdict(tab) == [
+      "3:50",
+      "The parrot wins",
+      "The turning point was Mrs Latch's blunder at 3:40: calling the Colonel.",
+    ]
+  tab.click("Read the notices")
+  expect blunders(tab) == [
+    "3:35 | The parrot: the telephone | Blunder | the doorbell",
+    "3:40 | Mrs Latch: calling the Colonel | Blunder | calling Maud | calling Tilly",
+  ]
+
+  tab.type("The page is", "Flawless")
+  tab.click(try_again)
+  expect tally(tab)[0] == "3:35" and tab.is_disabled("Take back")
+  expect prize(tab) == ["Three biscuits to be won."]
+  tab.click(css(".marquee .scene"))
+  expect tab.count(css(".bill.vicar .won")) == 1
+}
+
+test "a second try pays by the moves that stand, and is reviewed afresh" {
+  set_time_limit(2m)
+  tab = open_page()
+  tab.type("The page is", "Dozy")
+  ring(tab, "telephone", 1)
+  tab.type("The page is", "Flawless")
+  for _ in 0..3 { play(tab, "silence", "Keep quiet") }
+  expect verdict(tab)[..2] == ["4:00", "The housekeeper wins"]
+  tab.click("Read the notices")
+  expect blunders(tab) == ["3:55 | The parrot: silence | Blunder | the telephone"]
+
+  tab.click(try_again)
+  expect prize(tab) == ["One biscuit to be won. A move was made against Dozy."]
+  ring(tab, "telephone", 1)
+  expect verdict(tab) == ["4:00", "The parrot wins", no_blunder]
+  expect tab.count(css(".desk .won")) == 1
+}
+
+test "a scene that's still being made up doesn't replace a second try" {
+  tab = open_page()
+  lose_a_watched_pot(tab)
+  tab.click(css(".marquee .scene"))
+  tab.click("Make up a scene for the parrot")
+  tab.click("Read the notices")
+  tab.click(try_again)
+  wait(5s)
+  expect tab.is_visible("A Watched Pot") and tab.is_visible("Mrs Latch, the kettle will ring again")
 }

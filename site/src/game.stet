@@ -105,6 +105,12 @@ fn put_on(take next: Match) {
 
 pub fn restart() { put_on(shelf.current.restarted()) }
 
+// Puts on a match that has just the moves before the one at this place.
+pub fn try_again(at: Size) {
+  make_up_scene.stop()
+  put_on(shelf.current.rewound(at))
+}
+
 pub fn go_back() {
   make_up_scene.stop()
   shelf.go_back()

@@ -16,6 +16,7 @@
 
 .better { display: flex; flex-wrap: wrap; align-items: center; gap: 4px; padding: 4px 6px; font-size: 0.875rem; }
 .better button { padding-inline: 7px; background: #f6ebcd; }
+.notices .try-again { margin: 0 6px 4px; font-weight: 700; color: var(--velvet); background: none; border: 1px solid; }
 
 /* The forecast has room for two lines too. */
 .notices + div { min-height: 2.5em; }

@@ -3,6 +3,7 @@ import icons { Icon }
 import ../critic
 import ../game
 import ../rules/choices { Choice }
+import ../rules/matches { plays }
 import ../rules/review { Review }
 import ../words/criticism { mark_title, move_name, side_title }
 import ../words/names { clock_time }
@@ -34,6 +35,11 @@ pub view Notices(review: Review) {
               <Move class="small" at={at} choice={choice}>{move_name(choice)}</Move>
             }
           </div>
+          if plays(game.casting, notice.side()) {
+            <button class="small try-again" on.click={game.try_again(at)}>
+              <Icon name={icons.history}/>"Try again from here"
+            </button>
+          }
         }
       </li>
     }

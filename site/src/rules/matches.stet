@@ -149,6 +149,19 @@ pub fn Match.restarted(self) -> Match {
   Match { record, production: @production, contest: Contest(@production.opening) }
 }
 
+// The match as it stood after this many moves, but at the present settings.
+pub fn Match.rewound(self, moves: Size) -> Match {
+  require moves <= @record.moves.size
+  claim result.record == Record { ..@record, moves: @record.moves[..moves] }
+
+  var earlier = copy self
+  while earlier.record.moves.size > moves {
+    earlier.take_back(if earlier.contest.turn is :housekeeper(_) { :parrot } else { :housekeeper })
+  }
+
+  earlier
+}
+
 pub fn Match.recast(edit self, casting: Casting) { @record.settings.casting = casting }
 
 // The page rings before Mrs Latch's player has had time to choose its skill, so a new skill

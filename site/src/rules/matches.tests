@@ -24,6 +24,14 @@ test "a match comes back from its record" (scene: Scene, seed: u32) {
   expect restore(left.record) == left
 }
 
+test "a rewound match is the one that its first moves give" (scene: Scene, seed: u32) {
+  whole = wander(:scene(scene), seed)
+  for moves in 0..=whole.record.moves.size {
+    expect restore(Record { ..whole.record, moves: whole.record.moves[..moves] })
+      == whole.rewound(moves)
+  }
+}
+
 fn first_scene_with(choices: [Choice]) -> Match? {
   settings = Settings { casting: :both, skill: :wily }
   moves = choices.map(choice => Entry { choice, settings })
