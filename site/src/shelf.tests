@@ -5,7 +5,9 @@ import ./rules/cast { Trick }
 import ./rules/house { Door }
 import ./rules/opponent { Skill }
 import ./rules/scenes { Scene }
-import ./steps { Earplugs, choose_scene, open_page, outlooks, play, tally, win_first_scene }
+import ./steps {
+  Earplugs, choose_scene, open_page, outlooks, play, tally, wait_for_the_critic, win_first_scene,
+}
 
 with test_tabs, Loudspeaker = Earplugs {}
 
@@ -21,6 +23,7 @@ test "after a reload the house is where it was left, and a move can be taken bac
 
 // All that the page shows of a match, and of the biscuits that have been won.
 fn snapshot(tab: BrowserTab) -> (Text, Door?, Text) {
+  wait_for_the_critic(tab)
   page = tab.screen()
   shut = Door.all.first_where(door => tab.count(css(".shut[data-door={door.name}]")) == 1)
   tab.click(css(".marquee .scene"))
@@ -185,6 +188,7 @@ fn offer(tab: BrowserTab) -> Text? {
 fn go_back_to(tab: BrowserTab, scene_title: Str) {
   tab.click(css(".marquee .scene"))
   tab.click("Back to {scene_title}")
+  wait_for_the_critic(tab)
 }
 
 fn farce(tab: BrowserTab) -> List<Text> {
@@ -254,6 +258,7 @@ test "whatever replaces a match, it's set aside just if it has a whole round" {
   choose_scene(tab, :wrong_number)
   tab.type("The page is", "Dozy")
   get_as_far_as(tab, progress)
+  wait_for_the_critic(tab)
   present = tab.screen()
 
   match replacement {

@@ -7,15 +7,25 @@ import ./audio/score { score }
 import ./critic
 import ./shelf
 import ./stage/blocking { seconds_for }
-import ./words/script { Beat, script_of }
+import ./words/script { Beat, script_of, with_heckles }
 
-pub live beats = script_of(shelf.current.contest)
+live script = script_of(shelf.current.contest)
+
+// The critic speaks only in the replay.
+pub live beats = if @is_replay and critic.review is some(review) {
+  with_heckles(@script, review.notices)
+} else {
+  @script
+}
 
 // Nothing is acted as the page opens. Even the overture is kept for the replay.
-pub var cue = @beats.size
+pub var cue = @script.size
 pub var progress = 0.0
 pub var is_replay = false
 pub var is_paused = false
+
+// The farce has been asked for, and the curtain is being held for the critic.
+pub var is_awaited = false
 
 // This changes even when a beat is begun again, which `cue` doesn't.
 var beats_begun = 0
@@ -37,13 +47,24 @@ live tempo = if @is_replay { 1.0 } else { 1.4 }
 
 pub fn catch_up() {
   Loudspeaker.hush()
-  go_to(@beats.size)
+  @is_replay = false
+  @is_paused = false
+  @is_awaited = false
+  go_to(@script.size)
 }
 
 pub fn replay() {
   if shelf.current.contest.turn is not :over(_) { return }
+  @is_awaited = critic.review is none
+  if @is_awaited { return }
   @is_replay = true
   seek(0)
+}
+
+task raise_the_curtain {
+  run while @is_awaited and critic.review is not none
+
+  replay()
 }
 
 pub fn seek(index: Int) {
@@ -69,10 +90,6 @@ fn go_to(index: Int) {
   @cue = index
   @progress = 0.0
   @beats_begun += 1
-  if index >= @beats.size {
-    @is_replay = false
-    @is_paused = false
-  }
 }
 
 fn sound_out(current: Beat, seconds: F64) {

@@ -1,7 +1,7 @@
 import test_tabs { BrowserTab, becomes_true, css, wait }
 import ./audio/output { Loudspeaker }
 import ./rules/household { Side }
-import ./steps { Earplugs, open_page, outlooks, play, tally, win_first_scene }
+import ./steps { Earplugs, open_page, outlooks, play, tally, wait_for_the_critic, win_first_scene }
 
 with test_tabs, Loudspeaker = Earplugs {}
 
@@ -52,6 +52,7 @@ test "the farce replays the match from its opening, and can be paused, wound on 
   }
 
   tab.click("Watch the farce")
+  wait_for_the_critic(tab)
   tab.click("Pause")
   wait(10s)
   expect tab.texts(css(".caption")) == ["The curtain rises on a respectable household."]

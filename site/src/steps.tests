@@ -1,5 +1,5 @@
 // Steps and questions that the page tests share.
-import test_tabs { BrowserTab, css, open_tab, wait }
+import test_tabs { BrowserTab, becomes_true, css, open_tab, wait }
 import ./audio/output { Loudspeaker }
 import ./audio/synth { Note }
 import ./rules/choices { Choice }
@@ -35,6 +35,11 @@ pub fn open_page() -> BrowserTab {
   tab = open_tab("/")
   tab.set_frame_rate(5)
   tab
+}
+
+// A finished match is reviewed afresh whenever it's put on, and its farce waits for that.
+pub fn wait_for_the_critic(tab: BrowserTab) {
+  expect becomes_true(1s, () => not tab.is_visible("The critic is writing…"))
 }
 
 pub fn outlooks(tab: BrowserTab) -> List<Text> { tab.texts(css(".outlook")) }

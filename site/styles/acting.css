@@ -41,7 +41,7 @@
   rotate: 45deg;
 }
 
-.bubble.below { translate: -50% 0; }
+.bubble.below { translate: calc(-1 * var(--across)) 0; }
 .bubble.below::after { top: -7px; rotate: 225deg; }
 
 .action { margin: 0; padding: 0; list-style: none; font-style: italic; color: #6a5548; }

@@ -26,6 +26,7 @@ pub fn accompaniment(beat: Beat, seconds: F64) -> List<Note> {
     :second_ring(_) => []
     :walk(who, _) => piano(theme(who), seconds)
     :remark => delayed(laughter(2), 0.6 * seconds)
+    :heckle => delayed(laughter(4), 0.6 * seconds)
     :discovery(_) => delayed(laughter(7), 0.6 * seconds)
     :finale(:parrot) => piano(triumph, 0.8 * seconds) + delayed(applause(3.5), 0.5 * seconds)
     :finale(:housekeeper) => piano(teatime, 0.8 * seconds) + delayed(applause(3.5), 0.5 * seconds)

@@ -18,7 +18,7 @@ pub fn score(beat: Beat, seconds: F64) -> List<Note> {
   said = speech(beat.speaker, beat.words, 0.65 * seconds)
   match beat.act {
     :overture => delayed(said, 0.6 * seconds)
-    :first_ring(none) | :remark | :answer(:call(_)) => said
+    :first_ring(none) | :remark | :heckle | :answer(:call(_)) => said
     // The first ring is a rehearsal, and he can't help squawking after it.
     :first_ring(some(trick)) =>
       effects.imitation(trick) + delayed(speech(:parrot, "Awk!", 1.0), 1.0)

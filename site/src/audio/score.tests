@@ -1,8 +1,9 @@
 import ../rules/cast { Trick }
 import ../rules/contest { Contest, sample_matches }
+import ../rules/review { Review }
 import ../rules/scenes { Scene }
 import ../stage/blocking { seconds_for }
-import ../words/script { Speaker, script_of }
+import ../words/script { Speaker, script_of, with_heckles }
 import ./music { accompaniment }
 import ./synth { render, sample_rate, strength }
 
@@ -17,7 +18,11 @@ fn short_farce() -> List<Beat> {
     contest.answer(:wait)
   }
 
-  script_of(contest)
+  farce_of(contest)
+}
+
+fn farce_of(contest: Contest) -> List<Beat> {
+  with_heckles(script_of(contest), Review(contest).notices)
 }
 
 fn peak(samples: [F32]) -> F32 {
@@ -27,6 +32,7 @@ fn peak(samples: [F32]) -> F32 {
 }
 
 test "every beat of a farce can be heard, isn't overdriven, and dies away soon after it ends" {
+  expect short_farce().any(beat => beat.act == :heckle)
   for beat in short_farce() {
     seconds = seconds_for(beat)
     samples = render(score(beat, seconds) + accompaniment(beat, seconds))
@@ -55,7 +61,7 @@ fn has_effect(notes: [Note], effect: [Note]) -> Bool {
 }
 
 test "each effect is heard when its cause is on the stage, and at no other time" {
-  for beat in sample_matches().flat_map(script_of) {
+  for beat in sample_matches().flat_map(farce_of) {
     notes = score(beat, seconds_for(beat))
     for trick in Trick.all {
       is_rung = beat.act == :first_ring(trick) or beat.act == :second_ring(trick)
@@ -74,7 +80,7 @@ test "each effect is heard when its cause is on the stage, and at no other time"
 }
 
 test "each line is spoken in its speaker's voice" {
-  for beat in sample_matches().flat_map(script_of) {
+  for beat in sample_matches().flat_map(farce_of) {
     if beat.act is :first_ring(some(_)) | :second_ring(_) { continue }
     notes = score(beat, seconds_for(beat))
     line = speech(beat.speaker, beat.words, 1.0)
@@ -87,8 +93,8 @@ test "each line is spoken in its speaker's voice" {
 
 test "the voices can be told apart, from the Colonel's up to the parrot's" {
   company = [
-    Speaker.resident(:colonel), :housekeeper, :resident(:dog), :resident(:aunt), :resident(:tilly),
-    :parrot,
+    Speaker.resident(:colonel), :critic, :housekeeper, :resident(:dog), :resident(:aunt),
+    :resident(:tilly), :parrot,
   ]
   pitches = company.map(speaker => speech(speaker, "Ah", 1.0)[0].pitch)
   for i in 1..pitches.size { expect pitches[i] > 1.1 * pitches[i - 1] }

@@ -12,6 +12,7 @@ table voice_of(speaker: Speaker) -> Voice {
   :resident(:aunt)    => Voice { pitch: 330.0, mouth: 1.15, syllable: 0.17, bend: 1.12 }
   :resident(:tilly)   => Voice { pitch: 470.0, mouth: 1.4, syllable: 0.11, bend: 1.05 }
   :resident(:dog)     => Voice { pitch: 290.0, mouth: 1.2, syllable: 0.22, bend: 0.45 }
+  :critic             => Voice { pitch: 150.0, mouth: 1.3, syllable: 0.19, bend: 0.7 }
 }
 
 // These are the first two formants of each vowel, in hertz.

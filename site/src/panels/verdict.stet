@@ -46,7 +46,7 @@ pub view Verdict(winner: Side) {
       </button>
     }
   </div>
-  <button class="primary" on.click={show.replay()}>
+  <button class="primary" aria-busy={show.is_awaited} on.click={show.replay()}>
     <Icon name={icons.drama}/>"Watch the farce"
   </button>
 }

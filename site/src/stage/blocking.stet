@@ -2,7 +2,7 @@
 import ../rules/cast { Resident, housekeeper_room }
 import ../rules/house { Door }
 import ../words/script { Beat, Speaker }
-import ./layout { Point, on_floor, spot, threshold, way_through }
+import ./layout { Point, critics_box, on_floor, spot, threshold, way_through }
 
 // A walker stands still for this share of the beat, to say their line.
 pub const speaking_share = 0.3
@@ -22,6 +22,7 @@ pub fn seconds_for(beat: Beat) -> F64 {
 pub fn pose(actor: Speaker, beat: Beat, progress: F64) -> Pose {
   match (actor, beat.act) {
     (:parrot, _) => Pose { at: Point { x: 500.0, y: 156.0 } }
+    (:critic, _) => Pose { at: critics_box }
     (:housekeeper, :answer(:shut(door))) => Pose { at: beside(door) }
     (:housekeeper, _) => at_the_tub()
     (:resident(who), :walk(walker, steps)) if who == walker and progress > speaking_share => {

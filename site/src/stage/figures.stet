@@ -109,3 +109,16 @@ pub view Parrot() {
     <path d="M14 -53q15 0 12 17q-4 -6 -12 -6z" fill="#f8e7bd"/>
   </g>
 }
+
+// Only his top half is drawn, since he never leaves his seat.
+pub view Critic() {
+  <g class="inked">
+    <path d="M-24 -14q-2 -34 16 -36h16q18 2 16 36z" fill="#33384a"/>
+    <path d="M-7 -50l7 24l7 -24z" fill="#fff"/>
+    <circle cy="-63" r="16" fill={skin}/>
+    <path d="M-22 -73h44v-4h-8l2 -20h-32l2 20h-8z" fill="#33384a"/>
+    <circle cx="10" cy="-65" r="5" fill="#fff" stroke-width="1.2"/>
+    <Eyes x={1} y={-66}/>
+    <path d="M2 -53q4 -4 9 0M15 -64q8 14 -1 26" fill="none" stroke-width="1.5"/>
+  </g>
+}

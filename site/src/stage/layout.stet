@@ -12,6 +12,9 @@ const storey_height = 200.0
 
 pub data Point { x: F64, y: F64 }
 
+// The foot of the critic's box, which is beside the roof and clear of the open curtain.
+pub const critics_box = Point { x: 128.0, y: 150.0 }
+
 // The top left corner of a room.
 pub fn corner(room: Room) -> Point {
   Point { x: 50.0 + room_width * F64(room.column), y: 170.0 + storey_height * F64(room.floor) }

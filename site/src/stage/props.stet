@@ -1,8 +1,8 @@
 // The things in the house that take part in the plot.
 import ../rules/cast { Trick }
 import ../rules/house { Door, tin_room }
-import ./figures { Parrot }
-import ./layout { on_floor, threshold }
+import ./figures { Critic, Parrot }
+import ./layout { critics_box, on_floor, threshold }
 
 // The doorbell, the kettle or the telephone, standing on the origin.
 pub view Instrument(trick: Trick) {
@@ -67,6 +67,15 @@ pub view Cage(is_squawking: Bool) {
     />
     <path class="inked" d="M-34 -33h68v4h-68zM-57 -8h114v9h-114z" fill="#d9a93b"/>
     <g transform="translate(0 -33) scale(1.15)"><g class="bird"><Parrot/></g></g>
+  </g>
+}
+
+pub view CriticsBox(is_heckling: Bool) {
+  <g class="critic" transform="translate({critics_box.x} {critics_box.y})">
+    <path class="inked" d="M-48 -24v-46q0 -38 48 -38t48 38v46z" fill="#d98a7c"/>
+    <g class.startled={is_heckling}><Critic/></g>
+    <path class="inked" d="M-52 -26q0 26 22 26h60q22 0 22 -26z" fill="#a32a2a"/>
+    <path class="inked" d="M-56 -32h112v8h-112z" fill="#f0c040"/>
   </g>
 }
 

@@ -9,7 +9,7 @@ import ./curtain { Curtain }
 import ./figures { Figure, Housekeeper }
 import ./forecast { DoorTargets, Loudness, Trails }
 import ./layout
-import ./props { Cage, Doorway, Tin, Tube }
+import ./props { Cage, CriticsBox, Doorway, Tin, Tube }
 import ./scenery { Scenery }
 
 live shut = door_drawn_shut()
@@ -39,6 +39,7 @@ pub view Stage() {
         <Trails round={round}/>
       }
       <Actors/>
+      if show.is_replay { <CriticsBox is_heckling={show.beat?.act == :heckle}/> }
       <DoorTargets/>
     </svg>
     if show.beat is some(beat) {
@@ -92,12 +93,13 @@ view Puppet(stance: Pose, children: view(), ...g) {
   </g>
 }
 
-// How far above an actor's feet their words go. The parrot's hang below his cage.
+// How far above an actor's feet their words go. The parrot's hang below his cage, and the
+// critic's below his box.
 table bubble_lift(speaker: Speaker) -> F64 {
-  :parrot           => -14.0
-  :resident(:dog)   => 68.0
-  :resident(:tilly) => 102.0
-  else              => 132.0
+  :parrot or :critic => -14.0
+  :resident(:dog)    => 68.0
+  :resident(:tilly)  => 102.0
+  else               => 132.0
 }
 
 view Bubble(beat: Beat) {
@@ -105,7 +107,7 @@ view Bubble(beat: Beat) {
 
   <p
     class="bubble"
-    class.below={beat.speaker == :parrot}
+    class.below={beat.speaker is :parrot | :critic}
     style.--across="{100.0 * at.x / layout.width}%"
     style.top="{100.0 * (at.y - bubble_lift(beat.speaker)) / layout.height}%"
   >

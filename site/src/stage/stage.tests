@@ -2,7 +2,7 @@
 import test_tabs { BoundingBox, BrowserTab, becomes_true, css, wait }
 import ../audio/output { Loudspeaker }
 import ../rules/house { Room }
-import ../steps { Earplugs, open_page, play }
+import ../steps { Earplugs, choose_scene, open_page, play }
 import ../words/names { name }
 
 with test_tabs, Loudspeaker = Earplugs {}
@@ -112,5 +112,31 @@ test "every room's name is in its room, and clear of the stairs, the doors and t
     expect not Door.all.any(door => door.is_hatch() and stairs_cross(door, box))
     expect corner.x < box.x and box.x + box.width < corner.x + layout.room_width
     expect corner.y < box.y + box.height / 2.0 < corner.y + layout.room_height
+  }
+}
+
+test "the critic and his bubble are inside the picture, and clear of the curtain" {
+  set_time_limit(2m)
+  tab = open_page()
+  tab.resize(each(320, 1280), 900)
+  tab.type("The page is", "Dozy")
+  choose_scene(tab, :vicar)
+  for _ in 0..5 { play(tab, "kettle", "Do the kettle") }
+  tab.click("Watch the farce")
+  tab.click("Pause")
+  speakers = tab.texts(css(".script b"))
+  heckles = List.filled_by(speakers.size, i => i).filter(i => speakers[i].starts_with("The Critic"))
+  expect heckles.size == 3
+  for place in heckles {
+    tab.type("Place in the farce", "{place}")
+    picture = tab.bounding_box(css(".house"))
+    (bubble, seat) = (tab.bounding_box(css(".bubble")), tab.bounding_box(css(".critic")))
+    for box in [bubble, seat] {
+      expect picture.x < box.x and picture.y < box.y
+      expect not tab.bounding_boxes(css(".drape")).any(drape => drape.overlaps(box))
+    }
+
+    expect bubble.x < seat.x + seat.width / 2.0 < bubble.x + bubble.width
+    expect 0.0 < bubble.y - (seat.y + seat.height) < 20.0
   }
 }

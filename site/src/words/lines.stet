@@ -1,5 +1,7 @@
 // The dialogue. What people say follows from how much they still trust a trick.
 import ../rules/cast { Resident, Trick }
+import ../rules/household { Side }
+import ../rules/scenes { longest_scene }
 
 pub table setting_off(who: Resident, trick: Trick, trust: Int) -> Str {
   :colonel | :doorbell  | 1 => "If that's nobody, I shall thrash him!"
@@ -115,6 +117,26 @@ pub const plotting: [Str; 3] = [
   "(Pretends to be stuffed.)",
   "(Says nothing, loudly.)",
 ]
+
+// Each side has a heckle for each round, counting back from tea, so none is heard twice.
+pub table heckling(side: Side) -> [Str; longest_scene] {
+  :parrot      => [
+    "And on the very stroke of tea! Boo!",
+    "I have seen better timing from a cuckoo!",
+    "Bring on the understudy!",
+    "Bird-brained, sir! Bird-brained!",
+    "That parrot is wooden!",
+    "Ruined, and I have barely sat down!",
+  ]
+  :housekeeper => [
+    "At the last fence, madam! Shame!",
+    "Behind you, woman! The biscuits!",
+    "Give that woman her notice!",
+    "Call that housekeeping?",
+    "Rubbish, madam! Rubbish!",
+    "I want my ninepence back!",
+  ]
+}
 
 pub table imitation(trick: Trick) -> Str {
   :doorbell  => "Ding-dong!"

@@ -1,13 +1,15 @@
 // Turns the record of a match into a farce. The script only ever grows at its end as a match goes
-// on, so the same one serves for the live action and for the replay.
+// on, so the same one serves for the live action and, with the critic's heckles, for the replay.
 import ../rules/cast { Resident, Trick }
 import ../rules/contest { Contest, Round }
 import ../rules/house { Exit }
 import ../rules/household { Answer, Household, Side }
+import ../rules/review { Notice }
+import ./criticism { move_name }
 import ./lines
 import ./names { name }
 
-pub type Speaker = parrot | housekeeper | resident(Resident)
+pub type Speaker = parrot | housekeeper | resident(Resident) | critic
 
 pub type Act =
   | overture
@@ -17,6 +19,7 @@ pub type Act =
   | remark
   | walk(who: Resident, steps: List<Exit>)
   | discovery(Resident)
+  | heckle
   | finale(winner: Side)
 
 // `house` is what the audience sees as the beat begins.
@@ -27,6 +30,7 @@ pub fn Speaker.title(self) -> Str {
     :parrot => "The Parrot"
     :housekeeper => "Mrs Latch"
     :resident(who) => name(who)
+    :critic => "The Critic"
   }
 }
 
@@ -57,6 +61,27 @@ pub fn script_of(contest: Contest) -> List<Beat> {
   }
 
   draft.beats
+}
+
+// `notices` has one for each move in the script.
+pub fn with_heckles(script: [Beat], notices: [Notice]) -> List<Beat> {
+  var beats = List<Beat>(), moves = 0
+  for beat in script {
+    beats.push(beat)
+    if beat.act is not (:first_ring(_) | :answer(_)) { continue }
+    notice = notices[moves]
+    moves += 1
+    :blunder(better) = notice.mark else continue
+    beats.push(Beat {
+      act: :heckle,
+      speaker: :critic,
+      words: lines.heckling(notice.side())[notice.house.rounds_left - 1],
+      direction: "The critic heckles from his seat. He recommends {move_name(better[0])}.",
+      house: beat.house,
+    })
+  }
+
+  beats
 }
 
 pub fn printed(title: Str, beats: [Beat]) -> Text {

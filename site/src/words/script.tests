@@ -1,4 +1,5 @@
 import ../rules/contest { sample_matches }
+import ../rules/review { Review }
 import ../rules/scenes { Scene }
 
 test "a round is told in the order that it happened" {
@@ -171,4 +172,34 @@ test "the Colonel can't hear a muffled kettle, and doesn't believe a fourth door
     script_of(contest).filter(beat => beat.act == :remark and beat.speaker == :resident(:colonel))
   expect remarks.map(beat => beat.direction)
     == ["Colonel Bourbon can't hear the kettle.", "Colonel Bourbon doesn't believe the doorbell."]
+}
+
+test "a heckle follows each blunder and nothing else, and leaves the other lines as they were" {
+  set_time_limit(2m)
+  for contest in sample_matches() {
+    (script, notices) = (script_of(contest), Review(contest).notices)
+    beats = with_heckles(script, notices)
+    expect beats.filter(beat => beat.speaker != :critic) == script
+
+    heckles = List.filled_by(beats.size, i => i).filter(i => beats[i].speaker == :critic)
+    blunders = notices.filter(notice => notice.mark is :blunder(_))
+    expect heckles.size == blunders.size
+    for i, blunder in blunders {
+      (line, heckle) = (beats[heckles[i] - 1], beats[heckles[i]])
+      expect line.house.rounds_left == blunder.house.rounds_left and heckle.house == line.house
+      expect line.act == match blunder.choice {
+        :ring(trick) => Act.first_ring(trick)
+        :answer(answer) => Act.answer(answer)
+      }
+
+      expect blunder.mark is :blunder(better)
+        and heckle.direction.ends_with(" {move_name(better[0])}.")
+      expect beats.count(beat => beat.words == heckle.words) == 1
+    }
+  }
+}
+
+test "no heckle would repeat, even if every move of the longest scene were a blunder" {
+  heckles = Side.all.flat_map(side => lines.heckling(side).map(line => Text(line)))
+  expect Set.of(heckles).size == 12
 }
