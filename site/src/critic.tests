@@ -514,3 +514,10 @@ test "a farce that's waiting for the critic is called off if the match is taken 
   wait(1s)
   expect verdict(tab) == ["3:45", "The parrot wins", no_blunder]
 }
+
+test "the rules explain the marks" {
+  tab = open_page()
+  tab.click("Rules")
+  expect tab.texts(css(".clauses p b")) == ["On course", "Blunder", "No hope"]
+  expect tab.has_text(css(".clauses"), "A side has the win if it can win against any defence")
+}

@@ -47,6 +47,13 @@ pub view HouseRules(on.close) {
         "{Skill.dozy.foresight} round ahead when dozy, {Skill.wily.foresight} when wily, and all the "
         "way to tea when flawless."
       </Clause>
+      <Clause title="The critic">
+        "After a match he marks every move. A side has the win if it can win against any defence, "
+        "looking all the way to tea. A move is " <b>"On course"</b> " if its side had the win and "
+        "still has, a " <b>"Blunder"</b> " if it had the win and no longer has, and " <b>"No hope"</b>
+        " if it didn't have it. A blunder's better moves are all those that would have kept the win, "
+        "and the last blunder is the turning point."
+      </Clause>
       <div class="wide-only"><h3>"Keys"</h3><shortcuts.Sheet commands={keys.commands}/></div>
     </div>
   </dialog.Dialog>
