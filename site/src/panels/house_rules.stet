@@ -50,7 +50,10 @@ pub view HouseRules(on.close) {
       <Clause title="The critic">
         "After a match he marks every move. A side has the win if it can win against any defence, "
         "looking all the way to tea. A move is " <b>"On course"</b> " if its side had the win and "
-        "still has, a " <b>"Blunder"</b> " if it had the win and no longer has, and " <b>"No hope"</b>
+        "still has, a "
+        <b>"Blunder"</b>
+        " if it had the win and no longer has, and "
+        <b>"No hope"</b>
         " if it didn't have it. A blunder's better moves are all those that would have kept the win, "
         "and the last blunder is the turning point."
       </Clause>

@@ -2,8 +2,9 @@
 import ./cast { Resident, Trick }
 import ./choices { Choice, is_winning }
 import ./contest { Contest, Turn }
+import ./forcing { can_force, holds_out, is_forcing }
 import ./house { Door }
-import ./household { Household, Side }
+import ./household { Answer, Household, Side }
 import ./opponent { Search }
 
 pub type Mark = on_course | blunder(better: List<Choice>) | no_hope
@@ -74,6 +75,77 @@ pub fn Review.turning_point(self) -> Int? {
   }
 
   @notices.find_last_where(notice => notice.mark is :blunder(_))
+}
+
+// The turning point is never laid at the winner's door. With no blunder, the winner had the win
+// from the start.
+pub proof fn blames_the_loser(review: Review, winner: Side) {
+  require review.contest.turn == :over(winner)
+  claim if review.turning_point() is some(at) {
+    review.notices[at].side() != winner
+  } else {
+    can_force(review.contest.opening()) == (winner == :parrot)
+  }
+
+  if review.turning_point() is some(at) {
+    follows_the_win(review, at / 2)
+    keeps_the_win(review, winner, at / 2 + 1)
+  } else {
+    keeps_the_win(review, winner, 0)
+  }
+}
+
+// If nobody blunders from this round on, the winner already has the win as it begins.
+proof fn keeps_the_win(review: Review, winner: Side, round: Size) {
+  require review.contest.turn == :over(winner) and round <= review.contest.rounds.size
+  require every i in 2 * round..review.notices.size { review.notices[i].mark is not :blunder(_) }
+  decreases review.contest.rounds.size - round
+  claim can_force(review.contest.rounds.get(round)?.before else review.contest.house)
+    == (winner == :parrot)
+
+  if round < review.contest.rounds.size {
+    follows_the_win(review, round)
+    keeps_the_win(review, winner, round + 1)
+  }
+}
+
+// A round's marks, by who has the win before it, after its ring, and after its answer.
+proof fn follows_the_win(review: Review, place: Size) {
+  require place < review.contest.rounds.size
+
+  spec round = review.contest.rounds[place]
+  spec before = can_force(round.before)
+  spec between = is_forcing(round.before, round.move.trick)
+  spec after = can_force(round.after)
+  claim if between { before and after }
+  claim is_marked(review.notices[2 * place], :parrot, before, between)
+  claim is_marked(review.notices[2 * place + 1], :housekeeper, not between, not after)
+
+  a_winning_move_exists(round.before, round.move.trick)
+}
+
+// The side that's to move has the win just when it has a winning move.
+proof fn a_winning_move_exists(house: Household, rung: Trick?) {
+  require house.winner() is none
+  claim can_force(house) == (any choice: Choice { is_winning(house, :parrot, choice) })
+  claim is_forcing(house, rung)
+    != (any choice: Choice { is_winning(house, :housekeeper(rung), choice) })
+
+  prove every trick: Trick? {
+    is_forcing(house, trick) == is_winning(house, :parrot, :ring(trick))
+  }
+
+  prove every answer: Answer {
+    holds_out(house, rung, answer) == is_winning(house, :housekeeper(rung), :answer(answer))
+  }
+}
+
+spec fn is_marked(notice: Notice, side: Side, had_the_win: Bool, has_the_win: Bool) -> Bool {
+  notice.side() == side and match notice.mark {
+    :on_course => had_the_win and has_the_win
+    :blunder(_) => had_the_win and not has_the_win
+    :no_hope => not had_the_win
+  }
 }
 
 fn judge(edit search: Search, house: Household, turn: Turn, choice: Choice) -> Notice {

@@ -1,5 +1,4 @@
 import ./contest { random_match }
-import ./household { Answer }
 import ./scenes { Scene }
 
 // What follows is a slow critic, written from the ticket's words. He remembers nothing, and asks of
