@@ -1,6 +1,6 @@
 # The Parrot Rings Twice
 
-A game of false alarms, in a doll's house. The parrot imitates the doorbell, the kettle or the telephone to lure everyone out of the parlour. Mrs Latch, the housekeeper, shuts doors and calls people back, so that the dog isn't left alone with the biscuits before tea. Afterward the match replays as a farce, with voices, a pianist and an audience. The page synthesizes every sound itself.
+A game of false alarms, in a doll's house. The parrot imitates the doorbell, the kettle or the telephone to lure everyone out of the parlour. Mrs Latch, the housekeeper, shuts doors and calls people back, so that the dog isn't left alone with the biscuits before tea. Afterward the match replays as a farce, with voices, a pianist, an audience and a critic. The page synthesizes every sound itself.
 
 It's written in Stet, whose pages are experimental, and has only been tried in Chromium.
 
@@ -39,7 +39,7 @@ A critic goes over each finished match. He's silent while a match is open, and u
 
 **"Try again from here"** is offered at each blunder by a side that you now play. It sets the finished match aside, and puts on one with just the moves before that blunder, at the present parts and skill. Those moves keep the settings at which they were made, the page's opening ring too, so the prize is what taking back that far would give.
 
-**In the farce** he heckles from his box straight after each blunder, never twice in the same words, and his stage direction names the first better move.
+**In the farce** he heckles from his seat straight after each blunder, never twice in the same words, and his stage direction names the first better move.
 
 ## The rules
 - **A round.** The parrot rings once, or keeps quiet. Mrs Latch shuts a door, calls someone back or waits. The parrot rings twice, and people act on that second ring.
@@ -64,6 +64,7 @@ A critic goes over each finished match. He's silent while a match is open, and u
 **A match**
 - It ends exactly when the rule above says. Each round in its record has the noise and the answer that were chosen, starts where the last one ended, and goes by the rules of a round. A move that's illegal or out of turn changes nothing.
 - Taking back returns to just before that side's latest move, and leaves the earlier rounds as they were.
+- The match that's made for a second try has just the first moves of the old one, each with the settings at which it was made, and the same scene and present settings.
 - A match's record can be written as JSON and read back, and then gives that very match: the same scene, house, rounds and settings, and the settings at which each move was made. Whatever a record holds, it gives either no match or one that was played legally from its scene's opening.
 - The prize is as "Playing" says, counting the present settings too while the match is open. No move changes it, so if the settings are left alone and nothing is taken back, it's the same at the end.
 - A change of skill withdraws the opening ring just when "Playing" says, and never any other move.
@@ -74,6 +75,10 @@ A critic goes over each finished match. He's silent while a match is open, and u
 - When the parrot sees no sure win, no other noise, nor silence, has more legal answers that lose within as many rounds as it looks. That's one when Dozy, three when Wily, and all that are left when Flawless.
 - The prompter says that a move wins exactly when it does so against any defence, and finds such a move whenever there is one.
 - No scene is over before it begins, or lasts more than six rounds. A made-up one can be won by the side that asked for it. One for the parrot can't be forced in three rounds, and one for Mrs Latch would be lost with a call fewer.
+
+**The critic**
+- He marks both moves of every round, in order, each with the house as it stood before it. Each mark is as "The critic" defines it, and a blunder's better moves are exactly the legal ones that keep the win. Their order is only tested.
+- The turning point is the last blunder, and in a finished match it's always the loser's. If there's no blunder, the winner had the win from the start.
 
 **Where the proofs stop**
 - They cover rules/ alone. No claim says what the page passes to those rules, or what it draws, says or plays.
@@ -88,6 +93,11 @@ A critic goes over each finished match. He's silent while a match is open, and u
 - The prompter's verdict shows only with the forecast of the move that it's about.
 - The page keeps the record after each change, and opens with it. One that's reloaded at random moments goes on just as one that never is. Other tests have two tabs, damaged records and full storage.
 - Each way of replacing a match sets it aside just if it has a whole round, and it comes back as it was left.
+- The critic's marks for the last three rounds before tea, and the order of their better moves, agree with a slow critic who shares no search with him.
+- He's silent until a match has been acted, and speaks only of the one that's showing, even if it's taken back or replaced while he's writing.
+- Each move in the notices shows what showed before it in play. No key or door plays from there, and reading them changes nothing that's kept. They work by keyboard at 320 pixels, with fourteen better moves.
+- Which blunders offer a second try, where it starts, and that the finished match is set aside.
+- In 240 sample matches, a heckle follows each blunder and nothing else, none repeats, and the other lines are unchanged. A farce that's asked for while he's writing has its heckles, and they're paused, sought, muted and saved like other lines.
 - A farce's controls stay where they are when it ends.
 - A walker's speech bubble goes with them, and stays inside the picture. No room's name is crossed by the stairs or a hatch's outline.
 - Every screen fits a phone that's 320 or 360 pixels wide.
@@ -96,20 +106,21 @@ A critic goes over each finished match. He's silent while a match is open, and u
 - The sounds are measured for pitch, level and length. site/test/listen.py records the built page's output in Chromium, where the doorbell has to be heard at its pitch, and muting or starting again has to cut it off. Sound that the browser has held back mustn't come out all at once. Nobody has yet judged the sounds by ear.
 
 ## What's checked as it runs
-That the page plays, or asks to forecast, only a legal move, and asks for advice only while the match is open, is checked on every call.
+That the page plays, or asks to forecast, only a legal move, asks for advice only while the match is open, and tries again only from within the match, is checked on every call.
 
 ## The code
 It's all in site/src.
 
 | Where | What |
 |-|-|
-| rules/ | The house, the habits, a round, a match and its record, the scenes and the opponent. All the proved claims are here, and forcing.stet defines being able to win |
-| words/ | The dialogue, the sentences for the forecast and the prize, and the script that a match becomes |
+| rules/ | The house, the habits, a round, a match and its record, the scenes, the opponent and the critic's marks. All the proved claims are here, and forcing.stet defines being able to win |
+| words/ | The dialogue, the sentences for the forecast, the prize and the critic, and the script that a match becomes |
 | audio/ | The synthesizer, the voices, the effects and the music |
 | stage/, panels/ | The picture, and the controls beside it |
 | shelf.stet, prizes.stet | The match, the one that's set aside and the biscuits, which the browser keeps |
 | game.stet, show.stet | What the player and the page do in the match, and how much of its script has been acted |
+| critic.stet | The critic's review of this match, which is written in a worker and isn't kept, and the move that's picked in the notices |
 
 A made-up scene is kept as its seed. A change to improvise.stet, or to the rules that it tries scenes by, would give people's kept matches another house, and a test in shelf.tests watches for that.
 
-The page uses Stet's look, icons, dialogs, tooltips and shortcuts. It leaves out data_table, since the four residents are cards whose fixed order is a rule, and tabs, since the cards have to stay in sight during a move. It leaves out toasts too, since a prompt has to stay beside the move that it's about.
+The page uses Stet's look, icons, dialogs, tooltips and shortcuts. It leaves out data_table, since the four residents are cards whose fixed order is a rule, and tabs, since the cards have to stay in sight during a move. It leaves out toasts too, since a prompt has to stay beside the move that it's about. The notices are a plain list of buttons, and not a data_table or a tree_view, since the moves have one order, and a blunder's better moves are never folded away.
