@@ -25,6 +25,15 @@ The page looks one round ahead when Dozy, three when Wily, and all the way to te
 
 If you play only Mrs Latch, and the only move that stands is the page's own opening ring, changing the skill withdraws that ring. The page then rings afresh at the new skill.
 
+## Links
+"Copy a link to this match", in the programme, works at any stage and says "Copied". If the browser won't copy, it shows the link, selected, to be copied by hand. A link is the page's own address, then `#` and a code, which together add at most 100 characters. It needs no server. It has the scene, the moves that stood when it was asked for, the settings at which each was made, and the present parts and skill. It has nothing of the sound setting or the biscuits that you've won. Copying it changes nothing.
+
+**Opening a link** puts that match on, in any browser, and also in a tab that's already showing the page, where it closes the programme or the rules. Nothing is acted again, no move is picked, and the page moves if it's its turn. A finished match opens at its verdict. The match that it replaces is set aside by the usual rule. The link is then gone from the address bar, and the match is kept like any other.
+
+**A link that's cut short or damaged,** or whose moves break the rules, is taken out of the address bar too, and changes nothing else. The page says "That link can't be read" until that's dismissed or another link is opened. Any address with a `#` counts as a link.
+
+**Biscuits** are still for playing the leading part throughout, and you didn't make the moves that came by link. So there are none to be won while one of that part's linked moves stands, even if the link was your own. Until that part has moved, the prize is what it was for the sender. *The owner hasn't ruled on this: the other choice is to let the sender's prize travel with the link.*
+
 ## The critic
 A critic goes over each finished match. He's silent while a match is open, and until its last round has been acted.
 
