@@ -2,7 +2,7 @@ import random
 import ./cast { Trick }
 
 // A match of legal moves, take-backs and changes of settings, which may stop at any point.
-fn wander(source: Source, seed: u32) -> Match {
+pub fn wander(source: Source, seed: u32) -> Match {
   var dice = random.new(seed), wandering = Match(source)
   for _ in 0..dice.below(30) {
     answers = wandering.contest.house.answers()

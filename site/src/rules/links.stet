@@ -1,0 +1,100 @@
+// The code that a link ends with, which is a match's record in hex. Its bytes are:
+//
+//     the number of moves, the scene, the settings, four of seed, one for each move, four of CRC-32
+//
+// People keep links, so these numbers have to stay, and so does the order of the tables behind
+// them.
+import codec
+import crc
+import ./cast { Resident, Trick }
+import ./choices { Choice }
+import ./house { Door }
+import ./household { Side }
+import ./matches { Casting, Entry, Record, Settings, Source }
+import ./opponent { Skill }
+import ./scenes { Scene, longest_scene }
+
+const most_moves = 2 * longest_scene
+const header_size = 7
+const checksum_size = 4
+const kinds_of_settings = Casting.all.size * Skill.all.size
+
+pub fn code_for(record: Record) -> Text {
+  require record.moves.size <= most_moves
+
+  (scene, seed) = numbers_for_source(record.source)
+  var bytes: List<u8> = [u8(record.moves.size), scene, byte_for_settings(record.settings)]
+  bytes.put_be32(seed)
+  bytes.extend(record.moves.map(byte_for_move))
+  bytes.put_be32(crc.crc32(0, bytes))
+  codec.hex(bytes)
+}
+
+// It's none if the code has been cut short or damaged. The moves may still break the rules.
+pub fn record_in(code: Str) -> Record? {
+  bytes = try codec.from_hex(code)
+  end = header_size + Int(try bytes.first())
+  if bytes.size != end + checksum_size or bytes.be32(end) != crc.crc32(0, bytes[..end]) {
+    return none
+  }
+
+  var moves = List<Entry>()
+  for byte in bytes[header_size..end] { moves.push(try move_from(byte)) }
+  Record {
+    source: try source_from(bytes[1], try bytes.be32(3)),
+    settings: try settings_from(bytes[2]),
+    moves,
+  }
+}
+
+fn numbers_for_source(source: Source) -> (u8, u32) {
+  match source {
+    :made_up(lead, seed) => (u8(Int(lead)), seed)
+    :scene(scene) => (u8(Side.all.size + Int(scene)), 0)
+  }
+}
+
+fn source_from(scene: Int, seed: u32) -> Source? {
+  if Side.all.get(scene) is some(lead) { return :made_up(lead, seed) }
+  :scene(try Scene.all.get(scene - Side.all.size))
+}
+
+fn byte_for_settings(settings: Settings) -> u8 {
+  u8(Int(settings.casting) * Skill.all.size + Int(settings.skill))
+}
+
+fn settings_from(byte: u8) -> Settings? {
+  casting = try Casting.all.get(Int(byte) / Skill.all.size)
+  Settings { casting, skill: Skill.all[Int(byte) % Skill.all.size] }
+}
+
+fn byte_for_move(entry: Entry) -> u8 {
+  u8(number_for_choice(entry.choice) * kinds_of_settings + byte_for_settings(entry.settings))
+}
+
+fn move_from(byte: u8) -> Entry? {
+  Entry {
+    choice: try choice_from(Int(byte) / kinds_of_settings),
+    settings: try settings_from(u8(Int(byte) % kinds_of_settings)),
+  }
+}
+
+fn number_for_choice(choice: Choice) -> Int {
+  match choice {
+    :ring(none) => 0
+    :ring(some(trick)) => 1 + Int(trick)
+    :answer(:wait) => 4
+    :answer(:call(who)) => 5 + Int(who)
+    :answer(:shut(door)) => 9 + Int(door)
+  }
+}
+
+fn choice_from(number: Int) -> Choice? {
+  match number {
+    0 => :ring(none)
+    1..=3 => :ring(Trick.all[number - 1])
+    4 => :answer(:wait)
+    5..=8 => :answer(:call(Resident.all[number - 5]))
+    else => :answer(:shut(try Door.all.get(number - 9)))
+  }
+}
