@@ -10,7 +10,7 @@ import ./cast { Resident, Trick }
 import ./choices { Choice }
 import ./house { Door }
 import ./household { Side }
-import ./matches { Casting, Entry, Record, Settings, Source }
+import ./matches { Casting, Entry, Match, Record, Settings, Source, restore }
 import ./opponent { Skill }
 import ./scenes { Scene, longest_scene }
 
@@ -30,8 +30,13 @@ pub fn code_for(record: Record) -> Text {
   codec.hex(bytes)
 }
 
-// It's none if the code has been cut short or damaged. The moves may still break the rules.
-pub fn record_in(code: Str) -> Record? {
+// It's none if the code has been cut short or damaged, or if its moves break the rules.
+pub fn match_in(code: Str) -> Match? {
+  sent = try restore(try record_in(code))
+  sent.handed_over()
+}
+
+fn record_in(code: Str) -> Record? {
   bytes = try codec.from_hex(code)
   end = header_size + Int(try bytes.first())
   if bytes.size != end + checksum_size or bytes.be32(end) != crc.crc32(0, bytes[..end]) {

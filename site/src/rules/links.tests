@@ -76,3 +76,23 @@ test "a code with the right checksum can't be read if it names no scene, setting
   expect record_in(sealed([2, 7, 11, 0, 0, 0, 0, 239])) is none
   expect record_in(sealed([])) is none
 }
+
+test "a code gives the match that was sent, with a prize only if the lead hasn't moved" (
+  scene: Scene,
+  seed: u32,
+) {
+  sent = wander(:scene(scene), seed)
+  opened = match_in(code_for(sent.record)) else panic("the code can be read")
+  expect opened.production == sent.production and opened.contest == sent.contest
+  expect opened.record.settings == sent.record.settings
+  expect opened.prize() == (if sent.contest.has_moved(scene.lead) { 0 } else { sent.prize() })
+}
+
+test "a code whose moves break the rules gives no match" {
+  fresh = Match(:scene(:wrong_number)).record
+  (ring, call) = (by_friends(:ring(:telephone)), by_friends(:answer(:call(:colonel))))
+  expect match_in(code_for(Record { ..fresh, moves: [ring, call, ring] })) is not none
+
+  expect match_in(code_for(Record { ..fresh, moves: [call] })) is none
+  expect match_in(code_for(Record { ..fresh, moves: [ring, call, ring, call] })) is none
+}

@@ -162,6 +162,20 @@ pub fn Match.rewound(self, moves: Size) -> Match {
   earlier
 }
 
+// The match as it is for someone who's been sent it. They didn't make the leading part's moves, so
+// those count as made with a friend, which earns nothing.
+pub fn Match.handed_over(self) -> Match {
+  lead = @production.lead
+  moves = @record.moves.map(entry => entry.handed_over(lead))
+  Match { ..self, record: Record { ..@record, moves } }
+}
+
+fn Entry.handed_over(self, lead: Side) -> Entry {
+  side = if @choice is :ring(_) { Side.parrot } else { :housekeeper }
+  if side != lead or @settings.casting != only(lead) { return self }
+  Entry { ..self, settings: Settings { ..@settings, casting: :both } }
+}
+
 pub fn Match.recast(edit self, casting: Casting) { @record.settings.casting = casting }
 
 // The page rings before Mrs Latch's player has had time to choose its skill, so a new skill
