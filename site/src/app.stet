@@ -2,6 +2,7 @@
 import icons { Icon }
 import site
 import widgets/shortcuts
+import widgets/toasts
 import widgets/tooltips
 import ./audio/output { Loudspeaker, WebAudio }
 import ./game
@@ -48,6 +49,7 @@ view Page() {
         }
       </div>
     </main>
+    <toasts.ToastList/>
     <tooltips.Tooltips/>
   </div>
 }

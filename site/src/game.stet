@@ -117,6 +117,13 @@ pub fn go_back() {
   reset_stage()
 }
 
+// A match that came by a link keeps its own skill.
+pub fn receive(sent: Match) {
+  make_up_scene.stop()
+  shelf.put_on(sent)
+  reset_stage()
+}
+
 pub fn recast(new_casting: Casting) {
   shelf.change(it => it.recast(new_casting))
   forget_choice()

@@ -6,7 +6,8 @@ import ./rules/house { Door }
 import ./rules/opponent { Skill }
 import ./rules/scenes { Scene }
 import ./steps {
-  Earplugs, choose_scene, open_page, outlooks, play, tally, wait_for_the_critic, win_first_scene,
+  Earplugs, choose_scene, farce, go_back_to, offer, open_page, outlooks, play, tally, title,
+  wait_for_the_critic, win_first_scene,
 }
 
 with test_tabs, Loudspeaker = Earplugs {}
@@ -79,8 +80,6 @@ test "a page that's reloaded at any moment goes on just as one that never is" {
     expect snapshot(reloaded) == snapshot(steady)
   }
 }
-
-fn title(tab: BrowserTab) -> Text { tab.texts(css(".marquee .scene i"))[0] }
 
 test "a reload acts nothing again, and the page moves if it's its turn" {
   tab = open_page()
@@ -176,26 +175,6 @@ test "a match goes on when the browser can't keep it" {
   tab.set_storage_full(true)
   win_first_scene(tab)
   expect tab.is_visible("The parrot wins")
-}
-
-fn offer(tab: BrowserTab) -> Text? {
-  tab.click(css(".marquee .scene"))
-  found = tab.texts(css("dialog button")).first_where(label => label.starts_with("Back to"))
-  tab.click("Close")
-  found
-}
-
-fn go_back_to(tab: BrowserTab, scene_title: Str) {
-  tab.click(css(".marquee .scene"))
-  tab.click("Back to {scene_title}")
-  wait_for_the_critic(tab)
-}
-
-fn farce(tab: BrowserTab) -> List<Text> {
-  tab.click("Watch the farce")
-  lines = tab.texts(css(".script li"))
-  tab.click("Leave the theatre")
-  lines
 }
 
 test "a match that Next replaced can be gone back to after a reload, with its prize and its farce" {

@@ -54,3 +54,25 @@ pub fn choose_scene(tab: BrowserTab, scene: Scene) {
   tab.click(css(".marquee .scene"))
   tab.click(css(".bill.{scene.name}"))
 }
+
+pub fn title(tab: BrowserTab) -> Text { tab.texts(css(".marquee .scene i"))[0] }
+
+pub fn offer(tab: BrowserTab) -> Text? {
+  tab.click(css(".marquee .scene"))
+  found = tab.texts(css("dialog button")).first_where(label => label.starts_with("Back to"))
+  tab.click("Close")
+  found
+}
+
+pub fn go_back_to(tab: BrowserTab, scene_title: Str) {
+  tab.click(css(".marquee .scene"))
+  tab.click("Back to {scene_title}")
+  wait_for_the_critic(tab)
+}
+
+pub fn farce(tab: BrowserTab) -> List<Text> {
+  tab.click("Watch the farce")
+  lines = tab.texts(css(".script li"))
+  tab.click("Leave the theatre")
+  lines
+}

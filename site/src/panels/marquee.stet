@@ -3,6 +3,7 @@ import icons { Icon }
 import ../game
 import ../rules/matches { Casting }
 import ../rules/opponent { Skill }
+import ../sharing
 import ../show
 import ./house_rules { HouseRules }
 import ./programme { Programme }
@@ -10,6 +11,14 @@ import ./programme { Programme }
 pub view Marquee() {
   var shows_programme = false
   var shows_rules = false
+
+  // Nothing is left in front of a match that a link has just put on.
+  task close_dialogs {
+    restart on sharing.opened
+
+    @shows_programme = false
+    @shows_rules = false
+  }
 
   <header class="marquee">
     <h1>"The Parrot Rings Twice"</h1>
