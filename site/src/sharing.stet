@@ -2,10 +2,15 @@
 import browser
 import widgets/toasts
 import ./game
-import ./rules/links { match_in }
+import ./rules/links { code_for, match_in }
+import ./shelf
 
 // How many links have put a match on in this tab.
 pub var opened = 0
+
+pub fn link() -> Text {
+  "{window.location.href.cut('#').0}#{code_for(shelf.current.record)}"
+}
 
 // A link that's opened in a tab that's showing the page changes the address, and loads nothing.
 task open_links {

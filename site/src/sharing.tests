@@ -1,7 +1,8 @@
 import test_tabs { BrowserTab, css, open_tab, wait }
 import ./audio/output { Loudspeaker }
 import ./steps {
-  Earplugs, choose_scene, go_back_to, offer, open_page, play, tally, title, win_first_scene,
+  Earplugs, choose_scene, farce, go_back_to, offer, open_page, outlooks, play, tally, title,
+  wait_for_the_critic, win_first_scene,
 }
 
 with test_tabs, Loudspeaker = Earplugs {}
@@ -139,4 +140,142 @@ test "the complaint about a link is made once, and goes when a good one is opene
   tab.visit(kettle_link)
   wait(1s)
   expect_the_kettle(tab)
+}
+
+const copy_button = "Copy a link to this match"
+
+// The link as a tab opens it, which is without the site's name.
+fn copy_link(tab: BrowserTab) -> Text {
+  tab.click(css(".marquee .scene"))
+  expect not tab.is_visible("Copied")
+  tab.click(copy_button)
+  expect tab.is_visible("Copied") and tab.count(css("textarea")) == 0
+  tab.click("Close")
+  link = tab.copied() else panic("a link has been copied")
+  expect link.starts_with("http")
+  "/" + link.split('/').list()[3..].join("/")
+}
+
+fn play_to_the_kettle(tab: BrowserTab) {
+  tab.type("You play", "Both, with a friend")
+  play(tab, "telephone", "Do the telephone")
+  tab.click("Call Colonel")
+  tab.click(css(".turn .primary"))
+  wait(40s)
+  play(tab, "kettle", "Do the kettle")
+}
+
+test "a friend gets the match as it stood, and can take a move back" {
+  sender = open_page()
+  play_to_the_kettle(sender)
+  link = copy_link(sender)
+  expect link == kettle_link
+
+  friend = open_in("friend", link)
+  expect_the_kettle(friend)
+  expect friend.screen() == sender.screen()
+  friend.click("Take back")
+  expect friend.is_visible("Parrot, pick a noise") and tally(friend)[0] == "3:45"
+  expect outlooks(friend)
+    == ["parlour", "study", "study", "parlour"].map(room => "Is in the {room}.")
+}
+
+test "a friend's moves outlast a reload, and change neither the link nor the sender's match" {
+  sender = open_page()
+  play_to_the_kettle(sender)
+  link = copy_link(sender)
+  friend = open_in("friend", link)
+  play(friend, "Do nothing", "Get on with the washing")
+  expect friend.is_visible("The parrot wins") and tally(friend)[0] == "3:50"
+  friend.reload()
+  expect friend.is_visible("The parrot wins") and tally(friend)[0] == "3:50"
+
+  expect_the_kettle(open_in("third", link))
+  expect_the_kettle(sender)
+}
+
+test "a made-up scene is sent with its skill, and without the sound setting" {
+  set_time_limit(2m)
+  sender = open_page()
+  sender.click("Sound")
+  sender.type("The page is", "Flawless")
+  sender.click(css(".marquee .scene"))
+  sender.click("Make up a scene for the parrot")
+  wait(5s)
+
+  friend = open_in("friend", copy_link(sender))
+  expect tally(friend) == ["3:35", "5 rounds until tea", "Mrs Latch has 1 call"]
+  expect settings(friend) == ["parrot", "flawless"]
+  expect friend.attribute("Sound", "aria-pressed") == "true"
+
+  // The screen has the title, and each resident's room and trust.
+  friend.click("Sound")
+  expect friend.screen() == sender.screen() and title(friend) != "A Wrong Number"
+}
+
+fn notices(tab: BrowserTab) -> List<Text> {
+  tab.click("Read the notices")
+  found = tab.texts(css(".notices li"))
+  tab.click("Close the notices")
+  found
+}
+
+test "a finished match opens at its verdict in an open tab, with its notices and its farce" {
+  set_time_limit(2m)
+  sender = open_page()
+  for _ in 0..4 { play(sender, "doorbell", "Do the doorbell") }
+  friend = open_in("friend", "/")
+  friend.visit(copy_link(sender))
+  wait_for_the_critic(friend)
+  expect friend.texts(css(".clock, .verdict, .summing-up")) == [
+    "4:00",
+    "The housekeeper wins",
+    "The turning point was the parrot's blunder at 3:40: the doorbell.",
+  ]
+  expect notices(friend) == notices(sender) and notices(friend).size == 8
+  expect farce(friend) == farce(sender) and farce(friend).size == 34
+}
+
+test "a link without its last character leaves the friend's match alone" {
+  friend = open_page()
+  play(friend, "doorbell", "Do the doorbell")
+  friend.visit(kettle_link.first_bytes(kettle_link.size - 1))
+  expect friend.is_visible(unreadable) and friend.is_visible("Parrot, pick a noise")
+  expect tally(friend) == ["3:45", "3 rounds until tea", "Mrs Latch has 1 call"]
+  expect offer(friend) is none
+}
+
+test "a phone has room to say that a link was copied, or can't be read" {
+  tab = open_page()
+  tab.resize(320, 568)
+  tab.visit("/#03")
+  tab.click(css(".marquee .scene"))
+  tab.click(copy_button)
+  wait(1s)
+  expect tab.is_visible("Copied") and not tab.overflows_horizontally(css("html, dialog"))
+  for box in tab.bounding_boxes(css(".copy-link, .toast")) {
+    expect 0.0 <= box.x and box.x + box.width <= 320.0 and box.y + box.height <= 568.0
+  }
+}
+
+test "copying a link changes nothing, not even the move that's picked" {
+  tab = open_page()
+  win_first_scene(tab)
+  tab.click("Start again")
+  play(tab, "doorbell", "Do the doorbell")
+  tab.click("kettle")
+  (before, kept) = (tab.screen(), all_that_is_kept(tab))
+  link = copy_link(tab)
+  expect tab.screen() == before and all_that_is_kept(tab) == kept
+  expect open_in("friend", link).is_visible("Pick a move to see who'll walk")
+}
+
+test "a link that's copied while a ring is being acted has that ring, and the page answers it" {
+  sender = open_page()
+  sender.click("telephone")
+  sender.click("Do the telephone")
+  friend = open_in("friend", copy_link(sender))
+  expect friend.is_visible("The page is thinking…")
+  wait(40s)
+  expect tally(friend) == ["3:45", "3 rounds until tea", "Mrs Latch has 0 calls"]
 }

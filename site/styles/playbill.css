@@ -21,3 +21,7 @@ dialog.playbill { width: min(800px, 100vw - 16px); max-width: none; color: var(-
 .clauses h3 { margin: 0; font-size: 1.05rem; color: var(--velvet); }
 .clauses p { margin: 0; line-height: 1.3; }
 .playbill .pair > * { flex-basis: 280px; height: auto; white-space: normal; }
+
+.copy-link [role="status"] { margin: 0; font-weight: 700; text-align: center; color: #14707c; }
+.copy-link label { margin-top: 6px; }
+.copy-link textarea { min-height: 0; word-break: break-all; resize: none; background: #fffdf6; }

@@ -8,6 +8,7 @@ import ../rules/matches { most_biscuits }
 import ../rules/scenes { Scene, blurb }
 import ../shelf
 import ../stage/figures { Housekeeper, Parrot }
+import ./copy_link { CopyLink }
 
 pub view Programme(on.close) {
   <dialog.Dialog class="playbill" aria-label="The programme" on.close={on.close()}>
@@ -27,6 +28,7 @@ pub view Programme(on.close) {
         </button>
       </div>
     }
+    <CopyLink/>
     <p>
       "The leading part can always be won. Play it for one biscuit against a dozy page, "
       "two against a wily one, or three against a flawless one."
