@@ -7,14 +7,11 @@ counted in samples, so a busy machine makes this slower and doesn't change what 
 import cmath
 import functools
 import http.server
-import json
 import os
-import shutil
 import signal
-import subprocess
-import tempfile
 import threading
-import time
+
+import chromium
 
 # This runs before the page, and puts a recorder in front of the real loudspeaker.
 WIRETAP = """
@@ -58,56 +55,7 @@ class Site(http.server.SimpleHTTPRequestHandler):
         pass
 
 
-class Tab:
-    """A tab of Chromium's, which is driven by its DevTools protocol."""
-
-    def __init__(self, browser, address):
-        self.browser, self.unread, self.calls, self.session = browser, b"", 0, {}
-        target = self.call("Target.createTarget", url="about:blank")
-        self.session = self.call("Target.attachToTarget", flatten=True, **target)
-        self.call("Page.enable")
-        self.call("Page.addScriptToEvaluateOnNewDocument", source=WIRETAP)
-        self.call("Page.navigate", url=address)
-        self.wait_for("!!document.querySelector('.option')")
-
-    def call(self, method, **params):
-        self.calls += 1
-        request = {"id": self.calls, "method": method, "params": params, **self.session}
-        self.browser.stdin.write(json.dumps(request).encode() + b"\0")
-        self.browser.stdin.flush()
-        while True:
-            while b"\0" not in self.unread:
-                more = self.browser.stdout.read1()
-                assert more, "Chromium has ended"
-                self.unread += more
-            message, self.unread = self.unread.split(b"\0", 1)
-            reply = json.loads(message)
-            if reply.get("id") == self.calls:
-                assert "result" in reply and "exceptionDetails" not in reply["result"], reply
-                return reply["result"]
-
-    def value(self, expression):
-        reply = self.call("Runtime.evaluate", expression=expression, returnByValue=True)
-        return reply["result"].get("value")
-
-    def wait_for(self, expression):
-        deadline = time.monotonic() + 30
-        while not (found := self.value(expression)):
-            assert time.monotonic() < deadline, f"this never became true: {expression}"
-            time.sleep(0.02)
-        return found
-
-    def click(self, selector):
-        element = f"document.querySelector('{selector}:enabled')"
-        box = self.wait_for(f"{element}?.getBoundingClientRect().toJSON()")
-        x, y = box["x"] + box["width"] / 2, box["y"] + box["height"] / 2
-        for kind in "mousePressed", "mouseReleased":
-            self.call("Input.dispatchMouseEvent", type=kind, x=x, y=y, button="left", clickCount=1)
-
-    def press(self, key):
-        for kind in "keyDown", "keyUp":
-            self.call("Input.dispatchKeyEvent", type=kind, key=key, text=key)
-
+class Listener(chromium.Tab):
     def now(self):
         """The number of the sample that's being played, once the page has started its audio."""
         self.wait_for("ear.samples.length > 0")
@@ -196,38 +144,16 @@ def expect_no_clipping(tab):
     assert peak < 1, f"the loudspeaker was overdriven, to {peak}"
 
 
-def in_chromium(address, play):
-    program = os.environ.get("CHROME_PATH") or next(
-        filter(shutil.which, ["chromium", "chromium-browser", "google-chrome"]), "chromium")
-    flags = [
-        "--headless", "--remote-debugging-pipe", "--window-size=1400,1000", "--mute-audio",
-        "--autoplay-policy=document-user-activation-required", "--disable-background-networking",
-    ]
-    if os.geteuid() == 0:
-        flags.append("--no-sandbox")  # Root can't have one. It opens only this site.
-
-    with tempfile.TemporaryDirectory(ignore_cleanup_errors=True) as profile:
-        # Chromium takes its commands on descriptor 3, and replies on 4.
-        command = ["sh", "-c", 'exec "$@" 3<&0 4>&1 >&2', "sh", program, *flags]
-        browser = subprocess.Popen(
-            [*command, f"--user-data-dir={profile}"], start_new_session=True,
-            stdin=subprocess.PIPE, stdout=subprocess.PIPE, stderr=subprocess.DEVNULL)
-        try:
-            tab = Tab(browser, address)
-            play(tab)
-            expect_no_clipping(tab)
-        finally:
-            os.killpg(browser.pid, signal.SIGKILL)
-            browser.wait()
-
-
 def main():
     signal.alarm(180)  # Chromium ends by itself when its pipe closes.
     site = functools.partial(Site, directory=os.environ["SITE"])
     server = http.server.ThreadingHTTPServer(("127.0.0.1", 0), site)
     threading.Thread(target=server.serve_forever, daemon=True).start()
     for play in play_by_mouse, play_by_keys, play_while_refused:
-        in_chromium(f"http://127.0.0.1:{server.server_port}/", play)
+        with chromium.started() as browser:
+            tab = Listener(browser, f"http://127.0.0.1:{server.server_port}/", WIRETAP)
+            play(tab)
+            expect_no_clipping(tab)
 
 
 main()
