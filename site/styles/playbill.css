@@ -22,6 +22,8 @@ dialog.playbill { width: min(800px, 100vw - 16px); max-width: none; color: var(-
 .clauses p { margin: 0; line-height: 1.3; }
 .playbill .pair > * { flex-basis: 280px; height: auto; white-space: normal; }
 
-.copy-link [role="status"] { margin: 0; font-weight: 700; text-align: center; color: #14707c; }
-.copy-link label { margin-top: 6px; }
+/* "Copied" has its line ready, so that the button doesn't move as it's pressed. */
+.copy-link [role="status"] { min-height: 1lh; margin: 0; font-weight: 700; text-align: center; color: #14707c; }
+.playbill .copy-link + p { margin-top: 0; }
+.copy-link label { margin-bottom: 12px; }
 .copy-link textarea { min-height: 0; word-break: break-all; resize: none; background: #fffdf6; }

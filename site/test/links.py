@@ -1,0 +1,119 @@
+#!/usr/bin/env python3
+"""Sends matches by link between fresh browsers, with the built site served from a folder.
+
+A page test can't have the browser refuse to copy, or put the page anywhere but the top of a site.
+"""
+import functools
+import http.server
+import os
+import signal
+import threading
+
+import chromium
+
+FOLDER = "/games/parrot"
+
+# A browser may refuse when it's asked. A page that's served by plain HTTP has no clipboard, and
+# copies by the older command, which may be refused too.
+REFUSALS = [
+    "navigator.clipboard.writeText = () => Promise.reject(new DOMException('', 'NotAllowedError'))",
+    "delete Navigator.prototype.clipboard; document.execCommand = () => false",
+]
+
+# Six rounds of a quiet parrot and a waiting housekeeper, in The Last Biscuit.
+LONGEST_CODE = "0c070700000000073707370737073707370737043290da"
+
+
+class Site(http.server.SimpleHTTPRequestHandler):
+    def do_GET(self):
+        if not self.path.startswith(FOLDER + "/"):
+            return self.send_error(404)
+        self.path = self.path.removeprefix(FOLDER)
+        super().do_GET()
+
+    def log_message(self, *_):
+        pass
+
+
+def wait_for_text(tab, selector, text):
+    tab.wait_for(f"document.querySelector({selector!r})?.innerText == {text!r}")
+
+
+def play_to_the_kettle(tab):
+    tab.value("""
+        const parts = document.querySelector('.marquee select')
+        parts.value = 'both'
+        parts.dispatchEvent(new Event('change', { bubbles: true }))
+    """)
+    for key in "3gg1gg2gg":
+        tab.press(key)
+    expect_the_kettle(tab)
+
+
+def expect_the_kettle(tab):
+    wait_for_text(tab, ".turn h2", "Mrs Latch, the kettle will ring again")
+    wait_for_text(tab, ".clock", "3:45")
+    assert tab.value("document.querySelector('.marquee select').value") == "both"
+
+
+def ask_for_link(tab):
+    tab.click(".marquee .scene")
+    tab.click(".copy-link button")
+
+
+def expect_to_open(link, page):
+    assert link.startswith(page + "#") and len(link) <= len(page) + 100, link
+    with chromium.started() as browser:
+        friend = chromium.Tab(browser, link)
+        expect_the_kettle(friend)
+        assert friend.value("location.href") == page
+
+
+def copy_by_hand(page, refusal):
+    with chromium.started() as browser:
+        tab = chromium.Tab(browser, page, refusal)
+        tab.call("Emulation.setDeviceMetricsOverride",
+                 width=320, height=568, deviceScaleFactor=1, mobile=False)
+        play_to_the_kettle(tab)
+        ask_for_link(tab)
+        link = tab.wait_for("document.querySelector('textarea')?.value")
+        assert tab.value("getSelection().toString()") == link, "the link isn't selected"
+        assert "Copied" not in tab.value("document.body.innerText")
+        assert tab.value("""
+            [...document.querySelectorAll('html, dialog, textarea')]
+                .every(it => it.scrollWidth <= it.clientWidth)
+        """), "the page scrolls sideways"
+        box = tab.value("document.querySelector('textarea').getBoundingClientRect().toJSON()")
+        assert 0 <= box["left"] and box["right"] <= 320 and box["bottom"] <= 568, box
+    expect_to_open(link, page)
+
+
+def open_and_copy_the_longest(page):
+    link = f"{page}#{LONGEST_CODE}"
+    with chromium.started() as browser:
+        tab = chromium.Tab(browser, page)
+        tab.call("Browser.grantPermissions",
+                 permissions=["clipboardReadWrite", "clipboardSanitizedWrite"])
+        tab.value("window.isSamePage = true")
+        tab.call("Page.navigate", url=link)
+        wait_for_text(tab, ".verdict", "The housekeeper wins")
+        assert tab.value("isSamePage && location.href") == page
+
+        ask_for_link(tab)
+        wait_for_text(tab, ".copy-link [role=status]", "Copied")
+        tab.value("void navigator.clipboard.readText().then(text => window.pasted = text)")
+        assert tab.wait_for("window.pasted") == link
+
+
+def main():
+    signal.alarm(180)  # Chromium ends by itself when its pipe closes.
+    site = functools.partial(Site, directory=os.environ["SITE"])
+    server = http.server.ThreadingHTTPServer(("127.0.0.1", 0), site)
+    threading.Thread(target=server.serve_forever, daemon=True).start()
+    folder = f"http://127.0.0.1:{server.server_port}{FOLDER}/"
+    for page, refusal in zip([folder, folder + "index.html?from=a%20friend"], REFUSALS):
+        copy_by_hand(page, refusal)
+    open_and_copy_the_longest(folder)
+
+
+main()
