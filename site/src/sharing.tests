@@ -83,6 +83,7 @@ test "a link stops whatever an open tab was doing" {
 
   tab.visit(kettle_link)
   sounds = Loudspeaker.play.calls.size
+  tab.hover(css("h1"))  // Left on the programme's button, the pointer would bring up its tooltip.
   wait(5s)
   expect tab.screen() == open_in("friend", kettle_link).screen()
   expect Loudspeaker.play.calls.size == sounds
@@ -246,6 +247,7 @@ test "a link without its last character leaves the friend's match alone" {
 }
 
 test "a phone has room to say that a link was copied, or can't be read" {
+  set_time_limit(2m)
   tab = open_page()
   tab.resize(320, 568)
   tab.visit("/#03")
@@ -278,4 +280,51 @@ test "a link that's copied while a ring is being acted has that ring, and the pa
   expect friend.is_visible("The page is thinking…")
   wait(40s)
   expect tally(friend) == ["3:45", "3 rounds until tea", "Mrs Latch has 0 calls"]
+}
+
+fn prize(tab: BrowserTab) -> Text { tab.texts(css(".prize"))[0] }
+
+fn biscuits_won(tab: BrowserTab) -> Int {
+  tab.click(css(".marquee .scene"))
+  count = tab.count(css(".bill .won"))
+  tab.click("Close")
+  count
+}
+
+test "a friend wins no biscuits by the sender's moves, but does after taking them all back" {
+  set_time_limit(2m)
+  sender = open_page()
+  win_first_scene(sender)
+  friend = open_in("friend", copy_link(sender))
+  expect friend.is_visible("The parrot wins") and friend.count(css(".desk .won")) == 0
+
+  friend.click("Take back")
+  friend.reload()
+  expect prize(friend) == "No biscuits to be won. You haven't played just the parrot."
+  play(friend, "telephone", "Do the telephone")
+  expect friend.is_visible("The parrot wins") and biscuits_won(friend) == 0
+
+  for _ in 0..2 { friend.click("Take back") }
+  expect prize(friend) == "Two biscuits to be won."
+  win_first_scene(friend)
+  expect biscuits_won(friend) == 2
+}
+
+test "the page's opening ring is sent as the page's, and a change of skill withdraws it" {
+  sender = open_page()
+  sender.type("The page is", "Dozy")
+  choose_scene(sender, :last_biscuit)
+  wait(5s)
+  friend = open_in("friend", copy_link(sender))
+  expect prize(friend) == "One biscuit to be won."
+  friend.type("The page is", "Flawless")
+  wait(5s)
+  expect prize(friend) == "Three biscuits to be won."
+  expect friend.is_visible("Mrs Latch, the doorbell will ring again")
+}
+
+test "the rules mention links" {
+  tab = open_page()
+  tab.click("Rules")
+  expect tab.is_visible("Links") and tab.has_text(css(".clauses"), "copy a link to this match")
 }

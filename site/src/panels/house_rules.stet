@@ -57,6 +57,11 @@ pub view HouseRules(on.close) {
         " if it didn't have it. A blunder's better moves are all those that would have kept the win, "
         "and the last blunder is the turning point."
       </Clause>
+      <Clause title="Links">
+        "The programme can copy a link to this match, with its scene, its moves, the parts and the "
+        "skill. Whoever opens it can play on, take moves back or watch the farce, in a match of their "
+        "own. They win no biscuits unless they make all the leading part's moves themselves."
+      </Clause>
       <div class="wide-only"><h3>"Keys"</h3><shortcuts.Sheet commands={keys.commands}/></div>
     </div>
   </dialog.Dialog>
