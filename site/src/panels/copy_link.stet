@@ -21,7 +21,9 @@ pub view CopyLink() {
     <div class="pair">
       <button on.click={copy_link()}><Icon name={icons.link}/>"Copy a link to this match"</button>
     </div>
-    <p role="status">if @outcome == :copied { "Copied" }</p>
+    <p role="status">
+      if @outcome == :copied { "Copied" }
+    </p>
     if @outcome is :refused(link) {
       <label>
         "This browser won't copy the link, so here it is to copy by hand."

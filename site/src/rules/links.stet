@@ -10,7 +10,7 @@ import ./cast { Resident, Trick }
 import ./choices { Choice }
 import ./house { Door }
 import ./household { Side }
-import ./matches { Casting, Entry, Match, Record, Settings, Source, restore }
+import ./matches { Casting, Entry, Match, Record, Settings, Source, is_short, restore }
 import ./opponent { Skill }
 import ./scenes { Scene, longest_scene }
 
@@ -37,6 +37,8 @@ pub fn match_in(code: Str) -> Match? {
 }
 
 fn record_in(code: Str) -> Record? {
+  claim never panics  // Anything at all can be typed into an address.
+
   bytes = try codec.from_hex(code)
   end = header_size + Int(try bytes.first())
   if bytes.size != end + checksum_size or bytes.be32(end) != crc.crc32(0, bytes[..end]) {
@@ -50,6 +52,38 @@ fn record_in(code: Str) -> Record? {
     settings: try settings_from(bytes[2]),
     moves,
   }
+}
+
+// Every match has a code that fits in 100 characters with its "#", and that gives the match back.
+pub proof fn arrives(sent: Match) {
+  claim sent.record.moves.size <= most_moves
+  claim code_for(sent.record).size < 100
+  claim match_in(code_for(sent.record)) == sent.handed_over()
+
+  is_short(sent)
+  reads_back(sent.record)
+}
+
+proof fn reads_back(record: Record) {
+  require record.moves.size <= most_moves
+  claim record_in(code_for(record)) == record
+
+  prove every entry: Entry { move_from(byte_for_move(entry)) == entry }
+}
+
+// A link that's been cut short is never taken for an earlier position, or for any other.
+pub proof fn cannot_be_cut(record: Record, start: Str) {
+  require record.moves.size <= most_moves
+  require code_for(record).starts_with(start) and start != code_for(record)
+  claim match_in(start) is none
+
+  code = code_for(record)
+  if codec.from_hex(start) is some(bytes) and bytes.size > 0 {
+    prove start[0] == code[0] and start[1] == code[1]
+    prove bytes[0] == record.moves.size
+  }
+
+  prove record_in(start) is none
 }
 
 fn numbers_for_source(source: Source) -> (u8, u32) {

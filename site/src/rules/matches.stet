@@ -7,7 +7,7 @@ import ./forcing { can_force }
 import ./household { Side }
 import ./improvise { made_up_scene }
 import ./opponent { Skill }
-import ./scenes { Production, Scene, is_fit_to_open }
+import ./scenes { Production, Scene, is_fit_to_open, longest_scene }
 
 pub const most_biscuits = 3
 
@@ -165,6 +165,12 @@ pub fn Match.rewound(self, moves: Size) -> Match {
 // The match as it is for someone who's been sent it. They didn't make the leading part's moves, so
 // those count as made with a friend, which earns nothing.
 pub fn Match.handed_over(self) -> Match {
+  claim result.production == @production and result.contest == @contest
+  claim result.record.source == @record.source and result.record.settings == @record.settings
+
+  // Nobody is paid for another's moves, and a link never adds to a prize.
+  claim result.prize() == (if @contest.has_moved(@production.lead) { 0 } else { @prize() })
+
   lead = @production.lead
   moves = @record.moves.map(entry => entry.handed_over(lead))
   Match { ..self, record: Record { ..@record, moves } }
@@ -238,6 +244,15 @@ pub fn restore(record: Record) -> Match? {
   }
 
   restored
+}
+
+// Each round brings tea nearer.
+pub proof fn is_short(whole: Match) {
+  claim whole.record.moves.size <= 2 * longest_scene
+
+  prove every i, round in whole.contest.rounds {
+    round.after.rounds_left == whole.production.opening.rounds_left - i - 1
+  }
 }
 
 // Nothing is lost in the text that the browser keeps.
