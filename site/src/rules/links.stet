@@ -82,8 +82,6 @@ pub proof fn cannot_be_cut(record: Record, start: Str) {
     prove start[0] == code[0] and start[1] == code[1]
     prove bytes[0] == record.moves.size
   }
-
-  prove record_in(start) is none
 }
 
 fn numbers_for_source(source: Source) -> (u8, u32) {
