@@ -6,7 +6,7 @@ It's written in Stet, whose pages are experimental, and has only been tried in C
 
     stet run --watch     # serves it at http://127.0.0.1:8080, with Node 22.15 or later
     stet test            # runs the tests, some of them in Chromium
-    stet test --scripts  # also listens to the built site, with Python 3.10 or later
+    stet test --scripts  # also listens to the built site and sends links from it, with Python 3.10 or later
     stet prove           # proves the claims
     stet release         # writes the site to site/dist
 
@@ -21,7 +21,7 @@ It keeps your match too: the scene, the moves that stand, the parts, the skill a
 
 When another match replaces one that has a whole round, that one is set aside, in place of any earlier one. The programme offers it as "Back to" and its title. Going back restores it as a reload would, and sets the present match aside by the same rule, or else leaves nothing set aside. Each open tab has its own, and a reload gives the one that was set aside last, unless it's been gone back to.
 
-The page looks one round ahead when Dozy, three when Wily, and all the way to tea when Flawless. Beating it earns one, two or three biscuits, by the lowest skill at which any move of that match was made. You earn none unless you played the leading part, and only that, throughout. A move that's been taken back doesn't count. An open match shows what a win would earn if the settings stay as they are, and says why if that's fewer than the chosen skill pays.
+The page looks one round ahead when Dozy, three when Wily, and all the way to tea when Flawless. Beating it earns one, two or three biscuits, by the lowest skill at which any move of that match was made. You earn none unless you played the leading part, and only that, throughout (see "Links" for a match that you were sent). A move that's been taken back doesn't count. An open match shows what a win would earn if the settings stay as they are, and says why if that's fewer than the chosen skill pays.
 
 If you play only Mrs Latch, and the only move that stands is the page's own opening ring, changing the skill withdraws that ring. The page then rings afresh at the new skill.
 
@@ -78,6 +78,11 @@ A critic goes over each finished match. He's silent while a match is open, and u
 - The prize is as "Playing" says, counting the present settings too while the match is open. No move changes it, so if the settings are left alone and nothing is taken back, it's the same at the end.
 - A change of skill withdraws the opening ring just when "Playing" says, and never any other move.
 
+**A link**
+- Every match has a code of under 100 characters, and reading that code gives the same scene, house, moves, parts and skill.
+- A code that's been cut short, at any point, gives no match. Other damage is caught by a checksum, which is only tested.
+- The match that a code gives has no prize if the leading side has moved, and otherwise the sender's.
+
 **The opponent**
 - It predicts walkers by the same rules as the match. At any depth, its verdict on who can win is the one that you'd get by trying every line of play.
 - As far ahead as its skill looks, it takes the quickest win that the parrot can force, and holds out for as long as Mrs Latch can. It never gives an illegal answer.
@@ -102,6 +107,8 @@ A critic goes over each finished match. He's silent while a match is open, and u
 - The prompter's verdict shows only with the forecast of the move that it's about.
 - The page keeps the record after each change, and opens with it. One that's reloaded at random moments goes on just as one that never is. Other tests have two tabs, damaged records and full storage.
 - Each way of replacing a match sets it aside just if it has a whole round, and it comes back as it was left.
+- A link is copied from the match as it stands, and opens in a new tab or an open one, whatever that was doing. Copying one, or opening one that can't be read, changes nothing that's shown or kept, apart from the notice. A code with any one digit changed to another can't be read.
+- site/test/links.py serves the built site from a folder, sends links between fresh browsers, and has a 320-pixel one refuse to copy.
 - The critic's marks for the last three rounds before tea, and the order of their better moves, agree with a slow critic who shares no search with him.
 - He's silent until a match has been acted, and speaks only of the one that's showing, even if it's taken back or replaced while he's writing.
 - Each move in the notices shows what showed before it in play. No key or door plays from there, and reading them changes nothing that's kept. They work by keyboard at 320 pixels, with fourteen better moves.
@@ -122,14 +129,15 @@ It's all in site/src.
 
 | Where | What |
 |-|-|
-| rules/ | The house, the habits, a round, a match and its record, the scenes, the opponent and the critic's marks. All the proved claims are here, and forcing.stet defines being able to win |
+| rules/ | The house, the habits, a round, a match, its record and its link's code, the scenes, the opponent and the critic's marks. All the proved claims are here, and forcing.stet defines being able to win |
 | words/ | The dialogue, the sentences for the forecast, the prize and the critic, and the script that a match becomes |
 | audio/ | The synthesizer, the voices, the effects and the music |
 | stage/, panels/ | The picture, and the controls beside it |
 | shelf.stet, prizes.stet | The match, the one that's set aside and the biscuits, which the browser keeps |
 | game.stet, show.stet | What the player and the page do in the match, and how much of its script has been acted |
+| sharing.stet | The link to this match, and opening one that's in the address bar |
 | critic.stet | The critic's review of this match, which is written in a worker and isn't kept, and the move that's picked in the notices |
 
-A made-up scene is kept as its seed. A change to improvise.stet, or to the rules that it tries scenes by, would give people's kept matches another house, and a test in shelf.tests watches for that.
+A made-up scene is kept as its seed. A change to improvise.stet, or to the rules that it tries scenes by, would give people's kept matches and links another house, and a test in shelf.tests watches for that. A link's code counts scenes, doors and the like by their places in their tables, and links.tests watches those.
 
-The page uses Stet's look, icons, dialogs, tooltips and shortcuts. It leaves out data_table, since the four residents are cards whose fixed order is a rule, and tabs, since the cards have to stay in sight during a move. It leaves out toasts too, since a prompt has to stay beside the move that it's about. The notices are a plain list of buttons, and not a data_table or a tree_view, since the moves have one order, and a blunder's better moves are never folded away.
+The page uses Stet's look, icons, dialogs, tooltips and shortcuts, and a toast for a link that can't be read. It leaves out data_table, since the four residents are cards whose fixed order is a rule, and tabs, since the cards have to stay in sight during a move. A prompt isn't a toast, since it has to stay beside the move that it's about, and nor is "Copied", which shares its place with the link that's shown for copying by hand. The notices are a plain list of buttons, and not a data_table or a tree_view, since the moves have one order, and a blunder's better moves are never folded away.
