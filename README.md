@@ -64,41 +64,41 @@ A critic goes over each finished match. He's silent while a match is open, and u
 **A round**
 - Choosing a noise moves nobody. Mrs Latch may always wait or shut an open door, and may call a person exactly when she has a call left and they'd hear it. Every legal round can be played to its end.
 - A sound's loss between any two rooms is as the rule above says, whichever door is shut. Shutting a door never makes a sound louder than it is with them all open.
-- A resident sets out after a noise exactly when it's loud enough through the doors as they then stand, they still trust it, and they haven't just been called. They're recorded as disbelieving it only if they heard it and have no trust left. Whoever is called obeys, and nobody else does.
+- A resident sets out after a noise exactly when it's loud enough through the doors as they then stand, they still trust it, and they haven't just been called. They count as disbelieving it only if they heard it and have no trust left. Whoever is called obeys, and nobody else does.
 - Each resident walks toward the noise that they're following, the parlour if they've been called, or else their favourite room. An errand lasts until they arrive or are turned aside.
 - Each step goes through a door, leads nearer the goal, and breaks ties in the card's order. A walk ends just when they arrive, use up their pace or open the shut door.
 - The door that Mrs Latch shut last stays shut until the Colonel or Aunt Maud walks through it, and is then open for those who walk after them. Tilly and the dog never open it.
 - Trust falls by exactly one for each discovered trick, and a round changes it in no other way. Nobody is ever following a noise that they've stopped believing.
 
 **A match**
-- It ends exactly when the rule above says. Each round in its record has the noise and the answer that were chosen, starts where the last one ended, and goes by the rules of a round. A move that's illegal or out of turn changes nothing.
-- Taking back returns to just before that side's latest move, and leaves the earlier rounds as they were.
-- The match that's made for a second try has just the first moves of the old one, each with the settings at which it was made, and the same scene and present settings.
-- A match's record can be written as JSON and read back, and then gives that very match: the same scene, house, rounds and settings, and the settings at which each move was made. Whatever a record holds, it gives either no match or one that was played legally from its scene's opening.
-- The prize is as "Playing" says, counting the present settings too while the match is open. No move changes it, so if the settings are left alone and nothing is taken back, it's the same at the end.
+- It ends exactly when "Winning" says. Each round has the noise and the answer that were chosen, starts where the last one ended, and goes by the rules of a round. A move that's illegal or out of turn changes nothing.
+- Taking back returns to just before your side's latest move. What's proved is that the moves that still stand are unchanged, with the settings at which they were made. That "Take back" goes back just that far is only tested.
+- A second try has the same scene, parts and skill, and just the moves before the one that it starts from, each with the settings at which it was made.
+- The record that's kept of a match gives that very match back: the same scene, house, rounds and settings, and the settings at which each move was made. A damaged record gives either no match, or one that could have been played legally from its scene's opening.
+- The number of biscuits to be won is as "Playing" says. While the match is open, the present parts and skill count too. No move changes that number, so if the settings are left alone and nothing is taken back, it's the same at the end. Paying them, and only for a win, is only tested.
 - A change of skill withdraws the opening ring just when "Playing" says, and never any other move.
 
 **A link**
 - Every match has a code of under 100 characters, and reading that code gives the same scene, house, moves, parts and skill.
 - A code that's been cut short, at any point, gives no match. Other damage is caught by a checksum, which is only tested.
-- The match that a code gives has no prize if the leading side has moved, and otherwise the sender's.
+- There are no biscuits to be won while one of the leading part's linked moves stands. That's proved for the match as it opens, which has the sender's prize if that part hasn't moved. The prize after you take linked moves back is only tested.
 
 **The opponent**
-- It predicts walkers by the same rules as the match. At any depth, its verdict on who can win is the one that you'd get by trying every line of play.
+- It predicts walkers by the same rules as the match. However far it looks, it finds the same winner as you would by trying every line of play.
 - As far ahead as its skill looks, it takes the quickest win that the parrot can force, and holds out for as long as Mrs Latch can. It never gives an illegal answer.
-- When the parrot sees no sure win, no other noise, nor silence, has more legal answers that lose within as many rounds as it looks. That's one when Dozy, three when Wily, and all that are left when Flawless.
+- When the parrot sees no sure win, it plays the noise, or silence, that leaves Mrs Latch the most ways to lose within the rounds that it looks ahead. That's one round when Dozy, three when Wily, and all that are left when Flawless.
 - The prompter says that a move wins exactly when it does so against any defence, and finds such a move whenever there is one.
-- No scene is over before it begins, or lasts more than six rounds. A made-up one can be won by the side that asked for it. One for the parrot can't be forced in three rounds, and one for Mrs Latch would be lost with a call fewer.
+- No scene is over before it begins, or lasts more than six rounds. A made-up one can be won by the side that asked for it. In one for the parrot, Mrs Latch can last at least three rounds. In one for her, she couldn't be sure of winning with a call fewer.
 
 **The critic**
 - He marks both moves of every round, in order, each with the house as it stood before it. Each mark is as "The critic" defines it, and a blunder's better moves are exactly the legal ones that keep the win. Their order is only tested.
 - The turning point is the last blunder, and in a finished match it's always the loser's. If there's no blunder, the winner had the win from the start.
 
 **Where the proofs stop**
-- They cover rules/ alone. No claim says what the page passes to those rules, or what it draws, says or plays.
+- They cover the code in rules/ alone. They don't say that the page gives it the right match, move or skill, or what the page keeps, draws, says or plays.
 - They take the tables as given: the plan of the house, the volumes, the residents' habits, and what each skill pays.
 - They don't say that the search ends, or how soon, or that making up a scene ever finds one.
-- They don't say which move the opponent picks among those that win as fast, last as long or have as many losing answers.
+- They don't say which move the opponent picks among those that win as fast, last as long or have as many losing answers, or that its Mrs Latch looks no further than its skill says.
 
 ## What's only tested
 - Whole rounds agree with a slow model that shares no tables with the code.
