@@ -23,3 +23,26 @@ README.md allows each of these, so I don't count them as bugs. The first two los
 3. **Your own link costs you the prize,** as README.md already asks about. Do the telephone in A Wrong Number, copy the link and open it. "Two biscuits to be won" becomes "No biscuits to be won. You haven't played just the parrot.", though you have. "Back to" restores them.
 4. **Choosing "Both, with a friend" by the arrow keys makes a move for you.** From "The parrot", press Down twice in the closed list, 0.3 s apart. It passes through "The housekeeper", and the page does the telephone. "Take back" undoes it.
 5. **G does nothing just after a door is picked from its list,** since the list still has the focus. README.md says so, but "Rules" lists G with no such exception.
+
+## 2027-01-08, at 0f68fe8
+A second look at the same code, in the places that the review above left out. I found one small bug, in how trust is drawn. That review's bug and questions still stand.
+
+### What I tried
+All of it was on the released site, in Chromium. I didn't judge the sound by ear.
+- 209 random finished matches, 81 of them made up, against a separate model of the rules. All 1,374 prompts were right, and so were the loudness figures, the calls on offer and the farces' 5,807 stage directions, heckles included. Each made-up scene could be won by its side.
+- The sound of every one of those lines. None was silent, clipped or had a sample that wasn't a number. A linked farce is heard from its first line when "Watch the farce" is the first click or tap. A saved script had all its lines.
+- 3,000 made-up scenes, for speed. The slowest opened in 0.15 s.
+- Links at 14 odd addresses, with `@`, `//`, `%`, accents or a 9,000-character query. All opened.
+- Leaving the page and coming Back, during a match and a farce, and after winning biscuits. Going offline, and a worker's script that's missing, wrong or stalled. The page plays on, except that it keeps "thinking" while that download is stalled.
+- Keys with Ctrl, Alt or Caps Lock, held down, and after the focused button has gone. Tapping each door on a phone. Sizes from 320 to 2,560 pixels, a phone on its side, and high contrast.
+
+### Bugs
+**1. In high contrast, the cards show a trust of 1, 2 and 3 alike.**
+- **Input.** Open the page in a fresh browser with forced colours on, as Windows' contrast themes have them. I used Chromium's emulation of `forced-colors: active`, both light and dark.
+- **Right answer.** The Colonel's card shows 2, 2 and 3, and Tilly's shows 3, 3 and 3. README.md says that the cards show each resident's trust, and "Rules" says "The dots on a card are trust".
+- **What it did.** Every meter is three empty dots, which ordinarily means no trust. A meter that's really at 0 differs only in being fainter. The tooltips have the right numbers, one at a time.
+
+### For the owner to decide
+An owner could fairly accept these, so I don't count them as bugs. The first loses moves without warning.
+1. **The browser's Back can bring up an old position, and the next move overwrites the newer one.** This is question 2 above, but it takes only one tab. In Once Bitten, keep quiet for one round, to 3:35. Go to another site, return by typing the page's address, and keep quiet until 3:50. Press Back twice, and the page shows 3:35. Play a round and reload. It's 3:40, and the programme offers nothing to go back to. Should Back give the kept match, as a reload does?
+2. **"Read the notices" can scroll the house out of sight on a narrow screen.** At 768 by 1024 with touch, open `#080207000000001337133713371337372e5bdb` and tap it. The whole house was showing, and now only part of its bottom floor is, so the forecast's trails can't be seen until you scroll back. In a 360 by 640 window with a mouse, none of the house is left, and the farce then plays out of sight too.
