@@ -12,6 +12,9 @@ const unreadable = "That link can't be read"
 // Two friends, in A Wrong Number: the telephone, a call to the Colonel, and the kettle.
 const kettle_link = "/#030207000000002b431f4eca4ad8"
 
+// Two friends, to the end of A Wrong Number: four doorbells, and Mrs Latch waits each time.
+const doorbell_link = "/#080207000000001337133713371337372e5bdb"
+
 fn open_in(browser: Str, link: Str) -> BrowserTab {
   tab = open_tab(link, browser: browser)
   tab.set_frame_rate(5)
@@ -48,6 +51,63 @@ test "the match that a link replaces is set aside, in an open tab or a new one" 
   expect_the_kettle(tab)
   go_back_to(tab, "Waiting for the Vicar")
   expect tab.screen() == left
+}
+
+fn play_once_bitten() -> BrowserTab {
+  tab = open_page()
+  choose_scene(tab, :once_bitten)
+  for _ in 0..2 { play(tab, "silence", "Keep quiet") }
+  tab
+}
+
+test "a linked match that hasn't been moved in doesn't push out the one that's set aside" {
+  set_time_limit(2m)
+  tab = play_once_bitten()
+  tab.visit(kettle_link)
+  expect offer(tab) == "Back to Once Bitten"
+  tab.reload()
+  expect offer(tab) == "Back to Once Bitten"
+  tab.visit(kettle_link)
+  expect offer(tab) == "Back to Once Bitten"
+  tab.visit(doorbell_link)
+  expect offer(tab) == "Back to Once Bitten"
+  wait_for_the_critic(tab)
+  tab.click("Read the notices")
+  tab.click(css(".notices li:has([aria-pressed=true]) .try-again"))
+  expect offer(tab) == "Back to Once Bitten" and tally(tab)[0] == "3:45"
+  tab.click("Start again")
+  expect offer(tab) == "Back to Once Bitten"
+
+  go_back_to(tab, "Once Bitten")
+  expect tally(tab)[0] == "3:40" and prize(tab) == "Two biscuits to be won."
+}
+
+test "a linked match is set aside once it has been moved in" {
+  tab = play_once_bitten()
+  tab.visit(kettle_link)
+  play(tab, "Do nothing", "Get on with the washing")
+  choose_scene(tab, :watched_pot)
+  go_back_to(tab, "A Wrong Number")
+  expect tab.is_visible("The parrot wins") and tally(tab)[0] == "3:50"
+}
+
+test "a linked match is set aside if nothing else is" {
+  tab = open_in("friend", kettle_link)
+  choose_scene(tab, :watched_pot)
+  if each(true, false) { tab.reload() }
+  go_back_to(tab, "A Wrong Number")
+  expect_the_kettle(tab)
+}
+
+test "a linked match in one tab doesn't push out the match that another has set aside" {
+  (mine, linked) = (open_page(), open_tab(kettle_link))
+  choose_scene(mine, :once_bitten)
+  play(mine, "silence", "Keep quiet")
+  choose_scene(mine, :vicar)
+  linked.click("Start again")
+  expect offer(linked) == "Back to A Wrong Number"
+  mine.reload()
+  expect offer(mine) == "Back to Once Bitten"
 }
 
 type Business =
