@@ -1,5 +1,9 @@
+import random
 import test_tabs { BrowserTab, css, open_tab, wait }
 import ./audio/output { Loudspeaker }
+import ./rules/matches { Casting, wander }
+import ./rules/opponent { Skill }
+import ./rules/scenes { Scene }
 import ./steps {
   Earplugs, choose_scene, farce, go_back_to, offer, open_page, outlooks, play, tally, title,
   wait_for_the_critic, win_first_scene,
@@ -215,6 +219,90 @@ fn copy_link(tab: BrowserTab) -> Text {
   link = tab.copied() else panic("a link has been copied")
   expect link.starts_with("http")
   "/" + link.split('/').list()[3..].join("/")
+}
+
+// A match as the player sees it. Its link has the scene, the moves and the settings.
+data Seen { title: Text, link: Text, can_be_reopened: Bool }
+
+// What should be set aside, by README.md's rules and from what the player has done.
+data Ledger { set_aside: Seen? = none, can_be_reopened: Bool = false }
+
+// Call this just before the tab's match is replaced.
+fn Ledger.note_replacement(edit self, tab: BrowserTab) {
+  link = copy_link(tab)
+  has_a_round = not link.starts_with("/#00") and not link.starts_with("/#01")
+  if has_a_round and (@set_aside is none or not @can_be_reopened) {
+    @set_aside = Seen { title: title(tab), link, can_be_reopened: @can_be_reopened }
+  }
+}
+
+fn Ledger.go_back(edit self, tab: BrowserTab) {
+  earlier = @set_aside.take() else return
+  @note_replacement(tab)
+  go_back_to(tab, earlier.title)
+  expect copy_link(tab) == earlier.link
+  @can_be_reopened = earlier.can_be_reopened
+}
+
+fn Ledger.take_some_step(edit self, tab: BrowserTab, edit dice: random.Rng) {
+  scene = Scene.all[dice.below(Scene.all.size)]
+  match dice.below(14) {
+    0..=2 => {
+      @note_replacement(tab)
+      tab.visit("/#{code_for(wander(:scene(scene), u32(dice.below(1000))).record)}")
+      @can_be_reopened = true
+    }
+    3 => {
+      @note_replacement(tab)
+      choose_scene(tab, scene)
+      @can_be_reopened = false
+    }
+    4 => {
+      @note_replacement(tab)
+      tab.click("Start again")
+    }
+    5 | 6 => if tab.is_visible("Read the notices") {
+      tab.click("Read the notices")
+      second_try = css(".notices li:has([aria-pressed=true]) .try-again")
+      if tab.is_visible(second_try) {
+        @note_replacement(tab)
+        tab.click(second_try)
+      }
+    }
+    7 => @go_back(tab)
+    8 => tab.reload()
+    9 => if tab.is_enabled("Take back") { tab.click("Take back") }
+    10 => tab.type("You play", Casting.all[dice.below(Casting.all.size)].title)
+    11 => tab.type("The page is", Skill.all[dice.below(Skill.all.size)].title)
+    else => if tab.is_enabled("Prompt me") {
+      tab.click(css(".option:last-child"))
+      tab.click(css(".turn .primary"))
+      @can_be_reopened = false
+    }
+  }
+}
+
+// Skips the acting until the page has no move to make.
+fn let_the_page_play(tab: BrowserTab) {
+  while tab.is_visible("Skip") or tab.is_visible("The page is thinking…") {
+    if tab.is_visible("Skip") { tab.click("Skip") } else { wait(100ms) }
+  }
+
+  wait_for_the_critic(tab)
+}
+
+test "the right match is set aside through any mix of links, moves and replacements" {
+  set_time_limit(3m)
+  var dice = random.new(u32(each(0..6))), ledger = Ledger {}
+  tab = open_page()
+  for _ in 0..40 {
+    ledger.take_some_step(tab, edit dice)
+    let_the_page_play(tab)
+    expect offer(tab) == ledger.set_aside.map(it => "Back to {it.title}")
+  }
+
+  tab.reload()
+  ledger.go_back(tab)
 }
 
 fn play_to_the_kettle(tab: BrowserTab) {
