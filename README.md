@@ -21,6 +21,8 @@ It keeps your match too: the scene, the moves that stand, the parts, the skill a
 
 When another match replaces one that has a whole round, that one is set aside, in place of any earlier one. The programme offers it as "Back to" and its title. Going back restores it as a reload would, and sets the present match aside by the same rule, or else leaves nothing set aside. Each open tab has its own, and a reload gives the one that was set aside last, unless it's been gone back to.
 
+Until you make a move in it, a match that came by link is set aside only if nothing else is, since the link can be opened again. Nor does it push out the one that a reload would give, which another tab may have set aside. The page's moves, taking back, a second try, starting again, a change of parts or skill, and a reload aren't moves of yours. Once you've moved, the usual rule applies, even if you take that move back.
+
 The page looks one round ahead when Dozy, three when Wily, and all the way to tea when Flawless. Beating it earns one, two or three biscuits, by the lowest skill at which any move of that match was made. You earn none unless you played the leading part, and only that, throughout (see "Links" for a match that you were sent). A move that's been taken back doesn't count. An open match shows what a win would earn if the settings stay as they are, and says why if that's fewer than the chosen skill pays.
 
 If you play only Mrs Latch, and the only move that stands is the page's own opening ring, changing the skill withdraws that ring. The page then rings afresh at the new skill.
@@ -28,7 +30,7 @@ If you play only Mrs Latch, and the only move that stands is the page's own open
 ## Links
 "Copy a link to this match", in the programme, works at any stage and says "Copied". If the browser won't copy, it shows the link, selected, to be copied by hand. A link is the page's own address, then `#` and a code, which together add at most 100 characters. It needs no server. It has the scene, the moves that stood when it was asked for, the settings at which each was made, and the present parts and skill. It has nothing of the sound setting or the biscuits that you've won. Copying it changes nothing.
 
-**Opening a link** puts that match on, in any browser, and also in a tab that's already showing the page, where it closes the programme or the rules. Nothing is acted again, no move is picked, and the page moves if it's its turn. A finished match opens at its verdict. The match that it replaces is set aside by the usual rule. The link is then gone from the address bar, and the match is kept like any other.
+**Opening a link** puts that match on, in any browser, and also in a tab that's already showing the page, where it closes the programme or the rules. Nothing is acted again, no move is picked, and the page moves if it's its turn. A finished match opens at its verdict. The match that it replaces is set aside as "Playing" says. The link is then gone from the address bar, and the match is kept.
 
 **A link that's cut short or damaged,** or whose moves break the rules, is taken out of the address bar too, and changes nothing else. The page says "That link can't be read" until that's dismissed or another link is opened. Any address with a `#` counts as a link.
 
@@ -46,7 +48,7 @@ A critic goes over each finished match. He's silent while a match is open, and u
 
 **The notices** list every move with its mark, and open at the turning point, or else the first move. Picking a move, or a better one, shows the house as it stood before it, with that move's forecast. Nothing can be played from there. Closing them or reloading returns to the verdict. Taking back or replacing the match closes them too, but changing the parts or the skill doesn't, and nor does just looking at the programme.
 
-**"Try again from here"** is offered at each blunder by a side that you now play. It sets the finished match aside, and puts on one with just the moves before that blunder, at the present parts and skill. Those moves keep the settings at which they were made, the page's opening ring too, so the prize is what taking back that far would give.
+**"Try again from here"** is offered at each blunder by a side that you now play. It sets the finished match aside as "Playing" says, and puts on one with just the moves before that blunder, at the present parts and skill. Those moves keep the settings at which they were made, the page's opening ring too, so the prize is what taking back that far would give.
 
 **In the farce** he heckles from his seat straight after each blunder, never twice in the same words, and his stage direction names the first better move.
 
@@ -106,7 +108,7 @@ A critic goes over each finished match. He's silent while a match is open, and u
 - The page plays either side at the chosen skill, and pays by it, even if the settings change midway, moves are taken back or a second tab is open. At each turn it shows that prize, and the reason for a smaller one.
 - The prompter's verdict shows only with the forecast of the move that it's about.
 - The page keeps the record after each change, and opens with it. One that's reloaded at random moments goes on just as one that never is. Other tests have two tabs, damaged records and full storage.
-- Each way of replacing a match sets it aside just if it has a whole round, and it comes back as it was left.
+- Each way of replacing a match sets it aside just if it has a whole round, and it comes back as it was left. Through random mixes of links, moves and replacements, a linked match that you haven't moved in pushes out none.
 - A link is copied from the match as it stands, and opens in a new tab or an open one, whatever that was doing. Copying one, or opening one that can't be read, changes nothing that's shown or kept, apart from the notice. A code with any one digit changed to another can't be read.
 - site/test/links.py serves the built site from a folder, sends links between fresh browsers, and has a 320-pixel one refuse to copy.
 - The critic's marks for the last three rounds before tea, and the order of their better moves, agree with a slow critic who shares no search with him.

@@ -17,12 +17,19 @@ pub fn change(make_change: fn(edit Match)) {
 }
 
 pub fn put_on(next: Match) {
-  if not @current.contest.rounds.is_empty() {
-    @set_aside = @current
-    @kept_aside.set(@current.record)
-  }
-
+  if not @current.contest.rounds.is_empty() { set_current_aside() }
   change(it => it = copy next)
+}
+
+// An unplayed link can be opened again, so it pushes out no match, whether this tab or another has
+// set that aside.
+fn set_current_aside() {
+  record = @current.record
+  if record.is_unplayed_link and @set_aside is not none { return }
+  @set_aside = @current
+  @kept_aside.change(it => if not record.is_unplayed_link or restored(it) is none {
+    it = copy record
+  })
 }
 
 pub fn go_back() {

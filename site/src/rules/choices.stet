@@ -2,12 +2,16 @@
 import ./cast { Trick }
 import ./contest { Turn, rehearse }
 import ./forcing { holds_out, is_forcing, losing_answers }
-import ./household { Answer, Household }
+import ./household { Answer, Household, Side }
 import ./opponent { Skill, choose_answer, choose_trick, rightful_winner }
 import ./round { Move }
 import ./scenes { longest_scene }
 
 pub type Choice = ring(Trick?) | answer(Answer)
+
+pub fn Choice.side(self) -> Side {
+  if self is :ring(_) { :parrot } else { :housekeeper }
+}
 
 pub fn best_choice(house: Household, turn: Turn, level: Skill) -> Choice {
   require house.rounds_left > 0

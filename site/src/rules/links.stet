@@ -66,7 +66,7 @@ pub proof fn arrives(sent: Match) {
 
 proof fn reads_back(record: Record) {
   require record.moves.size <= most_moves
-  claim record_in(code_for(record)) == record
+  claim record_in(code_for(record)) == Record { ..record, is_unplayed_link: false }
 
   prove every entry: Entry { move_from(byte_for_move(entry)) == entry }
 }

@@ -52,7 +52,14 @@ pub data Settings { casting: Casting, skill: Skill }
 // A move, and the settings at which it was made.
 pub data Entry { choice: Choice, settings: Settings }
 
-pub data Record { source: Source, settings: Settings, moves: List<Entry> }
+pub data Record {
+  source: Source,
+  settings: Settings,
+  moves: List<Entry>,
+  // It came by link, and the player has made no move in it, not even one that's been taken back.
+  is_unplayed_link: Bool = false,
+}
+
 Record is Json
 
 pub type Match {
@@ -121,9 +128,13 @@ pub fn Match.play(edit self, choice: Choice) {
 
   // No move changes the prize, so the one that's shown is the one that a win pays.
   claim @prize() == old @prize()
+
+  spec is_players_move =
+    old @contest.turn.side() is some(side) and plays(old @record.settings.casting, side)
   claim @record == Record {
     ..old @record,
     moves: old @record.moves + [Entry { choice, settings: @record.settings }],
+    is_unplayed_link: old @record.is_unplayed_link and not is_players_move,
   }
 
   match choice {
@@ -132,6 +143,7 @@ pub fn Match.play(edit self, choice: Choice) {
   }
 
   @record.moves.push(Entry { choice, settings: @record.settings })
+  if plays(@record.settings.casting, choice.side()) { @record.is_unplayed_link = false }
 }
 
 pub fn Match.take_back(edit self, side: Side) {
@@ -167,22 +179,26 @@ pub fn Match.rewound(self, moves: Size) -> Match {
 pub fn Match.handed_over(self) -> Match {
   claim result.production == @production and result.contest == @contest
   claim result.record.source == @record.source and result.record.settings == @record.settings
+  claim result.record.is_unplayed_link
 
   // Nobody is paid for another's moves, and a link never adds to a prize.
   claim result.prize() == (if @contest.has_moved(@production.lead) { 0 } else { @prize() })
 
   lead = @production.lead
   moves = @record.moves.map(entry => entry.handed_over(lead))
-  Match { ..self, record: Record { ..@record, moves } }
+  Match { ..self, record: Record { ..@record, moves, is_unplayed_link: true } }
 }
 
 fn Entry.handed_over(self, lead: Side) -> Entry {
-  side = if @choice is :ring(_) { Side.parrot } else { :housekeeper }
-  if side != lead or @settings.casting != only(lead) { return self }
+  if @choice.side() != lead or @settings.casting != only(lead) { return self }
   Entry { ..self, settings: Settings { ..@settings, casting: :both } }
 }
 
-pub fn Match.recast(edit self, casting: Casting) { @record.settings.casting = casting }
+pub fn Match.recast(edit self, casting: Casting) {
+  claim @record == Record { ..old @record, settings: Settings { ..old @record.settings, casting } }
+
+  @record.settings.casting = casting
+}
 
 // The page rings before Mrs Latch's player has had time to choose its skill, so a new skill
 // withdraws that ring.
@@ -192,7 +208,7 @@ pub fn Match.set_skill(edit self, skill: Skill) {
     and old @record.moves.size == 1
     and old @record.moves[0].settings.casting is :housekeeper | :neither
   claim @record == Record {
-    source: old @record.source,
+    ..old @record,
     settings: Settings { ..old @record.settings, skill },
     moves: if is_withdrawn { [] } else { old @record.moves },
   }
@@ -236,7 +252,7 @@ pub fn restore(record: Record) -> Match? {
     restored.play(entry.choice)
   }
 
-  restored.record.settings = record.settings
+  restored.record = record
   prove every left: Match {
     if left.record == record { restored == left }
   } by {

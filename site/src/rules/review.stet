@@ -12,9 +12,7 @@ pub type Mark = on_course | blunder(better: List<Choice>) | no_hope
 // A move, and the house and the turn as they stood before it.
 pub data Notice { house: Household, turn: Turn, choice: Choice, mark: Mark }
 
-pub fn Notice.side(self) -> Side {
-  if @choice is :ring(_) { :parrot } else { :housekeeper }
-}
+pub fn Notice.side(self) -> Side { @choice.side() }
 
 // Better moves are listed in this order.
 const every_choice: List<Choice> = Trick.all.map(trick => Choice.ring(trick))
