@@ -1,0 +1,74 @@
+#!/usr/bin/env python3
+"""Reads the meters from pictures of the built site, as someone who uses high contrast would.
+
+A page test can't turn forced colours on, or look at a picture's pixels.
+"""
+import functools
+import http.server
+import os
+import signal
+import threading
+
+import chromium
+
+# For each meter, how far the middle of each dot is in colour from the page just above that dot.
+CONTRASTS = """async (picture, meters) => {
+    const bytes = Uint8Array.from(atob(picture), it => it.charCodeAt(0))
+    const bitmap = await createImageBitmap(new Blob([bytes]))
+    const pen = new OffscreenCanvas(bitmap.width, bitmap.height).getContext('2d')
+    pen.drawImage(bitmap, 0, 0)
+    const colour = (x, y) => [...pen.getImageData(x, y, 1, 1).data]
+    return [...document.querySelectorAll(meters)].map(meter => [...meter.querySelectorAll('i')]
+        .map(dot => {
+            const { x, y, width, height } = dot.getBoundingClientRect()
+            const page = colour(x + width / 2, y - 2)
+            const middle = colour(x + width / 2, y + height / 2)
+            return Math.max(...middle.map((level, i) => Math.abs(level - page[i])))
+        }))
+}"""
+
+
+class Site(http.server.SimpleHTTPRequestHandler):
+    def log_message(self, *_):
+        pass
+
+
+def set_colours(tab, forced, scheme):
+    tab.call("Emulation.setEmulatedMedia", features=[
+        {"name": "forced-colors", "value": forced},
+        {"name": "prefers-color-scheme", "value": scheme},
+    ])
+
+
+def read_meters(tab, meters):
+    """How many dots each meter has filled in. None may be in doubt."""
+    tab.wait_for("""
+        document.getAnimations().every(it => it.effect.getTiming().iterations == Infinity)
+    """)
+    picture = tab.call("Page.captureScreenshot")["data"]
+    contrasts = tab.call(
+        "Runtime.evaluate", expression=f"({CONTRASTS})({picture!r}, {meters!r})",
+        awaitPromise=True, returnByValue=True)["result"]["value"]
+    assert all(dot < 20 or dot > 100 for dots in contrasts for dot in dots), contrasts
+    return [sum(dot > 100 for dot in dots) for dots in contrasts]
+
+
+def read_the_first_screen(page):
+    with chromium.started() as browser:
+        tab = chromium.Tab(browser, page)
+        for scheme in "light", "dark":
+            set_colours(tab, "active", scheme)
+            trust = read_meters(tab, ".trust")
+            assert trust == [2, 2, 3, 2, 2, 2, 3, 3, 3, 2, 0, 0], (scheme, trust)
+
+
+def main():
+    signal.alarm(180)  # Chromium ends by itself when its pipe closes.
+    site = functools.partial(Site, directory=os.environ["SITE"])
+    server = http.server.ThreadingHTTPServer(("127.0.0.1", 0), site)
+    threading.Thread(target=server.serve_forever, daemon=True).start()
+    page = f"http://127.0.0.1:{server.server_port}/"
+    read_the_first_screen(page)
+
+
+main()
