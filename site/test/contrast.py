@@ -5,11 +5,18 @@ A page test can't turn forced colours on, or look at a picture's pixels.
 """
 import functools
 import http.server
+import json
 import os
+import re
 import signal
 import threading
 
 import chromium
+
+# Forced colours, and light or dark.
+COLOURS = [(forced, scheme) for forced in ("none", "active") for scheme in ("light", "dark")]
+
+SCENES = ["wrong_number", "watched_pot", "vicar", "full_house", "once_bitten", "last_biscuit"]
 
 # For each meter, how far the middle of each dot is in colour from the page just above that dot.
 CONTRASTS = """async (picture, meters) => {
@@ -62,6 +69,36 @@ def read_the_first_screen(page):
             assert trust == [2, 2, 3, 2, 2, 2, 3, 3, 3, 2, 0, 0], (scheme, trust)
 
 
+def compare_with_labels(tab, part):
+    """Reads every meter in this part of the page in all colours, and gives those that mislead."""
+    meters = f"{part} [role=img]:has(i)"
+    labels = tab.value(f"[...document.querySelectorAll({meters!r})].map(it => it.ariaLabel)")
+    numbers = [int(re.search(r"\d", label)[0]) for label in labels]
+    assert numbers, f"there's no meter in {part}"
+    slips = set()
+    for colours in COLOURS:
+        set_colours(tab, *colours)
+        for label, number, shown in zip(labels, numbers, read_meters(tab, meters), strict=True):
+            if shown != number:
+                slips.add(f"{label!r} looks like {shown}")
+    return slips
+
+
+def read_every_meter(page):
+    won = json.dumps({"by_scene": {scene: i % 4 for i, scene in enumerate(SCENES)}})
+    slips = set()
+    with chromium.started() as browser:
+        tab = chromium.Tab(browser, page, f"localStorage.biscuits = {won!r}")
+        for scene in SCENES:
+            tab.click(".marquee .scene")
+            tab.wait_for("!!document.querySelector('dialog')")
+            slips |= compare_with_labels(tab, "dialog")
+            tab.click(f".bill.{scene}")
+            tab.wait_for("!document.querySelector('dialog')")
+            slips |= compare_with_labels(tab, "main")
+    assert not slips, sorted(slips)
+
+
 def main():
     signal.alarm(180)  # Chromium ends by itself when its pipe closes.
     site = functools.partial(Site, directory=os.environ["SITE"])
@@ -69,6 +106,7 @@ def main():
     threading.Thread(target=server.serve_forever, daemon=True).start()
     page = f"http://127.0.0.1:{server.server_port}/"
     read_the_first_screen(page)
+    read_every_meter(page)
 
 
 main()
