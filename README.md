@@ -6,12 +6,12 @@ It's written in Stet, whose pages are experimental, and has only been tried in C
 
     stet run --watch     # serves it at http://127.0.0.1:8080, with Node 22.15 or later
     stet test            # runs the tests, some of them in Chromium
-    stet test --scripts  # also listens to the built site and sends links from it, with Python 3.10 or later
+    stet test --scripts  # also listens to the built site, looks at it and sends links from it, with Python 3.10 or later
     stet prove           # proves the claims
     stet release         # writes the site to site/dist
 
 ## Playing
-Pick a move to see who would hear it and where they'd walk, and then confirm it. The cards show each resident's habits, tie-breaks and trust, and any errand that they're on. You can play either side, both or neither, and the page plays the rest at one of three skills. "Prompt me" suggests a move, and "Take back" undoes one. Both are free. The keys that "Rules" lists do nothing while a drop-down list has the focus, so after picking a door there it takes Tab and Enter, and not G.
+Pick a move to see who would hear it and where they'd walk, and then confirm it. The cards show each resident's habits, tie-breaks and trust, and any errand that they're on. Trust is a row of filled dots, in high contrast too. You can play either side, both or neither, and the page plays the rest at one of three skills. "Prompt me" suggests a move, and "Take back" undoes one. Both are free. The keys that "Rules" lists do nothing while a drop-down list has the focus, so after picking a door there it takes Tab and Enter, and not G.
 
 A farce stops on its last line, and the page stays in the theatre until you leave. "Play" then starts it from the beginning.
 
@@ -118,6 +118,7 @@ A critic goes over each finished match. He's silent while a match is open, and u
 - In 240 sample matches, a heckle follows each blunder and nothing else, none repeats, and the other lines are unchanged. A farce that's asked for while he's writing has its heckles, and they're paused, sought, muted and saved like other lines.
 - A farce's controls stay where they are when it ends.
 - A walker's speech bubble goes with them, and stays inside the picture. No room's name is crossed by the stairs or a hatch's outline.
+- site/test/contrast.py reads each scene's trust and the programme's biscuits from pictures of the built site, light and dark, with forced colours off and on. Those are Chromium's emulation of them.
 - Every screen fits a phone that's 320 or 360 pixels wide.
 - The rooms, trust, doors and turn on the page agree with the rules through random moves, take-backs and fresh starts. Other page tests read back the cards, the loudness figures, a trail, the clock and the script, and interrupt a walk, the page's thinking, a prompt and a replay.
 - In 240 sample matches, the farce and the forecast tell what really happened and why, walkers are drawn going through the right doors, and each beat has the right effects and voice.

@@ -40,6 +40,13 @@
 .trust .full { background: var(--tint); }
 .trust.spent { opacity: 0.35; }
 
+/* Forced colours paint out any background that isn't one of their own. */
+@media (forced-colors: active) {
+  .trust .full { background: CanvasText; }
+  .trust.spent { opacity: 1; }
+  .trust svg { background: var(--paper); border-radius: 3px; }
+}
+
 .pair { display: flex; flex-wrap: wrap; gap: 6px; }
 .pair > * { flex: 1; }
 .pair > button, .skip { background: #efdfb8; }

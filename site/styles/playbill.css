@@ -14,7 +14,7 @@ dialog.playbill { width: min(800px, 100vw - 16px); max-width: none; color: var(-
 .biscuits { display: flex; justify-content: center; align-items: center; gap: 0.2em; font-size: 20px; }
 .pair .biscuits { font-size: 32px; }
 .biscuits i { width: 1em; height: 1em; border: 1px dashed #b9a171; border-radius: 50%; }
-.biscuits .won { background: radial-gradient(#8a5212 20%, #eebf6d 26%) center / 0.28em 0.28em; border: 2px solid #b57a2c; }
+.biscuits .won { background: radial-gradient(#8a5212 20%, #eebf6d 26%) center / 0.28em 0.28em; border: 2px solid #b57a2c; forced-color-adjust: none; }
 
 .clauses { columns: 300px; column-gap: 28px; }
 .clauses > div { padding-bottom: 10px; break-inside: avoid; }

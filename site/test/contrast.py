@@ -94,7 +94,10 @@ def read_every_meter(page):
             tab.wait_for("!!document.querySelector('dialog')")
             slips |= compare_with_labels(tab, "dialog")
             tab.click(f".bill.{scene}")
-            tab.wait_for("!document.querySelector('dialog')")
+
+            # The cards hold still once it's the player's turn, if nothing is being pointed at.
+            tab.call("Input.dispatchMouseEvent", type="mouseMoved", x=0, y=0)
+            tab.wait_for("!document.querySelector('dialog') && !!document.querySelector('.option')")
             slips |= compare_with_labels(tab, "main")
     assert not slips, sorted(slips)
 
