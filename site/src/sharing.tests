@@ -5,7 +5,7 @@ import ./rules/matches { Casting, wander }
 import ./rules/opponent { Skill }
 import ./rules/scenes { Scene }
 import ./steps {
-  Earplugs, choose_scene, farce, go_back_to, offer, open_page, outlooks, play, tally, title,
+  Earplugs, choose_scene, doorbell_link, farce, go_back_to, offer, open_page, outlooks, play, tally, title,
   wait_for_the_critic, win_first_scene,
 }
 
@@ -15,9 +15,6 @@ const unreadable = "That link can't be read"
 
 // Two friends, in A Wrong Number: the telephone, a call to the Colonel, and the kettle.
 const kettle_link = "/#030207000000002b431f4eca4ad8"
-
-// Two friends, to the end of A Wrong Number: four doorbells, and Mrs Latch waits each time.
-const doorbell_link = "/#080207000000001337133713371337372e5bdb"
 
 fn open_in(browser: Str, link: Str) -> BrowserTab {
   tab = open_tab(link, browser: browser)

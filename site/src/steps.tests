@@ -5,6 +5,9 @@ import ./audio/synth { Note }
 import ./rules/choices { Choice }
 import ./rules/scenes { Scene }
 
+// Two friends, to the end of A Wrong Number: four doorbells, and Mrs Latch waits each time.
+pub const doorbell_link = "/#080207000000001337133713371337372e5bdb"
+
 // Real audio needs Chromium, which is slow to drive.
 pub data Earplugs {}
 
