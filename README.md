@@ -13,7 +13,7 @@ It's written in Stet, whose pages are experimental, and has only been tried in C
 ## Playing
 Pick a move to see who would hear it and where they'd walk, and then confirm it. The cards show each resident's habits, tie-breaks and trust, and any errand that they're on. Trust is a row of filled dots, in high contrast too. You can play either side, both or neither, and the page plays the rest at one of three skills. "Prompt me" suggests a move, and "Take back" undoes one. Both are free. The keys that "Rules" lists do nothing while a drop-down list has the focus, so after picking a door there it takes Tab and Enter, and not G.
 
-A farce stops on its last line, and the page stays in the theatre until you leave. "Play" then starts it from the beginning.
+A farce stops on its last line, and the page stays in the theatre until you leave. "Play" then starts it from the beginning. Whenever it plays from its first line, the page scrolls as far as it has to for the house to be in sight.
 
 The programme has six scenes, and can make up more. Nothing is hidden or left to chance, so each scene favours one side, and casts you in that part. The browser keeps the biscuits that you win in the six scenes, and whether the sound is on.
 
@@ -46,7 +46,7 @@ A critic goes over each finished match. He's silent while a match is open, and u
 
 **The verdict** names the turning point, which is the last blunder. A move's time is the clock as its round began. If nobody blundered, it names the side that the scene favours. Until the critic has finished, it says that he's writing, and "Read the notices" can't be pressed. A farce that's asked for then starts when he's done, unless the match has been taken back or replaced.
 
-**The notices** list every move with its mark, and open at the turning point, or else the first move. Picking a move, or a better one, shows the house as it stood before it, with that move's forecast. Nothing can be played from there. Closing them or reloading returns to the verdict. Taking back or replacing the match closes them too, but changing the parts or the skill doesn't, and nor does just looking at the programme.
+**The notices** list every move with its mark, and open at the turning point, or else the first move. That move and the whole house are then in sight, or just the move where they can't both fit. Picking a move, or a better one, shows the house as it stood before it, with that move's forecast. Nothing can be played from there. Closing them or reloading returns to the verdict. Taking back or replacing the match closes them too, but changing the parts or the skill doesn't, and nor does just looking at the programme.
 
 **"Try again from here"** is offered at each blunder by a side that you now play. It sets the finished match aside as "Playing" says, and puts on one with just the moves before that blunder, at the present parts and skill. Those moves keep the settings at which they were made, the page's opening ring too, so the prize is what taking back that far would give.
 
@@ -116,6 +116,7 @@ A critic goes over each finished match. He's silent while a match is open, and u
 - Each move in the notices shows what showed before it in play. No key or door plays from there, and reading them changes nothing that's kept. They work by keyboard at 320 pixels, with fourteen better moves.
 - Which blunders offer a second try, where it starts, and that the finished match is set aside.
 - In 240 sample matches, a heckle follows each blunder and nothing else, none repeats, and the other lines are unchanged. A farce that's asked for while he's writing has its heckles, and they're paused, sought, muted and saved like other lines.
+- In ten windows from 320 to 1,366 pixels wide, wherever the page was scrolled, the notices open with the picked move in sight, and the house too if both fit. A farce starts with the house in sight, or filling a window that's too short for it.
 - A farce's controls stay where they are when it ends.
 - A walker's speech bubble goes with them, and stays inside the picture. No room's name is crossed by the stairs or a hatch's outline.
 - site/test/contrast.py reads each scene's trust and the programme's biscuits from pictures of the built site, light and dark, with forced colours off and on. Those are Chromium's emulation of them.

@@ -10,17 +10,15 @@ import ../words/names { clock_time }
 import ./prospect { Prospect }
 
 pub view Notices(review: Review) {
-  first_pick = critic.first_pick(review)
-
   <h2>"The notices"</h2>
   <ol
     class="notices"
     aria-label="Every move, with its mark"
-    on.mount={Window.scroll_into_view("move-{first_pick}")}
+    on.mount={bring_into_sight(critic.first_pick(review))}
   >
     for at, notice in review.notices key at {
-      <li id="move-{at}" class.blunder={notice.mark is :blunder(_)}>
-        <Move class="plain notice" at={at} choice={notice.choice} autofocus={at == first_pick}>
+      <li id="notice-{at}" class.blunder={notice.mark is :blunder(_)}>
+        <Move id="move-{at}" class="plain notice" at={at} choice={notice.choice}>
           <b>{clock_time(notice.house.rounds_left)}</b>
           <span>"{side_title(notice.side())}: {move_name(notice.choice)}"</span>
           <span class="mark">
@@ -56,6 +54,15 @@ pub view Notices(review: Review) {
   >
     "Close the notices"
   </button>
+}
+
+// Each scroll goes only as far as it has to, so where they don't all fit, the later ones win. The
+// focus comes last, since the browser would centre a button that's out of sight.
+fn bring_into_sight(at: Int) {
+  Window.scroll_into_view("notice-{at}")
+  Window.scroll_into_view("house")
+  Window.scroll_into_view("move-{at}")
+  Window.focus("move-{at}")
 }
 
 view Move(at: Int, choice: Choice, children: view(), ...button) {

@@ -21,8 +21,16 @@ live ringing: Trick? = match show.beat?.act {
 }
 
 pub view Stage() {
+  // On a narrow screen, whatever starts a farce is some way below the house.
+  task come_into_sight {
+    run while show.is_replay and show.cue == 0 and not show.is_paused
+
+    Window.scroll_into_view("house")
+  }
+
   <div class="stage">
     <svg
+      id="house"
       class="house"
       viewBox="0 0 {layout.width} {layout.height}"
       role="img"
