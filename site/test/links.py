@@ -1,8 +1,10 @@
 #!/usr/bin/env python3
 """Sends matches by link between fresh browsers, with the built site served from a folder.
 
-A page test can't have the browser refuse to copy, or put the page anywhere but the top of a site.
+A page test can't have the browser refuse to copy, ask for a login, or put the page anywhere but the
+top of a site.
 """
+import base64
 import functools
 import http.server
 import os
@@ -12,6 +14,7 @@ import threading
 import chromium
 
 FOLDER = "/games/parrot"
+LOGIN = "guest:tea"
 
 # A browser may refuse when it's asked. A page that's served by plain HTTP has no clipboard, and
 # copies by the older command, which may be refused too.
@@ -19,6 +22,9 @@ REFUSALS = [
     "navigator.clipboard.writeText = () => Promise.reject(new DOMException('', 'NotAllowedError'))",
     "delete Navigator.prototype.clipboard; document.execCommand = () => false",
 ]
+
+KETTLE_CODE = "030207000000002b431f4eca4ad8"
+DOORBELL_CODE = "080207000000001337133713371337372e5bdb"
 
 # Six rounds of a quiet parrot and a waiting housekeeper, in The Last Biscuit.
 LONGEST_CODE = "0c070700000000073707370737073707370737043290da"
@@ -33,6 +39,22 @@ class Site(http.server.SimpleHTTPRequestHandler):
 
     def log_message(self, *_):
         pass
+
+
+class PrivateSite(Site):
+    def do_GET(self):
+        if self.headers["Authorization"] == "Basic " + base64.b64encode(LOGIN.encode()).decode():
+            return super().do_GET()
+        self.send_response(401)
+        self.send_header("WWW-Authenticate", 'Basic realm="parlour"')
+        self.end_headers()
+
+
+def serve(kind):
+    site = functools.partial(kind, directory=os.environ["SITE"])
+    server = http.server.ThreadingHTTPServer(("127.0.0.1", 0), site)
+    threading.Thread(target=server.serve_forever, daemon=True).start()
+    return f"http://127.0.0.1:{server.server_port}{FOLDER}/"
 
 
 def wait_for_text(tab, selector, text):
@@ -59,6 +81,20 @@ def expect_the_kettle(tab):
 def ask_for_link(tab):
     tab.click(".marquee .scene")
     tab.click(".copy-link button")
+
+
+def copy_link(tab):
+    tab.call("Browser.grantPermissions",
+             permissions=["clipboardReadWrite", "clipboardSanitizedWrite"])
+    ask_for_link(tab)
+    wait_for_text(tab, ".copy-link [role=status]", "Copied")
+    tab.value("pasted = ''; void navigator.clipboard.readText().then(text => pasted = text)")
+    return tab.wait_for("pasted")
+
+
+def address_bar(tab):
+    history = tab.call("Page.getNavigationHistory")
+    return history["entries"][history["currentIndex"]]["url"]
 
 
 def expect_to_open(link, page):
@@ -92,28 +128,36 @@ def open_and_copy_the_longest(page):
     link = f"{page}#{LONGEST_CODE}"
     with chromium.started() as browser:
         tab = chromium.Tab(browser, page)
-        tab.call("Browser.grantPermissions",
-                 permissions=["clipboardReadWrite", "clipboardSanitizedWrite"])
         tab.value("window.isSamePage = true")
         tab.call("Page.navigate", url=link)
         wait_for_text(tab, ".verdict", "The housekeeper wins")
         assert tab.value("isSamePage && location.href") == page
+        assert copy_link(tab) == link
 
-        ask_for_link(tab)
-        wait_for_text(tab, ".copy-link [role=status]", "Copied")
-        tab.value("void navigator.clipboard.readText().then(text => window.pasted = text)")
-        assert tab.wait_for("window.pasted") == link
+
+def open_with_a_login(page):
+    typed = page.replace("//", f"//{LOGIN}@", 1)
+    with chromium.started() as browser:
+        tab = chromium.Tab(browser, f"{typed}#{KETTLE_CODE}")
+        expect_the_kettle(tab)
+        assert address_bar(tab) == typed
+
+        tab.value("window.isSamePage = true")
+        tab.call("Page.navigate", url=f"{typed}#{DOORBELL_CODE}")
+        wait_for_text(tab, ".verdict", "The housekeeper wins")
+        tab.wait_for("!!document.querySelector('#read-notices:enabled')")
+        assert tab.value("isSamePage") and address_bar(tab) == typed
+        assert "went wrong" not in tab.value("document.body.innerText")
+        assert copy_link(tab) == f"{page}#{DOORBELL_CODE}"
 
 
 def main():
     signal.alarm(180)  # Chromium ends by itself when its pipe closes.
-    site = functools.partial(Site, directory=os.environ["SITE"])
-    server = http.server.ThreadingHTTPServer(("127.0.0.1", 0), site)
-    threading.Thread(target=server.serve_forever, daemon=True).start()
-    folder = f"http://127.0.0.1:{server.server_port}{FOLDER}/"
+    folder = serve(Site)
     for page, refusal in zip([folder, folder + "index.html?from=a%20friend"], REFUSALS):
         copy_by_hand(page, refusal)
     open_and_copy_the_longest(folder)
+    open_with_a_login(serve(PrivateSite))
 
 
 main()
