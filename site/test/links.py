@@ -7,6 +7,7 @@ top of a site.
 import base64
 import functools
 import http.server
+import itertools
 import os
 import signal
 import threading
@@ -32,6 +33,7 @@ LONGEST_CODE = "0c070700000000073707370737073707370737043290da"
 
 class Site(http.server.SimpleHTTPRequestHandler):
     def do_GET(self):
+        self.path = "/" + self.path.lstrip("/")
         if not self.path.startswith(FOLDER + "/"):
             return self.send_error(404)
         self.path = self.path.removeprefix(FOLDER)
@@ -151,13 +153,39 @@ def open_with_a_login(page):
         assert copy_link(tab) == f"{page}#{DOORBELL_CODE}"
 
 
+def open_at_any_address(folder):
+    """Only the code leaves the address bar, and only the login is left out of a copy."""
+    logins = ["", f"{LOGIN}@"]
+    pages = [folder, folder.replace(FOLDER, "/" + FOLDER), folder + "?", folder + "index.html?a@b//"]
+    with chromium.started() as browser:
+        tab = chromium.Tab(browser, folder.replace("//", f"//{LOGIN}@", 1))
+        for login, page in itertools.product(logins, pages):
+            typed = page.replace("//", f"//{login}", 1)
+            print("Opening links at", typed)
+            tab.call("Page.navigate", url="about:blank")
+            tab.call("Page.navigate", url=f"{typed}#{KETTLE_CODE}")
+            expect_the_kettle(tab)
+            assert address_bar(tab) == typed, address_bar(tab)
+
+            tab.call("Page.navigate", url=f"{typed}#{DOORBELL_CODE}")
+            wait_for_text(tab, ".verdict", "The housekeeper wins")
+            assert copy_link(tab) == f"{page}#{DOORBELL_CODE}"
+
+            tab.call("Page.navigate", url=f"{typed}#{DOORBELL_CODE[:-1]}")
+            tab.wait_for("document.body.innerText.includes(`That link can't be read`)")
+            assert address_bar(tab) == typed, address_bar(tab)
+            assert "went wrong" not in tab.value("document.body.innerText")
+
+
 def main():
     signal.alarm(180)  # Chromium ends by itself when its pipe closes.
     folder = serve(Site)
     for page, refusal in zip([folder, folder + "index.html?from=a%20friend"], REFUSALS):
         copy_by_hand(page, refusal)
     open_and_copy_the_longest(folder)
-    open_with_a_login(serve(PrivateSite))
+    private_folder = serve(PrivateSite)
+    open_at_any_address(private_folder)
+    open_with_a_login(private_folder)
 
 
 main()
