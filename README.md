@@ -28,7 +28,7 @@ The page looks one round ahead when Dozy, three when Wily, and all the way to te
 If you play only Mrs Latch, and the only move that stands is the page's own opening ring, changing the skill withdraws that ring. The page then rings afresh at the new skill.
 
 ## Links
-"Copy a link to this match", in the programme, works at any stage and says "Copied". If the browser won't copy, it shows the link, selected, to be copied by hand. A link is the page's own address, then `#` and a code, which together add at most 100 characters. It needs no server. It has the scene, the moves that stood when it was asked for, the settings at which each was made, and the present parts and skill. It has nothing of the sound setting or the biscuits that you've won. Copying it changes nothing.
+"Copy a link to this match", in the programme, works at any stage and says "Copied". If the browser won't copy, it shows the link, selected, to be copied by hand. A link is the page's own address, then `#` and a code, which together add at most 100 characters. It leaves out any login that's in that address, but opens with one too. It needs no server. It has the scene, the moves that stood when it was asked for, the settings at which each was made, and the present parts and skill. It has nothing of the sound setting or the biscuits that you've won. Copying it changes nothing.
 
 **Opening a link** puts that match on, in any browser, and also in a tab that's already showing the page, where it closes the programme or the rules. Nothing is acted again, no move is picked, and the page moves if it's its turn. A finished match opens at its verdict. The match that it replaces is set aside as "Playing" says. The link is then gone from the address bar, and the match is kept.
 
@@ -110,7 +110,7 @@ A critic goes over each finished match. He's silent while a match is open, and u
 - The page keeps the record after each change, and opens with it. One that's reloaded at random moments goes on just as one that never is. Other tests have two tabs, damaged records and full storage.
 - Each way of replacing a match sets it aside just if it has a whole round, and it comes back as it was left. Through random mixes of links, moves and replacements, a linked match that you haven't moved in pushes out none.
 - A link is copied from the match as it stands, and opens in a new tab or an open one, whatever that was doing. Copying one, or opening one that can't be read, changes nothing that's shown or kept, apart from the notice. A code with any one digit changed to another can't be read.
-- site/test/links.py serves the built site from a folder, sends links between fresh browsers, and has a 320-pixel one refuse to copy.
+- site/test/links.py serves the built site from a folder, sends links between fresh browsers, and has a 320-pixel one refuse to copy. It also opens and copies links at odd addresses behind Basic authentication, with a login in them and without.
 - The critic's marks for the last three rounds before tea, and the order of their better moves, agree with a slow critic who shares no search with him.
 - He's silent until a match has been acted, and speaks only of the one that's showing, even if it's taken back or replaced while he's writing.
 - Each move in the notices shows what showed before it in play. No key or door plays from there, and reading them changes nothing that's kept. They work by keyboard at 320 pixels, with fourteen better moves.

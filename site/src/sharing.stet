@@ -8,6 +8,7 @@ import ./shelf
 // How many links have put a match on in this tab.
 pub var opened = 0
 
+// It leaves out any login that the page was opened with.
 pub fn link() -> Text {
   "{window.location.href.cut('#').0}#{code_for(shelf.current.record)}"
 }
@@ -15,7 +16,8 @@ pub fn link() -> Text {
 // A link that's opened in a tab that's showing the page changes the address, and loads nothing.
 task open_links {
   loop {
-    if window.location.href.cut('#') is (page, some(code)) {
+    // Unlike `location.href`, this has any login, which the browser won't let the page take out.
+    if document.url.cut('#') is (page, some(code)) {
       window.history.replace_state(none, "", page)
       open(code)
     }

@@ -5,8 +5,8 @@ import ./rules/matches { Casting, wander }
 import ./rules/opponent { Skill }
 import ./rules/scenes { Scene }
 import ./steps {
-  Earplugs, choose_scene, doorbell_link, farce, go_back_to, offer, open_page, outlooks, play, tally, title,
-  wait_for_the_critic, win_first_scene,
+  Earplugs, choose_scene, doorbell_link, farce, go_back_to, offer, open_page, outlooks, play, tally,
+  title, wait_for_the_critic, win_first_scene,
 }
 
 with test_tabs, Loudspeaker = Earplugs {}
