@@ -468,6 +468,50 @@ test "the page's opening ring is sent as the page's, and a change of skill withd
   expect friend.is_visible("Mrs Latch, the doorbell will ring again")
 }
 
+const by_link = "No biscuits to be won. A move came by link."
+
+// Made by hand: The Last Biscuit against Flawless, where the page seems to have kept quiet.
+const quiet_link = "/#01070500000000054c888445"
+
+test "there are no biscuits while an opening ring that the page never chose stands" {
+  tab = open_in("friend", quiet_link)
+  expect tally(tab)[0] == "3:30" and tab.is_visible("Mrs Latch, the parrot is keeping quiet")
+  expect prize(tab) == by_link
+  tab.reload()
+  expect prize(tab) == by_link
+  play(tab, "Do nothing", "Get on with the washing")
+  tab.click("Take back")
+  expect tally(tab)[0] == "3:30" and prize(tab) == by_link
+
+  tab.click("Start again")
+  wait(5s)
+  expect tab.is_visible("Mrs Latch, the doorbell will ring again")
+  expect prize(tab) == "Three biscuits to be won."
+}
+
+test "an opening ring that the page does choose costs nothing" {
+  tab = open_in("friend", "/#010705000000001156525038")
+  expect tally(tab)[0] == "3:30" and tab.is_visible("Mrs Latch, the doorbell will ring again")
+  expect prize(tab) == "Three biscuits to be won."
+}
+
+test "the player's own link says why it has no biscuits, until its moves are taken back" {
+  tab = open_page()
+  play(tab, "telephone", "Do the telephone")
+  tab.visit(copy_link(tab))
+  expect tally(tab)[0] == "3:45" and prize(tab) == by_link
+  tab.click("Take back")
+  expect tally(tab)[0] == "3:40" and prize(tab) == "Two biscuits to be won."
+}
+
+test "a linked move is the reason for no biscuits only when playing just the leading part" {
+  tab = open_in("friend", kettle_link)
+  expect prize(tab) == "No biscuits to be won. They're for playing just the parrot."
+  tab.click("Take back")
+  tab.type("You play", "The parrot")
+  expect prize(tab) == by_link
+}
+
 test "the rules mention links" {
   tab = open_page()
   tab.click("Rules")
