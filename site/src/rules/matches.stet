@@ -1,7 +1,7 @@
 // A whole match: its scene, its settings and the moves that stand. Those make up its record, and
 // everything else about it follows from them.
 import json { Json }
-import ./choices { Choice }
+import ./choices { Choice, best_choice }
 import ./contest { Contest }
 import ./forcing { can_force }
 import ./household { Side }
@@ -260,6 +260,18 @@ pub fn restore(record: Record) -> Match? {
   }
 
   restored
+}
+
+// Biscuits are only for leading moves that the player made, against moves that the page chose.
+// So whatever is sent, and whatever is then played or taken back, the only linked move that can
+// stand with a prize is the opening ring that the page would have chosen, at a skill that pays it.
+pub proof fn pays_for_no_other_play(sent: Match, later: Match, standing: Size) {
+  require later.record.source == sent.record.source and later.prize() > 0
+  require 1 <= standing <= min(sent.record.moves.size, later.record.moves.size)
+  require later.record.moves[..standing] == sent.handed_over().record.moves[..standing]
+  claim standing == 1 and later.production.lead == :housekeeper
+  claim later.record.moves[0].choice
+    == best_choice(later.production.opening, :parrot, later.record.moves[0].settings.skill)
 }
 
 // Each round brings tea nearer.
