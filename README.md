@@ -34,7 +34,11 @@ If you play only Mrs Latch, and the only move that stands is the page's own open
 
 **A link that's cut short or damaged,** or whose moves break the rules, is taken out of the address bar too, and changes nothing else. The page says "That link can't be read" until that's dismissed or another link is opened. Any address with a `#` counts as a link.
 
-**Biscuits** are still for playing the leading part throughout, and you didn't make the moves that came by link. So there are none to be won while one of that part's linked moves stands, even if the link was your own. Until that part has moved, the prize is what it was for the sender. *The owner hasn't ruled on this: the other choice is to let the sender's prize travel with the link.*
+**Biscuits** are only for leading moves that you made, against moves that the page chose. So there are none to be won while a move that came by link stands, and if you're playing just the leading part the page says "No biscuits to be won. A move came by link." The sender's prize doesn't travel with a link, even your own.
+
+One linked move costs nothing: the opening ring in one of Mrs Latch's scenes, if it was made against her player alone, and is the ring that the page chooses at the skill it was made at. That's checked as the link opens. A link with any other ring still opens with its moves. A change of skill withdraws a ring that the link gives as the page's, by the rule in "Playing", whether or not the page would have chosen it.
+
+A kept match that doesn't say what came by link counts as your own, at the settings that it has.
 
 ## The critic
 A critic goes over each finished match. He's silent while a match is open, and until its last round has been acted.
@@ -77,13 +81,14 @@ A critic goes over each finished match. He's silent while a match is open, and u
 - Taking back returns to just before your side's latest move. What's proved is that the moves that still stand are unchanged, with the settings at which they were made. That "Take back" goes back just that far is only tested.
 - A second try has the same scene, parts and skill, and just the moves before the one that it starts from, each with the settings at which it was made.
 - The record that's kept of a match gives that very match back: the same scene, house, rounds and settings, and the settings at which each move was made. A damaged record gives either no match, or one that could have been played legally from its scene's opening.
-- The number of biscuits to be won is as "Playing" says. While the match is open, the present parts and skill count too. No move changes that number, so if the settings are left alone and nothing is taken back, it's the same at the end. Paying them, and only for a win, is only tested.
+- The number of biscuits to be won is as "Playing" says, or none while a move that's marked as having come by link stands. While the match is open, the present parts and skill count too. No move changes that number, so if the settings are left alone and nothing is taken back, it's the same at the end. Paying them, and only for a win, is only tested.
 - A change of skill withdraws the opening ring just when "Playing" says, and never any other move.
 
 **A link**
 - Every match has a code of under 100 characters, and reading that code gives the same scene, house, moves, parts and skill.
 - A code that's been cut short, at any point, gives no match. Other damage is caught by a checksum, which is only tested.
-- There are no biscuits to be won while one of the leading part's linked moves stands. That's proved for the match as it opens, which has the sender's prize if that part hasn't moved. The prize after you take linked moves back is only tested.
+- Whatever a link holds, and whatever is then played or taken back, there are no biscuits to be won while one of its moves stands, unless that's just the opening ring of one of Mrs Latch's scenes, and the page would have chosen it at that move's skill. A link with only such a ring, or no move, opens with the prize that "Playing" gives for its settings. That the prize returns when linked moves are taken back, and the reason that's shown, are only tested.
+- A match that came by link is marked as one that you haven't moved in, until a move is made for a side that you play. Nothing else that's done to the match removes the mark. Setting matches aside by it is only tested.
 
 **The opponent**
 - It predicts walkers by the same rules as the match. However far it looks, it finds the same winner as you would by trying every line of play.

@@ -12,6 +12,7 @@ import ./steps {
 with test_tabs, Loudspeaker = Earplugs {}
 
 const unreadable = "That link can't be read"
+const by_link = "No biscuits to be won. A move came by link."
 
 // Two friends, in A Wrong Number: the telephone, a call to the Colonel, and the kettle.
 const kettle_link = "/#030207000000002b431f4eca4ad8"
@@ -445,7 +446,7 @@ test "a friend wins no biscuits by the sender's moves, but does after taking the
 
   friend.click("Take back")
   friend.reload()
-  expect prize(friend) == "No biscuits to be won. You haven't played just the parrot."
+  expect prize(friend) == by_link
   play(friend, "telephone", "Do the telephone")
   expect friend.is_visible("The parrot wins") and biscuits_won(friend) == 0
 
@@ -467,8 +468,6 @@ test "the page's opening ring is sent as the page's, and a change of skill withd
   expect prize(friend) == "Three biscuits to be won."
   expect friend.is_visible("Mrs Latch, the doorbell will ring again")
 }
-
-const by_link = "No biscuits to be won. A move came by link."
 
 // Made by hand: The Last Biscuit against Flawless, where the page seems to have kept quiet.
 const quiet_link = "/#01070500000000054c888445"

@@ -122,6 +122,22 @@ test "a seed that was kept still makes up the same scene" {
   expect Trick.all.map(trick => tab.count(css(".{trick.name} .full"))) == [8, 4, 5]
 }
 
+test "a match that was kept with no word of links opens as the player's own" {
+  tab = open_page()
+  settings = `"settings":{"casting":"parrot","skill":"wily"}`
+  moves = [`{"ring":null}`, `{"answer":"wait"}`].map(choice => "\{\"choice\":{choice},{settings}\}")
+  for (key, scene) in [("match", "once_bitten"), ("set-aside", "vicar")] {
+    source = "\"source\":\{\"scene\":\"{scene}\"\}"
+    tab.store(:local, key, "\{{source},{settings},\"moves\":[{moves.join(",")}]\}")
+  }
+
+  tab.reload()
+  expect title(tab) == "Once Bitten" and tally(tab)[0] == "3:35"
+  expect tab.is_visible("Two biscuits to be won.") and offer(tab) == "Back to Waiting for the Vicar"
+  tab.click("Start again")
+  expect offer(tab) == "Back to Once Bitten"
+}
+
 test "two tabs leave each other's match alone, and a reload gives the one that was changed last" {
   set_time_limit(2m)
   (first, second) = (open_page(), open_page())

@@ -60,7 +60,8 @@ pub view HouseRules(on.close) {
       <Clause title="Links">
         "The programme can copy a link to this match, with its scene, its moves, the parts and the "
         "skill. Whoever opens it can play on, take moves back or watch the farce, in a match of their "
-        "own. They win no biscuits unless they make all the leading part's moves themselves."
+        "own. They win no biscuits unless they make all the leading part's moves themselves, against "
+        "moves that the page chose."
       </Clause>
       <div class="wide-only"><h3>"Keys"</h3><shortcuts.Sheet commands={keys.commands}/></div>
     </div>

@@ -10,7 +10,9 @@ import ./cast { Resident, Trick }
 import ./choices { Choice }
 import ./house { Door }
 import ./household { Side }
-import ./matches { Casting, Entry, Match, Record, Settings, Source, is_short, restore }
+import ./matches {
+  Casting, Entry, Match, Record, Settings, Source, ignores_marks, is_short, restore,
+}
 import ./opponent { Skill }
 import ./scenes { Scene, longest_scene }
 
@@ -61,14 +63,18 @@ pub proof fn arrives(sent: Match) {
   claim match_in(code_for(sent.record)) == sent.handed_over()
 
   is_short(sent)
-  reads_back(sent.record)
+  reads_back(sent)
+  ignores_marks(sent)
 }
 
-proof fn reads_back(record: Record) {
-  require record.moves.size <= most_moves
-  claim record_in(code_for(record)) == Record { ..record, is_unplayed_link: false }
+// A code doesn't say what came by link, since whoever opens it works that out afresh.
+proof fn reads_back(sent: Match) {
+  require sent.record.moves.size <= most_moves
+  claim record_in(code_for(sent.record)) == sent.unmarked().record
 
-  prove every entry: Entry { move_from(byte_for_move(entry)) == entry }
+  prove every entry: Entry {
+    move_from(byte_for_move(entry)) == Entry { ..entry, is_linked: false }
+  }
 }
 
 // A link that's been cut short is never taken for an earlier position, or for any other.

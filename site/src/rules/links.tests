@@ -1,3 +1,4 @@
+import ./choices { best_choice }
 import ./matches { wander }
 
 fn by_friends(choice: Choice) -> Entry {
@@ -77,7 +78,7 @@ test "a code with the right checksum can't be read if it names no scene, setting
   expect record_in(sealed([])) is none
 }
 
-test "a code gives the match that was sent, with a prize only if the lead hasn't moved" (
+test "a code gives the match that was sent, with a prize only for the page's opening ring" (
   scene: Scene,
   seed: u32,
 ) {
@@ -85,7 +86,31 @@ test "a code gives the match that was sent, with a prize only if the lead hasn't
   opened = match_in(code_for(sent.record)) else panic("the code can be read")
   expect opened.production == sent.production and opened.contest == sent.contest
   expect opened.record.settings == sent.record.settings
-  expect opened.prize() == (if sent.contest.has_moved(scene.lead) { 0 } else { sent.prize() })
+  expect restore(opened.record) == opened
+
+  // Taking linked moves back restores the prize only once they've all gone but the page's ring.
+  is_pages_ring = scene.lead == :housekeeper
+    and sent.record.moves.first() is some(ring)
+    and ring.choice == best_choice(scene.opening(), :parrot, ring.settings.skill)
+  for moves in 0..=sent.record.moves.size {
+    is_free = moves == 0 or (moves == 1 and is_pages_ring)
+    expect opened.rewound(moves).prize() == (if is_free { sent.rewound(moves).prize() } else { 0 })
+  }
+}
+
+test "a link that's sent on is checked afresh, and just one opening ring pays at each skill" {
+  source = each(Source.scene(:watched_pot), :scene(:last_biscuit), :made_up(:housekeeper, 7))
+  var fresh = Match(source)
+  fresh.set_skill(Skill.all[each(0..3)])
+  skill = fresh.record.settings.skill
+  for ring in [Choice.ring(none), :ring(:doorbell), :ring(:kettle), :ring(:telephone)] {
+    var sent = copy fresh
+    sent.play(ring)
+    opened = match_in(code_for(sent.record)) else panic("the code can be read")
+    is_pages = ring == best_choice(fresh.contest.house, :parrot, skill)
+    expect opened.prize() == (if is_pages { skill.biscuits } else { 0 })
+    expect match_in(code_for(opened.record)) == opened
+  }
 }
 
 test "a code whose moves break the rules gives no match" {

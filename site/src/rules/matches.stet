@@ -49,8 +49,9 @@ pub fn Source.production(self) -> Production {
 
 pub data Settings { casting: Casting, skill: Skill }
 
-// A move, and the settings at which it was made.
-pub data Entry { choice: Choice, settings: Settings }
+// A move, and the settings at which it was made. One that came by link rules out the prize, and
+// `is_linked` says so. An opening ring that the page would have chosen counts as the page's own.
+pub data Entry { choice: Choice, settings: Settings, is_linked: Bool = false }
 
 pub data Record {
   source: Source,
@@ -104,13 +105,17 @@ pub fn Match.prize(self) -> Int {
   claim every biscuits in 1..=most_biscuits {
     (result >= biscuits)
       == ((every entry in @record.moves { earns(entry.settings, @production.lead, biscuits) })
+        and (every entry in @record.moves { not entry.is_linked })
         and (@contest.turn is :over(_) or earns(@record.settings, @production.lead, biscuits)))
   }
 
+  if @has_linked_move() { return 0 }
   var prize = if @contest.turn is :over(_) { most_biscuits } else { @stake(@record.settings) }
   for entry in @record.moves { prize = min(prize, @stake(entry.settings)) }
   prize
 }
+
+pub fn Match.has_linked_move(self) -> Bool { @record.moves.any(entry => entry.is_linked) }
 
 fn Match.stake(self, settings: Settings) -> Int {
   if settings.casting == only(@production.lead) { settings.skill.biscuits } else { 0 }
@@ -174,24 +179,39 @@ pub fn Match.rewound(self, moves: Size) -> Match {
   earlier
 }
 
-// The match as it is for someone who's been sent it. They didn't make the leading part's moves, so
-// those count as made with a friend, which earns nothing.
+// The match as it is for someone who's been sent it. Anyone can write a link, so its word isn't
+// taken for who made a move. Only the page's opening ring can stand without a move of the leading
+// part's, so that's the one move that's worth checking.
 pub fn Match.handed_over(self) -> Match {
   claim result.production == @production and result.contest == @contest
-  claim result.record.source == @record.source and result.record.settings == @record.settings
-  claim result.record.is_unplayed_link
+  claim result.unmarked().record == @unmarked().record and result.record.is_unplayed_link
 
-  // Nobody is paid for another's moves, and a link never adds to a prize.
-  claim result.prize() == (if @contest.has_moved(@production.lead) { 0 } else { @prize() })
+  // Nobody is paid for another's moves, and the ring that the page would choose costs nothing.
+  spec is_free = not @contest.has_moved(@production.lead)
+    and (every ring in @record.moves {
+      ring.choice == best_choice(@production.opening, :parrot, ring.settings.skill)
+    })
 
-  lead = @production.lead
-  moves = @record.moves.map(entry => entry.handed_over(lead))
+  claim result.prize() == (if is_free { @unmarked().prize() } else { 0 })
+
+  var moves = @record.moves.map(entry => Entry { ..entry, is_linked: true })
+  if @opens_with_pages_ring() { moves[0].is_linked = false }
   Match { ..self, record: Record { ..@record, moves, is_unplayed_link: true } }
 }
 
-fn Entry.handed_over(self, lead: Side) -> Entry {
-  if @choice.side() != lead or @settings.casting != only(lead) { return self }
-  Entry { ..self, settings: Settings { ..@settings, casting: :both } }
+// Whether the first move is the ring that the page makes, at that move's skill, against someone
+// who has just the leading part.
+fn Match.opens_with_pages_ring(self) -> Bool {
+  ring = @record.moves.first() else return false
+  @production.lead == :housekeeper
+    and ring.settings.casting == :housekeeper
+    and ring.choice == best_choice(@production.opening, :parrot, ring.settings.skill)
+}
+
+// The match with nothing to say that any of it came by link.
+pub spec fn Match.unmarked(self) -> Match {
+  moves = @record.moves.map(entry => Entry { ..entry, is_linked: false })
+  Match { ..self, record: Record { ..@record, moves, is_unplayed_link: false } }
 }
 
 pub fn Match.recast(edit self, casting: Casting) {
@@ -248,8 +268,8 @@ pub fn restore(record: Record) -> Match? {
     }
 
     if not restored.allows(entry.choice) { return none }
-    restored.record.settings = entry.settings
     restored.play(entry.choice)
+    restored.record.moves[played] = entry
   }
 
   restored.record = record
@@ -272,6 +292,11 @@ pub proof fn pays_for_no_other_play(sent: Match, later: Match, standing: Size) {
   claim standing == 1 and later.production.lead == :housekeeper
   claim later.record.moves[0].choice
     == best_choice(later.production.opening, :parrot, later.record.moves[0].settings.skill)
+}
+
+// A match that's sent on is checked afresh.
+pub proof fn ignores_marks(sent: Match) {
+  claim sent.unmarked().handed_over() == sent.handed_over()
 }
 
 // Each round brings tea nearer.

@@ -18,5 +18,6 @@ fn why_fewer(playing: Match) -> Text? {
   }
 
   if settings.casting != only(lead) { return "They're for playing just the {lead.name}." }
+  if playing.has_linked_move() { return "A move came by link." }
   "You haven't played just the {lead.name}."
 }
