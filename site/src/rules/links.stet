@@ -75,6 +75,13 @@ proof fn reads_back(sent: Match) {
   prove every entry: Entry {
     move_from(byte_for_move(entry)) == Entry { ..entry, is_linked: false }
   }
+
+  // Without this step, the proof takes a long search.
+  if record_in(code_for(sent.record)) is some(found) {
+    prove every i, entry in sent.record.moves {
+      found.moves[i] == Entry { ..entry, is_linked: false }
+    }
+  }
 }
 
 // A link that's been cut short is never taken for an earlier position, or for any other.
