@@ -11,19 +11,19 @@ It's written in Stet, whose pages are experimental, and has only been tried in C
     stet release         # writes the site to site/dist
 
 ## Playing
-Pick a move to see who would hear it and where they'd walk, and then confirm it. The cards show each resident's habits, tie-breaks and trust, and any errand that they're on. Trust is a row of filled dots, in high contrast too. You can play either side, both or neither, and the page plays the rest at one of three skills. "Prompt me" suggests a move, and "Take back" undoes one. Both are free. The keys that "Rules" lists do nothing while a drop-down list has the focus, so after picking a door there it takes Tab and Enter, and not G.
+Pick a move to see who would hear it and where they'd walk, and then confirm it. The cards show each resident's habits, tie-breaks and trust, and any errand that they're on. Trust is a row of filled dots, in high contrast too. You can play either side, both or neither, and the page plays the rest at one of three skills. "Prompt me" suggests a move, and "Take back" undoes one. Both are free. The keys that "Rules" lists do nothing while a drop-down list has the focus, so after picking a door there it takes Tab and Enter, and not G. The lists are the browser's own, so each choice that the arrow keys pass through in a closed one takes effect.
 
 A farce stops on its last line, and the page stays in the theatre until you leave. "Play" then starts it from the beginning. Whenever it plays from its first line, the page scrolls as far as it has to for the house to be in sight.
 
 The programme has six scenes, and can make up more. Nothing is hidden or left to chance, so each scene favours one side, and casts you in that part. The browser keeps the biscuits that you win in the six scenes, and whether the sound is on.
 
-It keeps your match too: the scene, the moves that stand, the parts, the skill and the prize. After a reload nothing is acted again, and the page moves if it's its turn. Each open tab has a match of its own, and a reload gives the one that was changed last. A kept match that's damaged or breaks the rules is dropped, and the first scene opens.
+It keeps your match too: the scene, the moves that stand, the parts, the skill and the prize. After a reload nothing is acted again, and the page moves if it's its turn. Each open tab has a match of its own, and a reload gives the one that was changed last. A page that the browser's Back brings up counts as another tab, so it may show an older position, and a move there makes that the kept match. A kept match that's damaged or breaks the rules is dropped, and the first scene opens.
 
 When another match replaces one that has a whole round, that one is set aside, in place of any earlier one. The programme offers it as "Back to" and its title. Going back restores it as a reload would, and sets the present match aside by the same rule, or else leaves nothing set aside. Each open tab has its own, and a reload gives the one that was set aside last, unless it's been gone back to.
 
 Until you make a move in it, a match that came by link is set aside only if nothing else is, since the link can be opened again. Nor does it push out the one that a reload would give, which another tab may have set aside. The page's moves, taking back, a second try, starting again, a change of parts or skill, and a reload aren't moves of yours. Once you've moved, the usual rule applies, even if you take that move back.
 
-The page looks one round ahead when Dozy, three when Wily, and all the way to tea when Flawless. Beating it earns one, two or three biscuits, by the lowest skill at which any move of that match was made. You earn none unless you played the leading part, and only that, throughout (see "Links" for a match that you were sent). A move that's been taken back doesn't count. An open match shows what a win would earn if the settings stay as they are, and says why if that's fewer than the chosen skill pays.
+The page thinks in a worker, and waits for as long as the download of that worker's script is stalled. It looks one round ahead when Dozy, three when Wily, and all the way to tea when Flawless. Beating it earns one, two or three biscuits, by the lowest skill at which any move of that match was made. You earn none unless you played the leading part, and only that, throughout (see "Links" for a match that you were sent). A move that's been taken back doesn't count. An open match shows what a win would earn if the settings stay as they are, and says why if that's fewer than the chosen skill pays.
 
 If you play only Mrs Latch, and the only move that stands is the page's own opening ring, changing the skill withdraws that ring. The page then rings afresh at the new skill.
 
