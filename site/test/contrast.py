@@ -49,8 +49,9 @@ def set_colours(tab, forced, scheme):
 
 def read_meters(tab, meters):
     """How many dots each meter has filled in. None may be in doubt."""
-    tab.wait_for("""
-        document.getAnimations().every(it => it.effect.getTiming().iterations == Infinity)
+    tab.value("""
+        for (const fade of document.getAnimations())
+            if (fade.effect.getTiming().iterations < Infinity) fade.finish()
     """)
     picture = tab.call("Page.captureScreenshot")["data"]
     contrasts = tab.call(
