@@ -36,7 +36,7 @@ If you play only Mrs Latch, and the only move that stands is the page's own open
 
 **Biscuits** are only for leading moves that you made, against moves that the page chose. So there are none to be won while a move that came by link stands, and if you're playing just the leading part the page says "No biscuits to be won. A move came by link." The sender's prize doesn't travel with a link, even your own.
 
-One linked move costs nothing: the opening ring in one of Mrs Latch's scenes, if it was made against her player alone, and is the ring that the page chooses at the skill it was made at. That's checked as the link opens. A link with any other ring still opens with its moves. A change of skill withdraws a ring that the link gives as the page's, by the rule in "Playing", whether or not the page would have chosen it.
+One linked move costs nothing: the opening ring in one of Mrs Latch's scenes, if it was made against her player alone, and is the ring that the page chooses at the skill it was made at. The page works that ring out afresh as the link opens. A link with any other ring still opens with its moves. A change of skill withdraws a ring that the link gives as the page's, by the rule in "Playing", whether or not the page would have chosen it.
 
 A kept match that doesn't say what came by link counts as your own, at the settings that it has.
 
@@ -113,7 +113,7 @@ A critic goes over each finished match. He's silent while a match is open, and u
 - The page plays either side at the chosen skill, and pays by it, even if the settings change midway, moves are taken back or a second tab is open. At each turn it shows that prize, and the reason for a smaller one.
 - The prompter's verdict shows only with the forecast of the move that it's about.
 - The page keeps the record after each change, and opens with it. One that's reloaded at random moments goes on just as one that never is. Other tests have two tabs, damaged records and full storage.
-- Each way of replacing a match sets it aside just if it has a whole round, and it comes back as it was left. Through random mixes of links, moves and replacements, a linked match that you haven't moved in pushes out none.
+- Each way of replacing a match sets one of your own aside just if it has a whole round, and it comes back as it was left. Through random mixes of links, moves and replacements, a linked match that you haven't moved in pushes out none.
 - A link is copied from the match as it stands, and opens in a new tab or an open one, whatever that was doing. Copying one, or opening one that can't be read, changes nothing that's shown or kept, apart from the notice. A code with any one digit changed to another can't be read.
 - site/test/links.py serves the built site from a folder, sends links between fresh browsers, and has a 320-pixel one refuse to copy. It also opens and copies links at odd addresses behind Basic authentication, with a login in them and without.
 - The critic's marks for the last three rounds before tea, and the order of their better moves, agree with a slow critic who shares no search with him.
@@ -121,7 +121,7 @@ A critic goes over each finished match. He's silent while a match is open, and u
 - Each move in the notices shows what showed before it in play. No key or door plays from there, and reading them changes nothing that's kept. They work by keyboard at 320 pixels, with fourteen better moves.
 - Which blunders offer a second try, where it starts, and that the finished match is set aside.
 - In 240 sample matches, a heckle follows each blunder and nothing else, none repeats, and the other lines are unchanged. A farce that's asked for while he's writing has its heckles, and they're paused, sought, muted and saved like other lines.
-- In ten windows from 320 to 1,366 pixels wide, wherever the page was scrolled, the notices open with the picked move in sight, and the house too if both fit. A farce starts with the house in sight, or filling a window that's too short for it.
+- In ten windows from 320 to 1,366 pixels wide, with the page scrolled up or down, the notices open with the picked move in sight, and the house too if both fit. A farce starts with the house in sight, or filling a window that's too short for it.
 - A farce's controls stay where they are when it ends.
 - A walker's speech bubble goes with them, and stays inside the picture. No room's name is crossed by the stairs or a hatch's outline.
 - site/test/contrast.py reads each scene's trust and the programme's biscuits from pictures of the built site, light and dark, with forced colours off and on. Those are Chromium's emulation of them.

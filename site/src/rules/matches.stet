@@ -284,7 +284,7 @@ pub fn restore(record: Record) -> Match? {
 
 // Biscuits are only for leading moves that the player made, against moves that the page chose.
 // So whatever is sent, and whatever is then played or taken back, the only linked move that can
-// stand with a prize is the opening ring that the page would have chosen, at a skill that pays it.
+// stand with a prize is the opening ring that the page would have chosen at that move's skill.
 pub proof fn pays_for_no_other_play(sent: Match, later: Match, standing: Size) {
   require later.record.source == sent.record.source and later.prize() > 0
   require 1 <= standing <= min(sent.record.moves.size, later.record.moves.size)
