@@ -1,6 +1,9 @@
 import test_tabs { BrowserTab, css, wait }
 import ./audio/output { Loudspeaker }
-import ./steps { Earplugs, choose_scene, open_page, outlooks, play, tally }
+import ./steps {
+  Earplugs, choose_scene, leave_the_lists, open_page, open_programme, outlooks, play,
+  programme_button, tally,
+}
 
 with test_tabs, Loudspeaker = Earplugs {}
 
@@ -155,8 +158,7 @@ test "the page can play both sides" {
 test "following the prompter beats a flawless parrot" {
   tab = open_page()
   tab.type("The page is", "Flawless")
-  tab.click(css(".marquee .scene"))
-  tab.click(css(".bill.watched_pot"))
+  choose_scene(tab, :watched_pot)
   wait(5s)
   for _ in 0..4 {
     tab.click("Prompt me")
@@ -202,7 +204,7 @@ test "a prompt that comes after the position has changed is dropped" {
 test "a round can be played by keys, and a call too many is refused" {
   tab = open_page()
   tab.type("You play", "Both, with a friend")
-  tab.focus("silence")  // A select keeps the keys to itself while it has the focus.
+  leave_the_lists(tab)
   for key in ["4", "g", "g"] { tab.press(key) }
   tab.click(css(".door-target.cellar_door"))
   for key in ["g", "g", "3", "g", "g", "1"] { tab.press(key) }
@@ -231,7 +233,7 @@ test "every screen fits a phone" {
   tab = open_page()
   tab.resize(each(320, 360), 740)
   expect_to_fit(tab)
-  for opener in ["Rules", css(".marquee .scene")] {
+  for opener in ["Rules", programme_button] {
     tab.click(opener)
     expect not tab.overflows_horizontally(css("dialog"))
     tab.click("Close")
@@ -255,7 +257,7 @@ test "every screen fits a phone" {
   expect_to_fit(tab)
 
   tab.click("Start again")
-  tab.click(css(".marquee .scene"))
+  open_programme(tab)
   expect tab.is_visible("Back to A Watched Pot") and not tab.overflows_horizontally(css("dialog"))
 }
 

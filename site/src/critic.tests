@@ -5,9 +5,11 @@ import ./rules/cast { Resident }
 import ./rules/choices { Choice }
 import ./rules/contest { random_match }
 import ./rules/house { Door }
+import ./rules/household { Side }
 import ./rules/scenes { Scene }
 import ./steps {
-  Earplugs, choose_scene, control_for, open_page, outlooks, play, tally, win_first_scene,
+  Earplugs, ask_for_a_scene, choose_scene, control_for, open_in, open_page, open_programme,
+  outlooks, play, play_both_parts, tally, win_first_scene,
 }
 
 with test_tabs, Loudspeaker = Earplugs {}
@@ -117,12 +119,7 @@ test "the critic is silent until the last round has been acted" {
 
 // A worker takes 10 ms in a test, so the critic is still writing when this returns.
 fn hurry_through(tab: BrowserTab, keys: [Str]) {
-  tab.type("You play", "Both, with a friend")
-  tab.focus("Start again")  // A select keeps the keys to itself while it has the focus.
-  for key in keys {
-    for press in [key, "g", "g"] { tab.press(press) }
-  }
-
+  play_both_parts(tab, keys)
   expect verdict(tab)[2] == "The critic is writing…"
 }
 
@@ -142,7 +139,7 @@ test "going from one finished match to another never shows the first one's revie
   tab.click("Start again")
   hurry_through(tab, ["4", "4", "4", "4", "4", "4", "3", "1"])
   if each(true, false) { wait(1s) }
-  tab.click(css(".marquee .scene"))
+  open_programme(tab)
   tab.click("Back to A Wrong Number")
   expect not tab.has_text(css(".summing-up"), "turning point")
   always(() => not tab.has_text(css(".summing-up"), "turning point"), () => wait(1s))
@@ -151,16 +148,15 @@ test "going from one finished match to another never shows the first one's revie
 
 test "a made-up scene is reviewed too" {
   set_time_limit(2m)
-  lead = each("parrot", "housekeeper")
+  lead = each(Side.parrot, :housekeeper)
   tab = open_page()
   tab.type("The page is", "Flawless")
-  tab.click(css(".marquee .scene"))
-  tab.click("Make up a scene for the {lead}")
+  ask_for_a_scene(tab, lead)
   wait(1s)
   tab.type("You play", "Nobody, just watch")
   wait(3m)
   expect verdict(tab)[1..]
-    == ["The {lead} wins", "Nobody blundered, and the scene favours the {lead}."]
+    == ["The {lead.name} wins", "Nobody blundered, and the scene favours the {lead.name}."]
 }
 
 test "the notices open at the turning point, and forecast each better move" {
@@ -186,7 +182,7 @@ test "the notices open at the turning point, and forecast each better move" {
   tab.press("g")
   tab.reload()
   expect verdict(tab)[..2] == ["3:45", "The parrot wins"]
-  tab.click(css(".marquee .scene"))
+  open_programme(tab)
   expect not tab.has_text(css("dialog"), "Back to")
 }
 
@@ -298,8 +294,7 @@ test "nothing can be played from the notices, and reading them changes nothing t
 test "the tools and the programme do from the notices just what they do from the verdict" {
   set_time_limit(3m)
   way_out = each("Take back", "Start again", "Back to A Wrong Number", css(".bill.vicar"))
-  (reading, not_reading) = (open_page(), open_tab("/", browser: "another"))
-  not_reading.set_frame_rate(5)
+  (reading, not_reading) = (open_page(), open_in("another", "/"))
   for tab in [reading, not_reading] {
     hurry_through(tab, ["3", "4"])
     lose_a_watched_pot(tab)
@@ -307,7 +302,7 @@ test "the tools and the programme do from the notices just what they do from the
 
   reading.click("Read the notices")
   for tab in [reading, not_reading] {
-    if not tab.is_visible(way_out) { tab.click(css(".marquee .scene")) }
+    if not tab.is_visible(way_out) { open_programme(tab) }
     tab.click(way_out)
   }
 
@@ -370,7 +365,7 @@ test "trying again keeps the page's opening ring, and sets the lost match aside 
   screen = tab.screen()
   tab.reload()
   expect tab.screen() == screen
-  tab.click(css(".marquee .scene"))
+  open_programme(tab)
   tab.click("Back to A Watched Pot")
   wait(1s)
   tab.click("Read the notices")
@@ -397,7 +392,7 @@ test "the winner may try again from a blunder too, and keeps the biscuit that wa
   tab.click(try_again)
   expect tally(tab)[0] == "3:35" and tab.is_disabled("Take back")
   expect prize(tab) == ["Three biscuits to be won."]
-  tab.click(css(".marquee .scene"))
+  open_programme(tab)
   expect tab.count(css(".bill.vicar .won")) == 1
 }
 
@@ -422,8 +417,7 @@ test "a second try pays by the moves that stand, and is reviewed afresh" {
 test "a scene that's still being made up doesn't replace a second try" {
   tab = open_page()
   lose_a_watched_pot(tab)
-  tab.click(css(".marquee .scene"))
-  tab.click("Make up a scene for the parrot")
+  ask_for_a_scene(tab, :parrot)
   tab.click("Read the notices")
   tab.click(try_again)
   wait(5s)

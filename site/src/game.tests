@@ -6,7 +6,9 @@ import ./rules/cast { Resident, Trick }
 import ./rules/contest { Contest, Turn }
 import ./rules/house { Door }
 import ./rules/household { Answer, Household }
-import ./steps { Earplugs, choose_scene, control_for, open_page, tally }
+import ./steps {
+  Earplugs, choose_scene, control_for, leave_the_lists, open_page, open_programme, tally,
+}
 
 with test_tabs, Loudspeaker = Earplugs {}
 
@@ -83,7 +85,7 @@ test "the page rings at the chosen skill, and a win in the other part pays nothi
   tab = open_page()
   ending = play_match(tab, :vicar, :housekeeper, :wily, page)
   expect tab.texts(css(".verdict")) == [verdict] and ending.shut == shut
-  tab.click(css(".marquee .scene"))
+  open_programme(tab)
   expect tab.count(css(".won")) == 0
 }
 
@@ -162,7 +164,7 @@ test "the page keeps to the rules through any mix of moves, take-backs and fresh
   tab = open_page()
   choose_scene(tab, :full_house)
   tab.type("You play", part.title)
-  tab.focus("Start again")  // A select keeps the keys to itself while it has the focus.
+  leave_the_lists(tab)
 
   // `earlier` has the match as it stood before each of the player's moves.
   fresh = Contest(Scene.full_house.opening())
@@ -231,7 +233,7 @@ fn Scorecard.prize(self) -> Int {
 
 // What a win would pay if the player made every move from here at the present settings, and why
 // that's less than the skill pays.
-fn Scorecard.offer(self) -> Text {
+fn Scorecard.prize_on_offer(self) -> Text {
   lead = @scene.lead.name
   if @part.name != lead {
     return "No biscuits to be won. They're for playing just the {lead}."
@@ -260,7 +262,8 @@ fn Scorecard.settle(edit self, tab: BrowserTab) {
 
   expect tab.texts(css(".turn h2")) == [heading(@mirror.turn)]
   expect tab.count(css(".desk .won")) == @prize()
-  expect tab.texts(css(".prize")) == (if @mirror.turn is :over(_) { [] } else { [@offer()] })
+  expect tab.texts(css(".prize"))
+    == (if @mirror.turn is :over(_) { [] } else { [@prize_on_offer()] })
 }
 
 fn Scorecard.set(edit self, tab: BrowserTab, part: Casting, level: Skill) {

@@ -1,11 +1,14 @@
 import test_tabs { BrowserTab, css, wait }
 import ./audio/output { Loudspeaker }
-import ./steps { Earplugs, choose_scene, open_page, outlooks, play, tally, win_first_scene }
+import ./steps {
+  Earplugs, ask_for_a_scene, choose_scene, open_page, open_programme, outlooks, play, tally, title,
+  win_first_scene,
+}
 
 with test_tabs, Loudspeaker = Earplugs {}
 
 fn biscuits_in_programme(tab: BrowserTab) -> Int {
-  tab.click(css(".marquee .scene"))
+  open_programme(tab)
   count = tab.count(css(".bill.wrong_number .won"))
   expect tab.count(css(".bill .won")) == count
   tab.click("Close")
@@ -53,20 +56,17 @@ test "the next scene casts the player as the housekeeper, and the page rings fir
 test "a made-up scene is kept by Start again, and doesn't replace one that's chosen meanwhile" {
   set_time_limit(2m)
   tab = open_page()
-  tab.click(css(".marquee .scene"))
-  tab.click("Make up a scene for the parrot")
+  ask_for_a_scene(tab, :parrot)
   wait(1s)
   opening = outlooks(tab)
   play(tab, "kettle", "Do the kettle")
   tab.click("Start again")
   expect outlooks(tab) == opening and tally(tab)[1] == "5 rounds until tea"
 
-  tab.click(css(".marquee .scene"))
-  tab.click("Make up a scene for the housekeeper")
-  tab.click(css(".marquee .scene"))
-  tab.click(css(".bill.once_bitten"))
+  ask_for_a_scene(tab, :housekeeper)
+  choose_scene(tab, :once_bitten)
   wait(1s)
-  expect tab.texts(css(".marquee .scene i")) == ["Once Bitten"]
+  expect title(tab) == "Once Bitten"
 }
 
 test "lowering the page's skill for just its own move lowers the prize, until a fresh start" {
@@ -154,7 +154,7 @@ test "choosing Flawless before Mrs Latch's first move makes the page ring afresh
   }
 
   expect tab.is_visible("The housekeeper wins") and tab.count(css(".desk .won")) == 3
-  tab.click(css(".marquee .scene"))
+  open_programme(tab)
   expect tab.count(css(".bill.last_biscuit .won")) == 3
 }
 

@@ -5,8 +5,8 @@ import ./rules/matches { Casting, wander }
 import ./rules/opponent { Skill }
 import ./rules/scenes { Scene }
 import ./steps {
-  Earplugs, choose_scene, doorbell_link, farce, go_back_to, offer, open_page, outlooks, play, tally,
-  title, wait_for_the_critic, win_first_scene,
+  Earplugs, ask_for_a_scene, choose_scene, doorbell_link, farce, go_back_to, open_in, open_page,
+  open_programme, outlooks, play, tally, title, wait_for_the_critic, way_back, win_first_scene,
 }
 
 with test_tabs, Loudspeaker = Earplugs {}
@@ -16,12 +16,6 @@ const by_link = "No biscuits to be won. A move came by link."
 
 // Two friends, in A Wrong Number: the telephone, a call to the Colonel, and the kettle.
 const kettle_link = "/#030207000000002b431f4eca4ad8"
-
-fn open_in(browser: Str, link: Str) -> BrowserTab {
-  tab = open_tab(link, browser: browser)
-  tab.set_frame_rate(5)
-  tab
-}
 
 fn settings(tab: BrowserTab) -> List<Text> { [tab.value("You play"), tab.value("The page is")] }
 
@@ -66,19 +60,19 @@ test "a linked match that hasn't been moved in doesn't push out the one that's s
   set_time_limit(2m)
   tab = play_once_bitten()
   tab.visit(kettle_link)
-  expect offer(tab) == "Back to Once Bitten"
+  expect way_back(tab) == "Back to Once Bitten"
   tab.reload()
-  expect offer(tab) == "Back to Once Bitten"
+  expect way_back(tab) == "Back to Once Bitten"
   tab.visit(kettle_link)
-  expect offer(tab) == "Back to Once Bitten"
+  expect way_back(tab) == "Back to Once Bitten"
   tab.visit(doorbell_link)
-  expect offer(tab) == "Back to Once Bitten"
+  expect way_back(tab) == "Back to Once Bitten"
   wait_for_the_critic(tab)
   tab.click("Read the notices")
   tab.click(css(".notices li:has([aria-pressed=true]) .try-again"))
-  expect offer(tab) == "Back to Once Bitten" and tally(tab)[0] == "3:45"
+  expect way_back(tab) == "Back to Once Bitten" and tally(tab)[0] == "3:45"
   tab.click("Start again")
-  expect offer(tab) == "Back to Once Bitten"
+  expect way_back(tab) == "Back to Once Bitten"
 
   go_back_to(tab, "Once Bitten")
   expect tally(tab)[0] == "3:40" and prize(tab) == "Two biscuits to be won."
@@ -107,9 +101,9 @@ test "a linked match in one tab doesn't push out the match that another has set 
   play(mine, "silence", "Keep quiet")
   choose_scene(mine, :vicar)
   linked.click("Start again")
-  expect offer(linked) == "Back to A Wrong Number"
+  expect way_back(linked) == "Back to A Wrong Number"
   mine.reload()
-  expect offer(mine) == "Back to Once Bitten"
+  expect way_back(mine) == "Back to Once Bitten"
 }
 
 type Business =
@@ -133,14 +127,11 @@ test "a link stops whatever an open tab was doing" {
     :prompting => tab.click("Prompt me")
     :acting => tab.click("Do the telephone")
     :thinking => tab.type("You play", "Nobody, just watch")
-    :making_up => {
-      tab.click(css(".marquee .scene"))
-      tab.click("Make up a scene for the parrot")
-    }
+    :making_up => ask_for_a_scene(tab, :parrot)
     :notices => tab.click("Read the notices")
     :farce => tab.click("Watch the farce")
     :rules => tab.click("Rules")
-    :programme => tab.click(css(".marquee .scene"))
+    :programme => open_programme(tab)
   }
 
   tab.visit(kettle_link)
@@ -192,7 +183,7 @@ test "a link that can't be read changes nothing, in an open tab or a new one" {
   tab.click("OK")
   wait(1s)
   expect tab.screen() == before and all_that_is_kept(tab) == kept
-  expect offer(tab) == "Back to A Wrong Number"
+  expect way_back(tab) == "Back to A Wrong Number"
 }
 
 test "the complaint about a link is made once, and goes when a good one is opened" {
@@ -209,7 +200,7 @@ const copy_button = "Copy a link to this match"
 
 // The link as a tab opens it, which is without the site's name.
 fn copy_link(tab: BrowserTab) -> Text {
-  tab.click(css(".marquee .scene"))
+  open_programme(tab)
   expect not tab.is_visible("Copied")
   tab.click(copy_button)
   expect tab.is_visible("Copied") and tab.count(css("textarea")) == 0
@@ -296,7 +287,7 @@ test "the right match is set aside through any mix of links, moves and replaceme
   for _ in 0..40 {
     ledger.take_some_step(tab, edit dice)
     let_the_page_play(tab)
-    expect offer(tab) == ledger.set_aside.map(it => "Back to {it.title}")
+    expect way_back(tab) == ledger.set_aside.map(it => "Back to {it.title}")
   }
 
   tab.reload()
@@ -346,8 +337,7 @@ test "a made-up scene is sent with its skill, and without the sound setting" {
   sender = open_page()
   sender.click("Sound")
   sender.type("The page is", "Flawless")
-  sender.click(css(".marquee .scene"))
-  sender.click("Make up a scene for the parrot")
+  ask_for_a_scene(sender, :parrot)
   wait(5s)
 
   friend = open_in("friend", copy_link(sender))
@@ -389,7 +379,7 @@ test "a link without its last character leaves the friend's match alone" {
   friend.visit(kettle_link.first_bytes(kettle_link.size - 1))
   expect friend.is_visible(unreadable) and friend.is_visible("Parrot, pick a noise")
   expect tally(friend) == ["3:45", "3 rounds until tea", "Mrs Latch has 1 call"]
-  expect offer(friend) is none
+  expect way_back(friend) is none
 }
 
 test "a phone has room to say that a link was copied, or can't be read" {
@@ -397,7 +387,7 @@ test "a phone has room to say that a link was copied, or can't be read" {
   tab = open_page()
   tab.resize(320, 568)
   tab.visit("/#03")
-  tab.click(css(".marquee .scene"))
+  open_programme(tab)
   tab.click(copy_button)
   wait(1s)
   expect tab.is_visible("Copied") and not tab.overflows_horizontally(css("html, dialog"))
@@ -431,7 +421,7 @@ test "a link that's copied while a ring is being acted has that ring, and the pa
 fn prize(tab: BrowserTab) -> Text { tab.texts(css(".prize"))[0] }
 
 fn biscuits_won(tab: BrowserTab) -> Int {
-  tab.click(css(".marquee .scene"))
+  open_programme(tab)
   count = tab.count(css(".bill .won"))
   tab.click("Close")
   count

@@ -3,11 +3,12 @@ import test_tabs { BrowserTab, css, open_tab, wait }
 import ./audio/output { Loudspeaker }
 import ./rules/cast { Trick }
 import ./rules/house { Door }
+import ./rules/household { Side }
 import ./rules/opponent { Skill }
 import ./rules/scenes { Scene }
 import ./steps {
-  Earplugs, choose_scene, farce, go_back_to, offer, open_page, outlooks, play, tally, title,
-  wait_for_the_critic, win_first_scene,
+  Earplugs, ask_for_a_scene, choose_scene, farce, go_back_to, open_in, open_page, open_programme,
+  outlooks, play, play_both_parts, tally, title, wait_for_the_critic, way_back, win_first_scene,
 }
 
 with test_tabs, Loudspeaker = Earplugs {}
@@ -27,7 +28,7 @@ fn snapshot(tab: BrowserTab) -> (Text, Door?, Text) {
   wait_for_the_critic(tab)
   page = tab.screen()
   shut = Door.all.first_where(door => tab.count(css(".shut[data-door={door.name}]")) == 1)
-  tab.click(css(".marquee .scene"))
+  open_programme(tab)
   programme = tab.screen()
   tab.click("Close")
   (page, shut, programme)
@@ -52,8 +53,8 @@ fn take_some_step(tab: BrowserTab, seed: u32) {
     )
     3 | 4 => tab.type("The page is", Skill.all[dice.below(3)].title)
     5 | 6 => if tab.is_enabled("Take back") { tab.click("Take back") }
-    7 => if offer(tab) is some(label) {
-      tab.click(css(".marquee .scene"))
+    7 => if way_back(tab) is some(label) {
+      open_programme(tab)
       tab.click(label)
     }
     else => if tab.is_enabled("Prompt me") {
@@ -67,8 +68,7 @@ fn take_some_step(tab: BrowserTab, seed: u32) {
 test "a page that's reloaded at any moment goes on just as one that never is" {
   set_time_limit(3m)
   var dice = random.new(u32(each(0..3)))
-  (reloaded, steady) = (open_page(), open_tab("/", browser: "another"))
-  steady.set_frame_rate(5)
+  (reloaded, steady) = (open_page(), open_in("another", "/"))
   for _ in 0..40 {
     seed = u32(dice.below(1_000_000))
     take_some_step(steady, seed)
@@ -97,8 +97,7 @@ test "a reload acts nothing again, and the page moves if it's its turn" {
 test "a made-up scene outlasts a reload" {
   set_time_limit(2m)
   tab = open_page()
-  tab.click(css(".marquee .scene"))
-  tab.click("Make up a scene for the {each("parrot", "housekeeper")}")
+  ask_for_a_scene(tab, each(Side.parrot, :housekeeper))
   wait(5s)
   tab.press("4")
   tab.press("g")
@@ -133,9 +132,10 @@ test "a match that was kept with no word of links opens as the player's own" {
 
   tab.reload()
   expect title(tab) == "Once Bitten" and tally(tab)[0] == "3:35"
-  expect tab.is_visible("Two biscuits to be won.") and offer(tab) == "Back to Waiting for the Vicar"
+  expect tab.is_visible("Two biscuits to be won.")
+    and way_back(tab) == "Back to Waiting for the Vicar"
   tab.click("Start again")
-  expect offer(tab) == "Back to Once Bitten"
+  expect way_back(tab) == "Back to Once Bitten"
 }
 
 test "two tabs leave each other's match alone, and a reload gives the one that was changed last" {
@@ -177,7 +177,7 @@ test "a kept match that's damaged or breaks the rules is dropped, and the rest i
   tab.reload()
   expect title(tab) == "A Wrong Number" and tally(tab)[0] == "3:40" and tab.is_disabled("Take back")
   expect tab.attribute("Sound", "aria-pressed") == "false"
-  tab.click(css(".marquee .scene"))
+  open_programme(tab)
   expect tab.count(css(".bill.wrong_number .won")) == 2
   tab.click("Close")
 
@@ -203,19 +203,18 @@ test "a match that Next replaced can be gone back to after a reload, with its pr
   expect tab.has_text(css(".turn h2"), "Mrs Latch, the")
   choose_scene(tab, :once_bitten)
   tab.reload()
-  expect offer(tab) == "Back to A Wrong Number"
+  expect way_back(tab) == "Back to A Wrong Number"
 
   go_back_to(tab, "A Wrong Number")
   expect tab.is_visible("The parrot wins") and tally(tab)[0] == "3:50"
   expect tab.count(css(".desk .won")) == 2 and farce(tab) == lines
-  expect offer(tab) is none
+  expect way_back(tab) is none
 }
 
 test "going back to a made-up scene sets the present match aside, and it starts again as itself" {
   set_time_limit(2m)
   tab = open_page()
-  tab.click(css(".marquee .scene"))
-  tab.click("Make up a scene for the parrot")
+  ask_for_a_scene(tab, :parrot)
   wait(5s)
   (made_up, opening) = (title(tab), tab.screen())
   play(tab, "kettle", "Do the kettle")
@@ -225,7 +224,7 @@ test "going back to a made-up scene sets the present match aside, and it starts 
 
   go_back_to(tab, made_up)
   expect tab.screen() == left and tally(tab)[1] == "4 rounds until tea"
-  expect offer(tab) == "Back to A Wrong Number"
+  expect way_back(tab) == "Back to A Wrong Number"
   tab.click("Start again")
   expect tab.screen() == opening
 }
@@ -235,11 +234,8 @@ type Replacement = start_again | next | programme | make_up | go_back
 
 // The player has both parts, and so can stop anywhere.
 fn get_as_far_as(tab: BrowserTab, progress: Progress) {
-  tab.type("You play", "Both, with a friend")
-  tab.focus("Start again")  // A select keeps the keys to itself while it has the focus.
-  for _ in 0..[0, 1, 2, 8][Int(progress)] {
-    for key in ["4", "g", "g"] { tab.press(key) }
-  }
+  moves = [0, 1, 2, 8][Int(progress)]
+  play_both_parts(tab, List<Str>.filled(moves, "4"))
 }
 
 test "whatever replaces a match, it's set aside just if it has a whole round" {
@@ -260,10 +256,7 @@ test "whatever replaces a match, it's set aside just if it has a whole round" {
     :start_again => tab.click("Start again")
     :next => tab.click("Next: A Watched Pot")
     :programme => choose_scene(tab, :wrong_number)
-    :make_up => {
-      tab.click(css(".marquee .scene"))
-      tab.click("Make up a scene for the parrot")
-    }
+    :make_up => ask_for_a_scene(tab, :parrot)
     :go_back => {
       go_back_to(tab, "Waiting for the Vicar")
       expect tab.screen() == earlier
@@ -271,9 +264,9 @@ test "whatever replaces a match, it's set aside just if it has a whole round" {
   }
 
   wait(2s)
-  offered = offer(tab)
+  offered = way_back(tab)
   tab.reload()
-  expect offer(tab) == offered
+  expect way_back(tab) == offered
   if progress is :round | :whole_match {
     go_back_to(tab, "A Wrong Number")
     expect tab.screen() == present
@@ -294,12 +287,12 @@ test "one tab's play doesn't erase the match that another has set aside" {
   get_as_far_as(first, :round)
   first.click("Start again")
 
-  expect offer(second) == "Back to A Wrong Number"
+  expect way_back(second) == "Back to A Wrong Number"
   go_back_to(second, "A Wrong Number")
   play(second, "silence", "Keep quiet")
-  expect offer(second) is none and offer(first) == "Back to Waiting for the Vicar"
+  expect way_back(second) is none and way_back(first) == "Back to Waiting for the Vicar"
   first.reload()
-  expect title(first) == "A Wrong Number" and offer(first) == "Back to Waiting for the Vicar"
+  expect title(first) == "A Wrong Number" and way_back(first) == "Back to Waiting for the Vicar"
 }
 
 test "a set-aside match that breaks the rules is dropped, and the present one is kept" {
@@ -309,7 +302,7 @@ test "a set-aside match that breaks the rules is dropped, and the present one is
   text = tab.stored(:local, "set-aside") else panic("the match has been set aside")
   tab.store(:local, "set-aside", text.replace(`{"shut":"dining_door"}`, `{"call":"colonel"}`))
   tab.reload()
-  expect title(tab) == "Waiting for the Vicar" and offer(tab) is none
+  expect title(tab) == "Waiting for the Vicar" and way_back(tab) is none
 }
 
 test "a scene that's still being made up doesn't replace a match that's been gone back to" {
@@ -317,8 +310,7 @@ test "a scene that's still being made up doesn't replace a match that's been gon
   tab = open_page()
   win_first_scene(tab)
   tab.click("Start again")
-  tab.click(css(".marquee .scene"))
-  tab.click("Make up a scene for the parrot")
+  ask_for_a_scene(tab, :parrot)
   go_back_to(tab, "A Wrong Number")
   wait(5s)
   expect title(tab) == "A Wrong Number" and tab.is_visible("The parrot wins")

@@ -3,6 +3,7 @@ import test_tabs { BrowserTab, becomes_true, css, open_tab, wait }
 import ./audio/output { Loudspeaker }
 import ./audio/synth { Note }
 import ./rules/choices { Choice }
+import ./rules/household { Side }
 import ./rules/scenes { Scene }
 
 // Two friends, to the end of A Wrong Number: four doorbells, and Mrs Latch waits each time.
@@ -34,10 +35,25 @@ pub fn control_for(choice: Choice) -> Text {
   }
 }
 
-pub fn open_page() -> BrowserTab {
-  tab = open_tab("/")
+// Tabs share what's kept only if they're in the same browser.
+pub fn open_in(browser: Str, address: Str) -> BrowserTab {
+  tab = open_tab(address, browser: browser)
   tab.set_frame_rate(5)
   tab
+}
+
+pub fn open_page() -> BrowserTab { open_in("tab", "/") }
+
+// A drop-down list keeps the keys to itself while it has the focus.
+pub fn leave_the_lists(tab: BrowserTab) { tab.focus("Start again") }
+
+// Makes the move that each key picks, and skips the acting.
+pub fn play_both_parts(tab: BrowserTab, keys: [Str]) {
+  tab.type("You play", "Both, with a friend")
+  leave_the_lists(tab)
+  for key in keys {
+    for press in [key, "g", "g"] { tab.press(press) }
+  }
 }
 
 // A finished match is reviewed afresh whenever it's put on, and its farce waits for that.
@@ -53,22 +69,33 @@ pub fn win_first_scene(tab: BrowserTab) {
   play(tab, "telephone", "Do the telephone")
 }
 
+pub const programme_button = css(".marquee .scene")
+
+pub fn open_programme(tab: BrowserTab) { tab.click(programme_button) }
+
+// The playwright is still scribbling when this returns.
+pub fn ask_for_a_scene(tab: BrowserTab, lead: Side) {
+  open_programme(tab)
+  tab.click("Make up a scene for the {lead.name}")
+}
+
 pub fn choose_scene(tab: BrowserTab, scene: Scene) {
-  tab.click(css(".marquee .scene"))
+  open_programme(tab)
   tab.click(css(".bill.{scene.name}"))
 }
 
 pub fn title(tab: BrowserTab) -> Text { tab.texts(css(".marquee .scene i"))[0] }
 
-pub fn offer(tab: BrowserTab) -> Text? {
-  tab.click(css(".marquee .scene"))
+// The programme's button for the match that's set aside, if there is one.
+pub fn way_back(tab: BrowserTab) -> Text? {
+  open_programme(tab)
   found = tab.texts(css("dialog button")).first_where(label => label.starts_with("Back to"))
   tab.click("Close")
   found
 }
 
 pub fn go_back_to(tab: BrowserTab, scene_title: Str) {
-  tab.click(css(".marquee .scene"))
+  open_programme(tab)
   tab.click("Back to {scene_title}")
   wait_for_the_critic(tab)
 }
