@@ -8,8 +8,8 @@ import ./rules/house { Door }
 import ./rules/household { Side }
 import ./rules/scenes { Scene }
 import ./steps {
-  Earplugs, ask_for_a_scene, choose_scene, control_for, open_in, open_page, open_programme,
-  outlooks, play, play_both_parts, tally, win_first_scene,
+  Earplugs, all_that_is_kept, ask_for_a_scene, biscuits_won, choose_scene, control_for, open_in,
+  open_page, open_programme, outlooks, play, play_both_parts, prize, tally, win_first_scene,
 }
 
 with test_tabs, Loudspeaker = Earplugs {}
@@ -267,17 +267,13 @@ test "each move in the notices shows just what showed before it in play" {
   }
 }
 
-fn kept(tab: BrowserTab) -> List<Text?> {
-  ["match", "set-aside", "biscuits"].map(key => tab.stored(:local, key))
-}
-
 test "nothing can be played from the notices, and reading them changes nothing that's kept" {
   set_time_limit(2m)
   tab = open_page()
   win_first_scene(tab)
   lose_a_watched_pot(tab)
-  (screen, before) = (tab.screen(), kept(tab))
-  expect before.all(text => text is not none)
+  (screen, before) = (tab.screen(), all_that_is_kept(tab))
+  expect before.map(it => it.0).sorted() == ["biscuits", "match", "set-aside"]
   tab.click("Read the notices")
   for target in [in_notice(0, ".notice"), in_notice(1, ".notice"), "shutting the hall door"] {
     tab.click(target)
@@ -288,7 +284,7 @@ test "nothing can be played from the notices, and reading them changes nothing t
   }
 
   tab.click("Close the notices")
-  expect tab.screen() == screen and kept(tab) == before
+  expect tab.screen() == screen and all_that_is_kept(tab) == before
 }
 
 test "the tools and the programme do from the notices just what they do from the verdict" {
@@ -307,7 +303,8 @@ test "the tools and the programme do from the notices just what they do from the
   }
 
   wait(1s)
-  expect reading.screen() == not_reading.screen() and kept(reading) == kept(not_reading)
+  expect reading.screen() == not_reading.screen()
+    and all_that_is_kept(reading) == all_that_is_kept(not_reading)
 }
 
 fn expect_focus_in_sight(tab: BrowserTab) {
@@ -344,8 +341,6 @@ test "a dozen better moves or more can be reached by keyboard, on a narrow phone
   expect tab.is_focused("Read the notices")
 }
 
-fn prize(tab: BrowserTab) -> List<Text> { tab.texts(css(".prize")) }
-
 test "trying again keeps the page's opening ring, and sets the lost match aside with its notices" {
   set_time_limit(2m)
   tab = open_page()
@@ -359,7 +354,7 @@ test "trying again keeps the page's opening ring, and sets the lost match aside 
   expect_silence(tab)
   expect tally(tab)[0] == "3:40" and tab.is_visible("Mrs Latch, the kettle will ring again")
   expect tab.is_disabled("Pick a move to see who'll walk") and Loudspeaker.play.calls.size == sounds
-  expect prize(tab) == ["Two biscuits to be won. A move was made against Wily."]
+  expect prize(tab) == "Two biscuits to be won. A move was made against Wily."
   expect tab.value("The page is") == "flawless" and tab.value("You play") == "housekeeper"
 
   screen = tab.screen()
@@ -391,9 +386,8 @@ test "the winner may try again from a blunder too, and keeps the biscuit that wa
   tab.type("The page is", "Flawless")
   tab.click(try_again)
   expect tally(tab)[0] == "3:35" and tab.is_disabled("Take back")
-  expect prize(tab) == ["Three biscuits to be won."]
-  open_programme(tab)
-  expect tab.count(css(".bill.vicar .won")) == 1
+  expect prize(tab) == "Three biscuits to be won."
+  expect biscuits_won(tab) == [(:vicar, 1)]
 }
 
 test "a second try pays by the moves that stand, and is reviewed afresh" {
@@ -408,7 +402,7 @@ test "a second try pays by the moves that stand, and is reviewed afresh" {
   expect blunders(tab) == ["3:55 | The parrot: silence | Blunder | the telephone"]
 
   tab.click(try_again)
-  expect prize(tab) == ["One biscuit to be won. A move was made against Dozy."]
+  expect prize(tab) == "One biscuit to be won. A move was made against Dozy."
   ring(tab, "telephone", 1)
   expect verdict(tab) == ["4:00", "The parrot wins", no_blunder]
   expect tab.count(css(".desk .won")) == 1

@@ -7,7 +7,8 @@ import ./rules/contest { Contest, Turn }
 import ./rules/house { Door }
 import ./rules/household { Answer, Household }
 import ./steps {
-  Earplugs, choose_scene, control_for, leave_the_lists, open_page, open_programme, tally,
+  Earplugs, choose_scene, control_for, leave_the_lists, let_the_page_play, open_page,
+  open_programme, tally,
 }
 
 with test_tabs, Loudspeaker = Earplugs {}
@@ -249,17 +250,13 @@ fn Scorecard.prize_on_offer(self) -> Text {
   "{["One biscuit", "Two biscuits", "Three biscuits"][Int(lowest)]} to be won.{reason}"
 }
 
-// Lets the page reply, and skips the acting.
-fn Scorecard.settle(edit self, tab: BrowserTab) {
+// Notes the page's reply, if it has one to make, and compares the page with the card.
+fn Scorecard.check(edit self, tab: BrowserTab) {
   if @mirror.turn.side() is some(side) and not plays(@part, side) {
     @note(best_choice(@mirror.house, @mirror.turn, @level))
   }
 
-  for _ in 0..2 {
-    if tab.is_visible("Skip") { tab.click("Skip") }
-    wait(500ms)
-  }
-
+  let_the_page_play(tab)
   expect tab.texts(css(".turn h2")) == [heading(@mirror.turn)]
   expect tab.count(css(".desk .won")) == @prize()
   expect tab.texts(css(".prize"))
@@ -280,14 +277,14 @@ fn Scorecard.set(edit self, tab: BrowserTab, part: Casting, level: Skill) {
   tab.type("You play", part.title)
   @part = part
   @level = level
-  @settle(tab)
+  @check(tab)
 }
 
 fn Scorecard.play_well(edit self, tab: BrowserTab) {
   choice = best_choice(@mirror.house, @mirror.turn, :flawless)
   choose_on_page(tab, choice)
   @note(choice)
-  @settle(tab)
+  @check(tab)
 }
 
 fn Scorecard.take_back(edit self, tab: BrowserTab) {
@@ -295,7 +292,7 @@ fn Scorecard.take_back(edit self, tab: BrowserTab) {
   tab.click("Take back")
   @mirror = @moves[latest].before
   @moves.truncate(latest)
-  @settle(tab)
+  @check(tab)
 }
 
 test "a win pays by the moves that led to it, whatever else was tried and taken back" {
@@ -312,7 +309,7 @@ test "a win pays by the moves that led to it, whatever else was tried and taken 
     level: :flawless,
   }
 
-  card.settle(tab)
+  card.check(tab)
   while card.mirror.turn is not :over(_) {
     // A detour is a move or two at any settings. Most are taken back, and some are left standing.
     if dice.below(2) == 0 {

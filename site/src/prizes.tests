@@ -1,19 +1,11 @@
 import test_tabs { BrowserTab, css, wait }
 import ./audio/output { Loudspeaker }
 import ./steps {
-  Earplugs, ask_for_a_scene, choose_scene, open_page, open_programme, outlooks, play, tally, title,
-  win_first_scene,
+  Earplugs, ask_for_a_scene, biscuits_won, choose_scene, open_page, outlooks, play, prize, tally,
+  title, win_first_scene,
 }
 
 with test_tabs, Loudspeaker = Earplugs {}
-
-fn biscuits_in_programme(tab: BrowserTab) -> Int {
-  open_programme(tab)
-  count = tab.count(css(".bill.wrong_number .won"))
-  expect tab.count(css(".bill .won")) == count
-  tab.click("Close")
-  count
-}
 
 test "a win earns biscuits by the page's skill, and the best result is kept" {
   tab = open_page()
@@ -23,7 +15,7 @@ test "a win earns biscuits by the page's skill, and the best result is kept" {
   tab.click("Start again")
   tab.type("The page is", "Dozy")
   win_first_scene(tab)
-  expect tab.count(css(".desk .won")) == 1 and biscuits_in_programme(tab) == 2
+  expect tab.count(css(".desk .won")) == 1 and biscuits_won(tab) == [(:wrong_number, 2)]
 }
 
 test "raising the page's skill for the last move earns nothing more" {
@@ -31,7 +23,7 @@ test "raising the page's skill for the last move earns nothing more" {
   play(tab, "telephone", "Do the telephone")
   tab.type("The page is", "Flawless")
   play(tab, "telephone", "Do the telephone")
-  expect biscuits_in_programme(tab) == 2
+  expect biscuits_won(tab) == [(:wrong_number, 2)]
 }
 
 test "a loss earns nothing, and nor does a win that the page played" {
@@ -41,7 +33,7 @@ test "a loss earns nothing, and nor does a win that the page played" {
   tab.click("Start again")
   tab.type("You play", "Nobody, just watch")
   wait(2m)
-  expect tab.is_visible("The parrot wins") and biscuits_in_programme(tab) == 0
+  expect tab.is_visible("The parrot wins") and biscuits_won(tab).is_empty()
 }
 
 test "the next scene casts the player as the housekeeper, and the page rings first" {
@@ -78,11 +70,11 @@ test "lowering the page's skill for just its own move lowers the prize, until a 
   wait(40s)
   tab.type("The page is", "Flawless")
   play(tab, "telephone", "Do the telephone")
-  expect biscuits_in_programme(tab) == 1
+  expect biscuits_won(tab) == [(:wrong_number, 1)]
 
   tab.click("Start again")
   win_first_scene(tab)
-  expect biscuits_in_programme(tab) == 3
+  expect biscuits_won(tab) == [(:wrong_number, 3)]
 }
 
 test "making one move for the other side forfeits the prize" {
@@ -92,7 +84,7 @@ test "making one move for the other side forfeits the prize" {
   play(tab, "Call Colonel", "Call Colonel Bourbon back")
   tab.type("You play", "The parrot")
   play(tab, "telephone", "Do the telephone")
-  expect tab.is_visible("The parrot wins") and biscuits_in_programme(tab) == 0
+  expect tab.is_visible("The parrot wins") and biscuits_won(tab).is_empty()
 }
 
 test "a lesser win in another tab doesn't replace a better one" {
@@ -108,7 +100,8 @@ test "a lesser win in another tab doesn't replace a better one" {
   }
 
   expect second.count(css(".desk .won")) == 1
-  expect biscuits_in_programme(first) == 2 and biscuits_in_programme(second) == 2
+  expect biscuits_won(first) == [(:wrong_number, 2)]
+    and biscuits_won(second) == [(:wrong_number, 2)]
 }
 
 test "a move that's been taken back doesn't lower the prize" {
@@ -117,7 +110,7 @@ test "a move that's been taken back doesn't lower the prize" {
   tab.click("Take back")
   tab.type("The page is", "Flawless")
   win_first_scene(tab)
-  expect tab.count(css(".desk .won")) == 3 and biscuits_in_programme(tab) == 3
+  expect tab.count(css(".desk .won")) == 3 and biscuits_won(tab) == [(:wrong_number, 3)]
 }
 
 test "a move that the page made for the player doesn't forfeit the prize, once it's taken back" {
@@ -127,10 +120,8 @@ test "a move that the page made for the player doesn't forfeit the prize, once i
   tab.type("You play", "The parrot")
   tab.click("Take back")
   win_first_scene(tab)
-  expect tab.count(css(".desk .won")) == 2 and biscuits_in_programme(tab) == 2
+  expect tab.count(css(".desk .won")) == 2 and biscuits_won(tab) == [(:wrong_number, 2)]
 }
-
-fn prize(tab: BrowserTab) -> List<Text> { tab.texts(css(".prize")) }
 
 test "choosing Flawless before Mrs Latch's first move makes the page ring afresh, for three" {
   set_time_limit(2m)
@@ -144,7 +135,7 @@ test "choosing Flawless before Mrs Latch's first move makes the page ring afresh
   expect tab.texts(css(".caption")) == ["The parrot does the doorbell."]
   wait(5s)
   expect tab.is_visible("Mrs Latch, the doorbell will ring again") and tally(tab)[0] == "3:30"
-  expect before == ["Two biscuits to be won."] and prize(tab) == ["Three biscuits to be won."]
+  expect before == "Two biscuits to be won." and prize(tab) == "Three biscuits to be won."
 
   for _ in 0..6 {
     tab.click("Prompt me")
@@ -154,8 +145,7 @@ test "choosing Flawless before Mrs Latch's first move makes the page ring afresh
   }
 
   expect tab.is_visible("The housekeeper wins") and tab.count(css(".desk .won")) == 3
-  open_programme(tab)
-  expect tab.count(css(".bill.last_biscuit .won")) == 3
+  expect biscuits_won(tab) == [(:last_biscuit, 3)]
 }
 
 test "a move against Dozy leaves one biscuit to be won, which is said, kept and paid" {
@@ -163,13 +153,13 @@ test "a move against Dozy leaves one biscuit to be won, which is said, kept and 
   tab.type("The page is", "Dozy")
   play(tab, "telephone", "Do the telephone")
   tab.type("The page is", "Flawless")
-  expect prize(tab) == ["One biscuit to be won. A move was made against Dozy."]
+  expect prize(tab) == "One biscuit to be won. A move was made against Dozy."
   tab.reload()
   expect tab.value("The page is") == "flawless"
-  expect prize(tab) == ["One biscuit to be won. A move was made against Dozy."]
+  expect prize(tab) == "One biscuit to be won. A move was made against Dozy."
   play(tab, "telephone", "Do the telephone")
   expect tab.is_visible("The parrot wins") and tab.count(css(".desk .won")) == 1
-  expect biscuits_in_programme(tab) == 1
+  expect biscuits_won(tab) == [(:wrong_number, 1)]
 }
 
 test "a withdrawn ring takes its acting, and the answer that was picked for it, with it" {
@@ -185,10 +175,10 @@ test "a withdrawn ring takes its acting, and the answer that was picked for it, 
   }
 
   tab.type("The page is", "Flawless")
-  expect tab.is_visible("The page is thinking…") and prize(tab) == ["Three biscuits to be won."]
+  expect tab.is_visible("The page is thinking…") and prize(tab) == "Three biscuits to be won."
   wait(500ms)
   expect tab.texts(css(".caption")) == ["The parrot does the doorbell."]
-  expect prize(tab) == ["Three biscuits to be won."]
+  expect prize(tab) == "Three biscuits to be won."
   wait(5s)
   expect tab.count(css(".whisper")) == 0 and tab.is_disabled(css(".turn .primary"))
 }

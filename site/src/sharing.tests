@@ -5,8 +5,9 @@ import ./rules/matches { Casting, wander }
 import ./rules/opponent { Skill }
 import ./rules/scenes { Scene }
 import ./steps {
-  Earplugs, ask_for_a_scene, choose_scene, doorbell_link, farce, go_back_to, open_in, open_page,
-  open_programme, outlooks, play, tally, title, wait_for_the_critic, way_back, win_first_scene,
+  Earplugs, all_that_is_kept, ask_for_a_scene, biscuits_won, choose_scene, doorbell_link, farce,
+  go_back_to, let_the_page_play, open_in, open_page, open_programme, outlooks, play, prize, tally,
+  title, wait_for_the_critic, way_back, win_first_scene,
 }
 
 with test_tabs, Loudspeaker = Earplugs {}
@@ -154,10 +155,6 @@ test "the same link can be opened again in a tab, and the browser's Back doesn't
   expect tab.is_visible("Parrot, pick a noise") and tab.address() == "/"
 }
 
-fn all_that_is_kept(tab: BrowserTab) -> List<(Text, Text?)> {
-  tab.stored_keys(:local).map(key => (key, tab.stored(:local, key)))
-}
-
 test "a link that can't be read changes nothing, in an open tab or a new one" {
   set_time_limit(2m)
   link = each(
@@ -269,15 +266,6 @@ fn Ledger.take_some_step(edit self, tab: BrowserTab, edit dice: random.Rng) {
       @can_be_reopened = false
     }
   }
-}
-
-// Skips the acting until the page has no move to make.
-fn let_the_page_play(tab: BrowserTab) {
-  while tab.is_visible("Skip") or tab.is_visible("The page is thinking…") {
-    if tab.is_visible("Skip") { tab.click("Skip") } else { wait(100ms) }
-  }
-
-  wait_for_the_critic(tab)
 }
 
 test "the right match is set aside through any mix of links, moves and replacements" {
@@ -418,15 +406,6 @@ test "a link that's copied while a ring is being acted has that ring, and the pa
   expect tally(friend) == ["3:45", "3 rounds until tea", "Mrs Latch has 0 calls"]
 }
 
-fn prize(tab: BrowserTab) -> Text { tab.texts(css(".prize"))[0] }
-
-fn biscuits_won(tab: BrowserTab) -> Int {
-  open_programme(tab)
-  count = tab.count(css(".bill .won"))
-  tab.click("Close")
-  count
-}
-
 test "a friend wins no biscuits by the sender's moves, but does after taking them all back" {
   set_time_limit(2m)
   sender = open_page()
@@ -438,12 +417,12 @@ test "a friend wins no biscuits by the sender's moves, but does after taking the
   friend.reload()
   expect prize(friend) == by_link
   play(friend, "telephone", "Do the telephone")
-  expect friend.is_visible("The parrot wins") and biscuits_won(friend) == 0
+  expect friend.is_visible("The parrot wins") and biscuits_won(friend).is_empty()
 
   for _ in 0..2 { friend.click("Take back") }
   expect prize(friend) == "Two biscuits to be won."
   win_first_scene(friend)
-  expect biscuits_won(friend) == 2
+  expect biscuits_won(friend) == [(:wrong_number, 2)]
 }
 
 test "the page's opening ring is sent as the page's, and a change of skill withdraws it" {

@@ -7,8 +7,9 @@ import ./rules/household { Side }
 import ./rules/opponent { Skill }
 import ./rules/scenes { Scene }
 import ./steps {
-  Earplugs, ask_for_a_scene, choose_scene, farce, go_back_to, open_in, open_page, open_programme,
-  outlooks, play, play_both_parts, tally, title, wait_for_the_critic, way_back, win_first_scene,
+  Earplugs, ask_for_a_scene, biscuits_won, choose_scene, farce, go_back_to, let_the_page_play,
+  open_in, open_page, open_programme, outlooks, play, play_both_parts, tally, title,
+  wait_for_the_critic, way_back, win_first_scene,
 }
 
 with test_tabs, Loudspeaker = Earplugs {}
@@ -32,13 +33,6 @@ fn snapshot(tab: BrowserTab) -> (Text, Door?, Text) {
   programme = tab.screen()
   tab.click("Close")
   (page, shut, programme)
-}
-
-fn settle(tab: BrowserTab) {
-  for _ in 0..2 {
-    if tab.is_visible("Skip") { tab.click("Skip") }
-    wait(500ms)
-  }
 }
 
 // Does one of the things that change a match. The same seed gives the same step.
@@ -72,10 +66,10 @@ test "a page that's reloaded at any moment goes on just as one that never is" {
   for _ in 0..40 {
     seed = u32(dice.below(1_000_000))
     take_some_step(steady, seed)
-    settle(steady)
+    let_the_page_play(steady)
     take_some_step(reloaded, seed)
     if dice.below(3) == 0 { reloaded.reload() }
-    settle(reloaded)
+    let_the_page_play(reloaded)
     if dice.below(3) == 0 { reloaded.reload() }
     expect snapshot(reloaded) == snapshot(steady)
   }
@@ -177,9 +171,7 @@ test "a kept match that's damaged or breaks the rules is dropped, and the rest i
   tab.reload()
   expect title(tab) == "A Wrong Number" and tally(tab)[0] == "3:40" and tab.is_disabled("Take back")
   expect tab.attribute("Sound", "aria-pressed") == "false"
-  open_programme(tab)
-  expect tab.count(css(".bill.wrong_number .won")) == 2
-  tab.click("Close")
+  expect biscuits_won(tab) == [(:wrong_number, 2)]
 
   play(tab, "telephone", "Do the telephone")
   tab.reload()

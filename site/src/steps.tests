@@ -61,8 +61,31 @@ pub fn wait_for_the_critic(tab: BrowserTab) {
   expect becomes_true(1s, () => not tab.is_visible("The critic is writing…"))
 }
 
+// Skips the acting until the page has no move to make. It has half a second for each.
+pub fn let_the_page_play(tab: BrowserTab) {
+  loop {
+    if tab.is_visible("Skip") { tab.click("Skip") }
+    wait(500ms)
+    if not tab.is_visible("Skip") { break }
+  }
+
+  expect not tab.is_visible("The page is thinking…")
+  wait_for_the_critic(tab)
+}
+
 pub fn outlooks(tab: BrowserTab) -> List<Text> { tab.texts(css(".outlook")) }
 pub fn tally(tab: BrowserTab) -> List<Text> { tab.texts(css(".tally > *")) }
+
+// What the page says is to be won. It says nothing once the match is over.
+pub fn prize(tab: BrowserTab) -> Text? {
+  lines = tab.texts(css(".prize"))
+  expect lines.size <= 1
+  lines.first()
+}
+
+pub fn all_that_is_kept(tab: BrowserTab) -> List<(Text, Text?)> {
+  tab.stored_keys(:local).map(key => (key, tab.stored(:local, key)))
+}
 
 pub fn win_first_scene(tab: BrowserTab) {
   play(tab, "telephone", "Do the telephone")
@@ -92,6 +115,14 @@ pub fn way_back(tab: BrowserTab) -> Text? {
   found = tab.texts(css("dialog button")).first_where(label => label.starts_with("Back to"))
   tab.click("Close")
   found
+}
+
+// Each scene that has biscuits in the programme, and how many.
+pub fn biscuits_won(tab: BrowserTab) -> List<(Scene, Int)> {
+  open_programme(tab)
+  counts = Scene.all.map(scene => (scene, tab.count(css(".bill.{scene.name} .won"))))
+  tab.click("Close")
+  counts.filter(it => it.1 > 0)
 }
 
 pub fn go_back_to(tab: BrowserTab, scene_title: Str) {
