@@ -1,4 +1,4 @@
-import test_tabs { BrowserTab, becomes_true, css, open_tab, wait }
+import test_tabs { BrowserTab, becomes_true, css, wait }
 import ./audio/output { Loudspeaker }
 import ./audio/voices { speech }
 import ./rules/cast { Resident }

@@ -1,4 +1,4 @@
-import test_tabs { BrowserTab, css, wait }
+import test_tabs { css, wait }
 import ./audio/output { Loudspeaker }
 import ./steps {
   Earplugs, ask_for_a_scene, biscuits_won, choose_scene, open_page, outlooks, play, prize, tally,

@@ -1,30 +1,37 @@
-import random
+// Opening a link, and copying one.
 import test_tabs { BrowserTab, css, open_tab, wait }
 import ./audio/output { Loudspeaker }
-import ./rules/matches { Casting, wander }
-import ./rules/opponent { Skill }
-import ./rules/scenes { Scene }
 import ./steps {
-  Earplugs, all_that_is_kept, ask_for_a_scene, biscuits_won, choose_scene, doorbell_link, farce,
-  go_back_to, let_the_page_play, open_in, open_page, open_programme, outlooks, play, prize, tally,
-  title, wait_for_the_critic, way_back, win_first_scene,
+  Earplugs, all_that_is_kept, ask_for_a_scene, biscuits_won, choose_scene, farce, kettle_link,
+  open_in, open_page, open_programme, outlooks, play, prize, tally, title, wait_for_the_critic,
+  way_back, win_first_scene,
 }
 
 with test_tabs, Loudspeaker = Earplugs {}
 
 const unreadable = "That link can't be read"
+const copy_button = "Copy a link to this match"
 const by_link = "No biscuits to be won. A move came by link."
-
-// Two friends, in A Wrong Number: the telephone, a call to the Colonel, and the kettle.
-const kettle_link = "/#030207000000002b431f4eca4ad8"
 
 fn settings(tab: BrowserTab) -> List<Text> { [tab.value("You play"), tab.value("The page is")] }
 
-fn expect_the_kettle(tab: BrowserTab) {
+pub fn expect_the_kettle(tab: BrowserTab) {
   expect title(tab) == "A Wrong Number" and settings(tab) == ["both", "wily"]
   expect tally(tab) == ["3:45", "3 rounds until tea", "Mrs Latch has 0 calls"]
   expect tab.is_visible("Mrs Latch, the kettle will ring again")
   expect tab.is_disabled(css(".turn .primary")) and not tab.is_visible(unreadable)
+}
+
+// The link as a tab opens it, which is without the site's name.
+pub fn copy_link(tab: BrowserTab) -> Text {
+  open_programme(tab)
+  expect not tab.is_visible("Copied")
+  tab.click(copy_button)
+  expect tab.is_visible("Copied") and tab.count(css("textarea")) == 0
+  tab.click("Close")
+  link = tab.copied() else panic("a link has been copied")
+  expect link.starts_with("http")
+  "/" + link.split('/').list()[3..].join("/")
 }
 
 test "a link puts its match on without acting it, and leaves the rest of the address" {
@@ -34,77 +41,6 @@ test "a link puts its match on without acting it, and leaves the rest of the add
   expect tab.address() == page and Loudspeaker.play.calls.is_empty()
   tab.reload()
   expect_the_kettle(tab)
-}
-
-test "the match that a link replaces is set aside, in an open tab or a new one" {
-  first = open_page()
-  first.type("The page is", "Dozy")
-  choose_scene(first, :vicar)
-  play(first, "kettle", "Do the kettle")
-  left = first.screen()
-  tab = if each(true, false) { first } else { open_tab(kettle_link) }
-  if tab == first { tab.visit(kettle_link) }
-
-  expect_the_kettle(tab)
-  go_back_to(tab, "Waiting for the Vicar")
-  expect tab.screen() == left
-}
-
-fn play_once_bitten() -> BrowserTab {
-  tab = open_page()
-  choose_scene(tab, :once_bitten)
-  for _ in 0..2 { play(tab, "silence", "Keep quiet") }
-  tab
-}
-
-test "a linked match that hasn't been moved in doesn't push out the one that's set aside" {
-  set_time_limit(2m)
-  tab = play_once_bitten()
-  tab.visit(kettle_link)
-  expect way_back(tab) == "Back to Once Bitten"
-  tab.reload()
-  expect way_back(tab) == "Back to Once Bitten"
-  tab.visit(kettle_link)
-  expect way_back(tab) == "Back to Once Bitten"
-  tab.visit(doorbell_link)
-  expect way_back(tab) == "Back to Once Bitten"
-  wait_for_the_critic(tab)
-  tab.click("Read the notices")
-  tab.click(css(".notices li:has([aria-pressed=true]) .try-again"))
-  expect way_back(tab) == "Back to Once Bitten" and tally(tab)[0] == "3:45"
-  tab.click("Start again")
-  expect way_back(tab) == "Back to Once Bitten"
-
-  go_back_to(tab, "Once Bitten")
-  expect tally(tab)[0] == "3:40" and prize(tab) == "Two biscuits to be won."
-}
-
-test "a linked match is set aside once it has been moved in" {
-  tab = play_once_bitten()
-  tab.visit(kettle_link)
-  play(tab, "Do nothing", "Get on with the washing")
-  choose_scene(tab, :watched_pot)
-  go_back_to(tab, "A Wrong Number")
-  expect tab.is_visible("The parrot wins") and tally(tab)[0] == "3:50"
-}
-
-test "a linked match is set aside if nothing else is" {
-  tab = open_in("friend", kettle_link)
-  choose_scene(tab, :watched_pot)
-  if each(true, false) { tab.reload() }
-  go_back_to(tab, "A Wrong Number")
-  expect_the_kettle(tab)
-}
-
-test "a linked match in one tab doesn't push out the match that another has set aside" {
-  (mine, linked) = (open_page(), open_tab(kettle_link))
-  choose_scene(mine, :once_bitten)
-  play(mine, "silence", "Keep quiet")
-  choose_scene(mine, :vicar)
-  linked.click("Start again")
-  expect way_back(linked) == "Back to A Wrong Number"
-  mine.reload()
-  expect way_back(mine) == "Back to Once Bitten"
 }
 
 type Business =
@@ -191,95 +127,6 @@ test "the complaint about a link is made once, and goes when a good one is opene
   tab.visit(kettle_link)
   wait(1s)
   expect_the_kettle(tab)
-}
-
-const copy_button = "Copy a link to this match"
-
-// The link as a tab opens it, which is without the site's name.
-fn copy_link(tab: BrowserTab) -> Text {
-  open_programme(tab)
-  expect not tab.is_visible("Copied")
-  tab.click(copy_button)
-  expect tab.is_visible("Copied") and tab.count(css("textarea")) == 0
-  tab.click("Close")
-  link = tab.copied() else panic("a link has been copied")
-  expect link.starts_with("http")
-  "/" + link.split('/').list()[3..].join("/")
-}
-
-// A match as the player sees it. Its link has the scene, the moves and the settings.
-data Seen { title: Text, link: Text, can_be_reopened: Bool }
-
-// What should be set aside, by README.md's rules and from what the player has done.
-data Ledger { set_aside: Seen? = none, can_be_reopened: Bool = false }
-
-// Call this just before the tab's match is replaced.
-fn Ledger.note_replacement(edit self, tab: BrowserTab) {
-  link = copy_link(tab)
-  has_a_round = not link.starts_with("/#00") and not link.starts_with("/#01")
-  if has_a_round and (@set_aside is none or not @can_be_reopened) {
-    @set_aside = Seen { title: title(tab), link, can_be_reopened: @can_be_reopened }
-  }
-}
-
-fn Ledger.go_back(edit self, tab: BrowserTab) {
-  earlier = @set_aside.take() else return
-  @note_replacement(tab)
-  go_back_to(tab, earlier.title)
-  expect copy_link(tab) == earlier.link
-  @can_be_reopened = earlier.can_be_reopened
-}
-
-fn Ledger.take_some_step(edit self, tab: BrowserTab, edit dice: random.Rng) {
-  scene = Scene.all[dice.below(Scene.all.size)]
-  match dice.below(14) {
-    0..=2 => {
-      @note_replacement(tab)
-      tab.visit("/#{code_for(wander(:scene(scene), u32(dice.below(1000))).record)}")
-      @can_be_reopened = true
-    }
-    3 => {
-      @note_replacement(tab)
-      choose_scene(tab, scene)
-      @can_be_reopened = false
-    }
-    4 => {
-      @note_replacement(tab)
-      tab.click("Start again")
-    }
-    5 | 6 => if tab.is_visible("Read the notices") {
-      tab.click("Read the notices")
-      second_try = css(".notices li:has([aria-pressed=true]) .try-again")
-      if tab.is_visible(second_try) {
-        @note_replacement(tab)
-        tab.click(second_try)
-      }
-    }
-    7 => @go_back(tab)
-    8 => tab.reload()
-    9 => if tab.is_enabled("Take back") { tab.click("Take back") }
-    10 => tab.type("You play", Casting.all[dice.below(Casting.all.size)].title)
-    11 => tab.type("The page is", Skill.all[dice.below(Skill.all.size)].title)
-    else => if tab.is_enabled("Prompt me") {
-      tab.click(css(".option:last-child"))
-      tab.click(css(".turn .primary"))
-      @can_be_reopened = false
-    }
-  }
-}
-
-test "the right match is set aside through any mix of links, moves and replacements" {
-  set_time_limit(3m)
-  var dice = random.new(u32(each(0..6))), ledger = Ledger {}
-  tab = open_page()
-  for _ in 0..40 {
-    ledger.take_some_step(tab, edit dice)
-    let_the_page_play(tab)
-    expect way_back(tab) == ledger.set_aside.map(it => "Back to {it.title}")
-  }
-
-  tab.reload()
-  ledger.go_back(tab)
 }
 
 fn play_to_the_kettle(tab: BrowserTab) {

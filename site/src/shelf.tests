@@ -1,5 +1,6 @@
+// What the browser keeps of a match, and what a reload gives.
 import random
-import test_tabs { BrowserTab, css, open_tab, wait }
+import test_tabs { BrowserTab, css, wait }
 import ./audio/output { Loudspeaker }
 import ./rules/cast { Trick }
 import ./rules/house { Door }
@@ -7,9 +8,9 @@ import ./rules/household { Side }
 import ./rules/opponent { Skill }
 import ./rules/scenes { Scene }
 import ./steps {
-  Earplugs, ask_for_a_scene, biscuits_won, choose_scene, farce, go_back_to, let_the_page_play,
-  open_in, open_page, open_programme, outlooks, play, play_both_parts, tally, title,
-  wait_for_the_critic, way_back, win_first_scene,
+  Earplugs, ask_for_a_scene, biscuits_won, choose_scene, go_back_to, let_the_page_play, open_in,
+  open_page, open_programme, outlooks, play, tally, title, wait_for_the_critic, way_back,
+  win_first_scene,
 }
 
 with test_tabs, Loudspeaker = Earplugs {}
@@ -183,118 +184,6 @@ test "a match goes on when the browser can't keep it" {
   tab.set_storage_full(true)
   win_first_scene(tab)
   expect tab.is_visible("The parrot wins")
-}
-
-test "a match that Next replaced can be gone back to after a reload, with its prize and its farce" {
-  set_time_limit(2m)
-  tab = open_page()
-  win_first_scene(tab)
-  lines = farce(tab)
-  tab.click("Next: A Watched Pot")
-  wait(5s)
-  expect tab.has_text(css(".turn h2"), "Mrs Latch, the")
-  choose_scene(tab, :once_bitten)
-  tab.reload()
-  expect way_back(tab) == "Back to A Wrong Number"
-
-  go_back_to(tab, "A Wrong Number")
-  expect tab.is_visible("The parrot wins") and tally(tab)[0] == "3:50"
-  expect tab.count(css(".desk .won")) == 2 and farce(tab) == lines
-  expect way_back(tab) is none
-}
-
-test "going back to a made-up scene sets the present match aside, and it starts again as itself" {
-  set_time_limit(2m)
-  tab = open_page()
-  ask_for_a_scene(tab, :parrot)
-  wait(5s)
-  (made_up, opening) = (title(tab), tab.screen())
-  play(tab, "kettle", "Do the kettle")
-  left = tab.screen()
-  choose_scene(tab, :wrong_number)
-  play(tab, "telephone", "Do the telephone")
-
-  go_back_to(tab, made_up)
-  expect tab.screen() == left and tally(tab)[1] == "4 rounds until tea"
-  expect way_back(tab) == "Back to A Wrong Number"
-  tab.click("Start again")
-  expect tab.screen() == opening
-}
-
-type Progress = nothing | ring | round | whole_match
-type Replacement = start_again | next | programme | make_up | go_back
-
-// The player has both parts, and so can stop anywhere.
-fn get_as_far_as(tab: BrowserTab, progress: Progress) {
-  moves = [0, 1, 2, 8][Int(progress)]
-  play_both_parts(tab, List<Str>.filled(moves, "4"))
-}
-
-test "whatever replaces a match, it's set aside just if it has a whole round" {
-  set_time_limit(3m)
-  (progress, replacement) = (Progress.all[each(0..4)], Replacement.all[each(0..5)])
-  if replacement == :next and progress != :whole_match { return }
-  tab = open_page()
-  choose_scene(tab, :vicar)
-  get_as_far_as(tab, :round)
-  earlier = tab.screen()
-  choose_scene(tab, :wrong_number)
-  tab.type("The page is", "Dozy")
-  get_as_far_as(tab, progress)
-  wait_for_the_critic(tab)
-  present = tab.screen()
-
-  match replacement {
-    :start_again => tab.click("Start again")
-    :next => tab.click("Next: A Watched Pot")
-    :programme => choose_scene(tab, :wrong_number)
-    :make_up => ask_for_a_scene(tab, :parrot)
-    :go_back => {
-      go_back_to(tab, "Waiting for the Vicar")
-      expect tab.screen() == earlier
-    }
-  }
-
-  wait(2s)
-  offered = way_back(tab)
-  tab.reload()
-  expect way_back(tab) == offered
-  if progress is :round | :whole_match {
-    go_back_to(tab, "A Wrong Number")
-    expect tab.screen() == present
-  } else if replacement == :go_back {
-    expect offered is none
-  } else {
-    go_back_to(tab, "Waiting for the Vicar")
-    expect tab.screen() == earlier
-  }
-}
-
-test "one tab's play doesn't erase the match that another has set aside" {
-  set_time_limit(2m)
-  first = open_page()
-  get_as_far_as(first, :round)
-  choose_scene(first, :vicar)
-  second = open_page()
-  get_as_far_as(first, :round)
-  first.click("Start again")
-
-  expect way_back(second) == "Back to A Wrong Number"
-  go_back_to(second, "A Wrong Number")
-  play(second, "silence", "Keep quiet")
-  expect way_back(second) is none and way_back(first) == "Back to Waiting for the Vicar"
-  first.reload()
-  expect title(first) == "A Wrong Number" and way_back(first) == "Back to Waiting for the Vicar"
-}
-
-test "a set-aside match that breaks the rules is dropped, and the present one is kept" {
-  tab = open_page()
-  win_first_scene(tab)
-  choose_scene(tab, :vicar)
-  text = tab.stored(:local, "set-aside") else panic("the match has been set aside")
-  tab.store(:local, "set-aside", text.replace(`{"shut":"dining_door"}`, `{"call":"colonel"}`))
-  tab.reload()
-  expect title(tab) == "Waiting for the Vicar" and way_back(tab) is none
 }
 
 test "a scene that's still being made up doesn't replace a match that's been gone back to" {

@@ -6,6 +6,9 @@ import ./rules/choices { Choice }
 import ./rules/household { Side }
 import ./rules/scenes { Scene }
 
+// Two friends, in A Wrong Number: the telephone, a call to the Colonel, and the kettle.
+pub const kettle_link = "/#030207000000002b431f4eca4ad8"
+
 // Two friends, to the end of A Wrong Number: four doorbells, and Mrs Latch waits each time.
 pub const doorbell_link = "/#080207000000001337133713371337372e5bdb"
 
