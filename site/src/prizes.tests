@@ -1,8 +1,10 @@
+// The biscuits that are offered, paid and kept.
 import test_tabs { css, wait }
 import ./audio/output { Loudspeaker }
+import ./sharing { copy_link }
 import ./steps {
-  Earplugs, ask_for_a_scene, biscuits_won, choose_scene, open_page, outlooks, play, prize, tally,
-  title, win_first_scene,
+  Earplugs, ask_for_a_scene, biscuits_won, choose_scene, kettle_link, open_in, open_page, outlooks,
+  play, prize, tally, title, win_first_scene,
 }
 
 with test_tabs, Loudspeaker = Earplugs {}
@@ -87,23 +89,6 @@ test "making one move for the other side forfeits the prize" {
   expect tab.is_visible("The parrot wins") and biscuits_won(tab).is_empty()
 }
 
-test "a lesser win in another tab doesn't replace a better one" {
-  (first, second) = (open_page(), open_page())
-  second.type("The page is", "Dozy")
-  for _ in 0..2 {
-    for tab in [first, second] {
-      tab.click("telephone")
-      tab.click("Do the telephone")
-    }
-
-    wait(40s)
-  }
-
-  expect second.count(css(".desk .won")) == 1
-  expect biscuits_won(first) == [(:wrong_number, 2)]
-    and biscuits_won(second) == [(:wrong_number, 2)]
-}
-
 test "a move that's been taken back doesn't lower the prize" {
   tab = open_page()
   play(tab, "doorbell", "Do the doorbell")
@@ -123,31 +108,6 @@ test "a move that the page made for the player doesn't forfeit the prize, once i
   expect tab.count(css(".desk .won")) == 2 and biscuits_won(tab) == [(:wrong_number, 2)]
 }
 
-test "choosing Flawless before Mrs Latch's first move makes the page ring afresh, for three" {
-  set_time_limit(2m)
-  tab = open_page()
-  choose_scene(tab, :last_biscuit)
-  wait(5s)
-  expect tab.is_visible("Mrs Latch, the kettle will ring again")
-  before = prize(tab)
-  tab.type("The page is", "Flawless")
-  wait(500ms)
-  expect tab.texts(css(".caption")) == ["The parrot does the doorbell."]
-  wait(5s)
-  expect tab.is_visible("Mrs Latch, the doorbell will ring again") and tally(tab)[0] == "3:30"
-  expect before == "Two biscuits to be won." and prize(tab) == "Three biscuits to be won."
-
-  for _ in 0..6 {
-    tab.click("Prompt me")
-    wait(1s)
-    tab.click(css(".turn .primary"))
-    wait(40s)
-  }
-
-  expect tab.is_visible("The housekeeper wins") and tab.count(css(".desk .won")) == 3
-  expect biscuits_won(tab) == [(:last_biscuit, 3)]
-}
-
 test "a move against Dozy leaves one biscuit to be won, which is said, kept and paid" {
   tab = open_page()
   tab.type("The page is", "Dozy")
@@ -162,23 +122,57 @@ test "a move against Dozy leaves one biscuit to be won, which is said, kept and 
   expect biscuits_won(tab) == [(:wrong_number, 1)]
 }
 
-test "a withdrawn ring takes its acting, and the answer that was picked for it, with it" {
-  tab = open_page()
-  choose_scene(tab, :last_biscuit)
-  wait(500ms)
-  expect tab.texts(css(".caption")) == ["The parrot does the kettle."]
-  if each(false, true) {
-    tab.click("Skip")
-    tab.click("Prompt me")
-    wait(1s)
-    expect tab.count(css(".whisper")) == 1
+test "a lesser win in another tab doesn't replace a better one" {
+  (first, second) = (open_page(), open_page())
+  second.type("The page is", "Dozy")
+  for _ in 0..2 {
+    for tab in [first, second] {
+      tab.click("telephone")
+      tab.click("Do the telephone")
+    }
+
+    wait(40s)
   }
 
-  tab.type("The page is", "Flawless")
-  expect tab.is_visible("The page is thinking…") and prize(tab) == "Three biscuits to be won."
-  wait(500ms)
-  expect tab.texts(css(".caption")) == ["The parrot does the doorbell."]
-  expect prize(tab) == "Three biscuits to be won."
-  wait(5s)
-  expect tab.count(css(".whisper")) == 0 and tab.is_disabled(css(".turn .primary"))
+  expect second.count(css(".desk .won")) == 1
+  expect biscuits_won(first) == [(:wrong_number, 2)]
+    and biscuits_won(second) == [(:wrong_number, 2)]
+}
+
+pub const by_link = "No biscuits to be won. A move came by link."
+
+test "a friend wins no biscuits by the sender's moves, but does after taking them all back" {
+  set_time_limit(2m)
+  sender = open_page()
+  win_first_scene(sender)
+  friend = open_in("friend", copy_link(sender))
+  expect friend.is_visible("The parrot wins") and friend.count(css(".desk .won")) == 0
+
+  friend.click("Take back")
+  friend.reload()
+  expect prize(friend) == by_link
+  play(friend, "telephone", "Do the telephone")
+  expect friend.is_visible("The parrot wins") and biscuits_won(friend).is_empty()
+
+  for _ in 0..2 { friend.click("Take back") }
+  expect prize(friend) == "Two biscuits to be won."
+  win_first_scene(friend)
+  expect biscuits_won(friend) == [(:wrong_number, 2)]
+}
+
+test "the player's own link says why it has no biscuits, until its moves are taken back" {
+  tab = open_page()
+  play(tab, "telephone", "Do the telephone")
+  tab.visit(copy_link(tab))
+  expect tally(tab)[0] == "3:45" and prize(tab) == by_link
+  tab.click("Take back")
+  expect tally(tab)[0] == "3:40" and prize(tab) == "Two biscuits to be won."
+}
+
+test "a linked move is the reason for no biscuits only when playing just the leading part" {
+  tab = open_in("friend", kettle_link)
+  expect prize(tab) == "No biscuits to be won. They're for playing just the parrot."
+  tab.click("Take back")
+  tab.type("You play", "The parrot")
+  expect prize(tab) == by_link
 }

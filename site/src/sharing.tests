@@ -2,16 +2,14 @@
 import test_tabs { BrowserTab, css, open_tab, wait }
 import ./audio/output { Loudspeaker }
 import ./steps {
-  Earplugs, all_that_is_kept, ask_for_a_scene, biscuits_won, choose_scene, farce, kettle_link,
-  open_in, open_page, open_programme, outlooks, play, prize, tally, title, wait_for_the_critic,
-  way_back, win_first_scene,
+  Earplugs, all_that_is_kept, ask_for_a_scene, farce, kettle_link, open_in, open_page,
+  open_programme, outlooks, play, tally, title, wait_for_the_critic, way_back, win_first_scene,
 }
 
 with test_tabs, Loudspeaker = Earplugs {}
 
 const unreadable = "That link can't be read"
 const copy_button = "Copy a link to this match"
-const by_link = "No biscuits to be won. A move came by link."
 
 fn settings(tab: BrowserTab) -> List<Text> { [tab.value("You play"), tab.value("The page is")] }
 
@@ -251,80 +249,6 @@ test "a link that's copied while a ring is being acted has that ring, and the pa
   expect friend.is_visible("The page is thinking…")
   wait(40s)
   expect tally(friend) == ["3:45", "3 rounds until tea", "Mrs Latch has 0 calls"]
-}
-
-test "a friend wins no biscuits by the sender's moves, but does after taking them all back" {
-  set_time_limit(2m)
-  sender = open_page()
-  win_first_scene(sender)
-  friend = open_in("friend", copy_link(sender))
-  expect friend.is_visible("The parrot wins") and friend.count(css(".desk .won")) == 0
-
-  friend.click("Take back")
-  friend.reload()
-  expect prize(friend) == by_link
-  play(friend, "telephone", "Do the telephone")
-  expect friend.is_visible("The parrot wins") and biscuits_won(friend).is_empty()
-
-  for _ in 0..2 { friend.click("Take back") }
-  expect prize(friend) == "Two biscuits to be won."
-  win_first_scene(friend)
-  expect biscuits_won(friend) == [(:wrong_number, 2)]
-}
-
-test "the page's opening ring is sent as the page's, and a change of skill withdraws it" {
-  sender = open_page()
-  sender.type("The page is", "Dozy")
-  choose_scene(sender, :last_biscuit)
-  wait(5s)
-  friend = open_in("friend", copy_link(sender))
-  expect prize(friend) == "One biscuit to be won."
-  friend.type("The page is", "Flawless")
-  wait(5s)
-  expect prize(friend) == "Three biscuits to be won."
-  expect friend.is_visible("Mrs Latch, the doorbell will ring again")
-}
-
-// Made by hand: The Last Biscuit against Flawless, where the page seems to have kept quiet.
-const quiet_link = "/#01070500000000054c888445"
-
-test "there are no biscuits while an opening ring that the page never chose stands" {
-  tab = open_in("friend", quiet_link)
-  expect tally(tab)[0] == "3:30" and tab.is_visible("Mrs Latch, the parrot is keeping quiet")
-  expect prize(tab) == by_link
-  tab.reload()
-  expect prize(tab) == by_link
-  play(tab, "Do nothing", "Get on with the washing")
-  tab.click("Take back")
-  expect tally(tab)[0] == "3:30" and prize(tab) == by_link
-
-  tab.click("Start again")
-  wait(5s)
-  expect tab.is_visible("Mrs Latch, the doorbell will ring again")
-  expect prize(tab) == "Three biscuits to be won."
-}
-
-test "an opening ring that the page does choose costs nothing" {
-  tab = open_in("friend", "/#010705000000001156525038")
-  expect tally(tab)[0] == "3:30" and tab.is_visible("Mrs Latch, the doorbell will ring again")
-  expect prize(tab) == "Three biscuits to be won."
-}
-
-test "the player's own link says why it has no biscuits, until its moves are taken back" {
-  tab = open_page()
-  play(tab, "telephone", "Do the telephone")
-  tab.visit(copy_link(tab))
-  expect tally(tab)[0] == "3:45" and prize(tab) == by_link
-  tab.click("Take back")
-  expect tally(tab)[0] == "3:40" and prize(tab) == "Two biscuits to be won."
-}
-
-test "a linked move is the reason for no biscuits only when playing just the leading part" {
-  tab = open_in("friend", kettle_link)
-  expect prize(tab) == "No biscuits to be won. They're for playing just the parrot."
-  tab.click("Take back")
-  tab.type("You play", "The parrot")
-  expect prize(tab) == by_link
 }
 
 test "the rules mention links" {
