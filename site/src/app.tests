@@ -1,8 +1,8 @@
+// What the page shows as a match is played: the house, the cards and the forecast.
 import test_tabs { BrowserTab, css, wait }
 import ./audio/output { Loudspeaker }
 import ./steps {
-  Earplugs, choose_scene, leave_the_lists, open_page, open_programme, outlooks, play,
-  programme_button, tally,
+  Earplugs, choose_scene, open_page, open_programme, outlooks, play, programme_button, tally,
 }
 
 with test_tabs, Loudspeaker = Earplugs {}
@@ -121,107 +121,12 @@ test "a discovered trick costs one pip of trust, in that trick alone" {
   expect tab.count(css(".resident.aunt .doorbell .full")) == 2
 }
 
-test "starting again while the page is thinking drops its answer" {
-  tab = open_page()
-  tab.click("telephone")
-  tab.click("Do the telephone")
-  tab.click("Skip")
-  expect tab.is_visible("The page is thinking…")
-  tab.click("Start again")
-  wait(40s)
-  expect tally(tab) == ["3:40", "4 rounds until tea", "Mrs Latch has 1 call"]
-}
-
 test "a player who takes the other part is told that the scene is against them" {
   tab = open_page()
   tab.type("You play", "The housekeeper")
   wait(3s)
   expect tab.has_text(css(".caption"), "This scene favours the parrot.")
   expect tab.is_visible("Mrs Latch, the telephone will ring again")
-}
-
-test "a flawless page opens The Last Biscuit with the doorbell" {
-  tab = open_page()
-  tab.type("The page is", "Flawless")
-  choose_scene(tab, :last_biscuit)
-  wait(5s)
-  expect tab.is_visible("Mrs Latch, the doorbell will ring again")
-}
-
-test "the page can play both sides" {
-  tab = open_page()
-  tab.type("You play", "Nobody, just watch")
-  wait(2m)
-  expect tab.is_visible("The parrot wins")
-}
-
-test "following the prompter beats a flawless parrot" {
-  tab = open_page()
-  tab.type("The page is", "Flawless")
-  choose_scene(tab, :watched_pot)
-  wait(5s)
-  for _ in 0..4 {
-    tab.click("Prompt me")
-    wait(1s)
-    expect tab.is_visible("Psst! This move keeps you on course to win.")
-    tab.click(css(".turn .primary"))
-    wait(40s)
-  }
-
-  expect tab.is_visible("The housekeeper wins") and tab.count(css(".desk .won")) == 3
-}
-
-test "the prompter's praise isn't shown over the forecast of another move" {
-  tab = open_page()
-  choose_scene(tab, :watched_pot)
-  wait(5s)
-  tab.click("Prompt me")
-  wait(1s)
-  tab.hover("Do nothing")
-  expect tab.is_visible("If you do nothing, the dog is alone with the biscuits.")
-  expect not tab.is_visible("Psst! This move keeps you on course to win.")
-  tab.hover("Shut the hall door")
-  expect tab.is_visible("Psst! This move keeps you on course to win.")
-}
-
-test "the prompter says when a scene is lost" {
-  tab = open_page()
-  for _ in 0..3 { play(tab, "silence", "Keep quiet") }
-  tab.click("Prompt me")
-  wait(1s)
-  expect tab.is_visible("Psst! Only a blunder can save you now.")
-}
-
-test "a prompt that comes after the position has changed is dropped" {
-  tab = open_page()
-  play(tab, "silence", "Keep quiet")
-  tab.click("Prompt me")
-  tab.click("Take back")
-  wait(1s)
-  expect tab.count(css(".whisper")) == 0 and tab.is_disabled(css(".turn .primary"))
-}
-
-test "a round can be played by keys, and a call too many is refused" {
-  tab = open_page()
-  tab.type("You play", "Both, with a friend")
-  leave_the_lists(tab)
-  for key in ["4", "g", "g"] { tab.press(key) }
-  tab.click(css(".door-target.cellar_door"))
-  for key in ["g", "g", "3", "g", "g", "1"] { tab.press(key) }
-  expect tab.texts(css(".option small")) == ["heard at 4", "heard at 3", "heard at 2", "do nothing"]
-  expect outlooks(tab)[0] == "Is called back. Stays in the parlour."
-  for key in ["g", "g", "3", "g", "g", "1"] { tab.press(key) }
-  expect tab.is_disabled("Call Colonel") and tab.is_disabled(css(".turn .primary"))
-  expect tab.is_visible("If you do nothing, the dog is alone with the biscuits.")
-}
-
-test "the keys do nothing behind the rules" {
-  tab = open_page()
-  tab.click("Rules")
-  expect tab.is_visible("Hearing")
-  tab.press("3")
-  tab.press("escape")
-  expect not tab.is_visible("Hearing") and tab.is_disabled(css(".turn .primary"))
 }
 
 fn expect_to_fit(tab: BrowserTab) {

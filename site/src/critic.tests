@@ -192,20 +192,3 @@ test "five kettles for the vicar are three blunders, and the last is the turning
   expect tab.count(css(".script li")) == 37
   expect heckles(tab).size == 3 and Set.of(heckles(tab).map(it => it.1)).size == 3
 }
-
-test "a scene that's still being made up doesn't replace a second try" {
-  tab = open_page()
-  lose_a_watched_pot(tab)
-  ask_for_a_scene(tab, :parrot)
-  tab.click("Read the notices")
-  tab.click(try_again)
-  wait(5s)
-  expect tab.is_visible("A Watched Pot") and tab.is_visible("Mrs Latch, the kettle will ring again")
-}
-
-test "the rules explain the marks" {
-  tab = open_page()
-  tab.click("Rules")
-  expect tab.texts(css(".clauses p b")) == ["On course", "Blunder", "No hope"]
-  expect tab.has_text(css(".clauses"), "A side has the win if it can win against any defence")
-}

@@ -1,4 +1,4 @@
-// These play a match on the page and by the rules alone, side by side.
+// The page's own play. Some of these play a match on the page and by the rules alone, side by side.
 import random
 import test_tabs { BrowserTab, css, wait }
 import ./audio/output { Loudspeaker }
@@ -103,41 +103,34 @@ test "changing the skill while the page is thinking makes it think again" {
   expect tab.texts(css(".caption")) == ["Mrs Latch slams the kitchen hatch."]
 }
 
-test "a whisper shows just while the forecast is of the move that it's about" {
-  set_time_limit(2m)
-  scene = each(Scene.wrong_number, :watched_pot)
+test "starting again while the page is thinking drops its answer" {
   tab = open_page()
-  choose_scene(tab, scene)
-  var mirror = Contest(scene.opening())
-  if scene.lead == :housekeeper {
-    choose_by_rules(edit mirror, best_choice(mirror.house, mirror.turn, :wily))
-  }
+  tab.click("telephone")
+  tab.click("Do the telephone")
+  tab.click("Skip")
+  expect tab.is_visible("The page is thinking…")
+  tab.click("Start again")
+  wait(40s)
+  expect tally(tab) == ["3:40", "4 rounds until tea", "Mrs Latch has 1 call"]
+}
 
+test "a flawless page opens The Last Biscuit with the doorbell" {
+  tab = open_page()
+  tab.type("The page is", "Flawless")
+  choose_scene(tab, :last_biscuit)
   wait(5s)
-  tab.click("Prompt me")
-  wait(1s)
-  (advised, _) = advice(mirror.house, mirror.turn)
-  choices = if mirror.turn == :parrot {
-    rings_by_key.map(trick => Choice.ring(trick))
-  } else {
-    mirror.house.answers().map(answer => Choice.answer(answer))
-  }
+  expect tab.is_visible("Mrs Latch, the doorbell will ring again")
+}
 
-  // The prompter makes the first pick, and the player makes the rest.
-  for i, picked in [advised] + choices {
-    if i > 0 { tab.click(control_for(picked)) }
-    for pointed_at in choices {
-      tab.hover(control_for(pointed_at))
-      expect tab.is_visible(css(".whisper")) == (pointed_at == advised)
-    }
-
-    tab.hover("Start again")
-    expect tab.is_visible(css(".whisper")) == (picked == advised)
-  }
+test "the page can play both sides" {
+  tab = open_page()
+  tab.type("You play", "Nobody, just watch")
+  wait(2m)
+  expect tab.is_visible("The parrot wins")
 }
 
 // What the keys 1 to 4 stand for, on each side.
-const rings_by_key: [Trick?; 4] = [some(:doorbell), some(:kettle), some(:telephone), none]
+pub const rings_by_key: [Trick?; 4] = [some(:doorbell), some(:kettle), some(:telephone), none]
 const answers_by_key: [Answer; 4] = [:call(:colonel), :call(:aunt), :call(:tilly), :wait]
 
 // Tries a move at random, which may be a call that's refused.

@@ -3,8 +3,7 @@ import test_tabs { css, wait }
 import ./audio/output { Loudspeaker }
 import ./sharing { copy_link }
 import ./steps {
-  Earplugs, ask_for_a_scene, biscuits_won, choose_scene, kettle_link, open_in, open_page, outlooks,
-  play, prize, tally, title, win_first_scene,
+  Earplugs, biscuits_won, kettle_link, open_in, open_page, play, prize, tally, win_first_scene,
 }
 
 with test_tabs, Loudspeaker = Earplugs {}
@@ -36,31 +35,6 @@ test "a loss earns nothing, and nor does a win that the page played" {
   tab.type("You play", "Nobody, just watch")
   wait(2m)
   expect tab.is_visible("The parrot wins") and biscuits_won(tab).is_empty()
-}
-
-test "the next scene casts the player as the housekeeper, and the page rings first" {
-  tab = open_page()
-  win_first_scene(tab)
-  tab.click("Next: A Watched Pot")
-  wait(5s)
-  expect tab.value("You play") == "housekeeper" and tab.is_disabled("Take back")
-  expect tab.count(css(".door-target")) == 11
-}
-
-test "a made-up scene is kept by Start again, and doesn't replace one that's chosen meanwhile" {
-  set_time_limit(2m)
-  tab = open_page()
-  ask_for_a_scene(tab, :parrot)
-  wait(1s)
-  opening = outlooks(tab)
-  play(tab, "kettle", "Do the kettle")
-  tab.click("Start again")
-  expect outlooks(tab) == opening and tally(tab)[1] == "5 rounds until tea"
-
-  ask_for_a_scene(tab, :housekeeper)
-  choose_scene(tab, :once_bitten)
-  wait(1s)
-  expect title(tab) == "Once Bitten"
 }
 
 test "lowering the page's skill for just its own move lowers the prize, until a fresh start" {

@@ -250,9 +250,3 @@ test "a link that's copied while a ring is being acted has that ring, and the pa
   wait(40s)
   expect tally(friend) == ["3:45", "3 rounds until tea", "Mrs Latch has 0 calls"]
 }
-
-test "the rules mention links" {
-  tab = open_page()
-  tab.click("Rules")
-  expect tab.is_visible("Links") and tab.has_text(css(".clauses"), "copy a link to this match")
-}

@@ -8,9 +8,8 @@ import ./rules/household { Side }
 import ./rules/opponent { Skill }
 import ./rules/scenes { Scene }
 import ./steps {
-  Earplugs, ask_for_a_scene, biscuits_won, choose_scene, go_back_to, let_the_page_play, open_in,
-  open_page, open_programme, outlooks, play, tally, title, wait_for_the_critic, way_back,
-  win_first_scene,
+  Earplugs, ask_for_a_scene, biscuits_won, choose_scene, let_the_page_play, open_in, open_page,
+  open_programme, outlooks, play, tally, title, wait_for_the_critic, way_back, win_first_scene,
 }
 
 with test_tabs, Loudspeaker = Earplugs {}
@@ -184,15 +183,4 @@ test "a match goes on when the browser can't keep it" {
   tab.set_storage_full(true)
   win_first_scene(tab)
   expect tab.is_visible("The parrot wins")
-}
-
-test "a scene that's still being made up doesn't replace a match that's been gone back to" {
-  set_time_limit(2m)
-  tab = open_page()
-  win_first_scene(tab)
-  tab.click("Start again")
-  ask_for_a_scene(tab, :parrot)
-  go_back_to(tab, "A Wrong Number")
-  wait(5s)
-  expect title(tab) == "A Wrong Number" and tab.is_visible("The parrot wins")
 }

@@ -1,7 +1,7 @@
 import ./contest { random_match }
 import ./scenes { Scene }
 
-// What follows is a slow critic, written from the ticket's words. He remembers nothing, and asks of
+// What follows is a slow critic, who marks as README.md says. He remembers nothing, and asks of
 // each side in turn whether it can win against any defence.
 fn legal_moves(contest: Contest) -> List<Choice> {
   if contest.turn == :parrot {
