@@ -2,7 +2,8 @@
 import test_tabs { BrowserTab, css, wait }
 import ./audio/output { Loudspeaker }
 import ./steps {
-  Earplugs, choose_scene, open_page, open_programme, outlooks, play, programme_button, tally,
+  Earplugs, choose_scene, kettle_link, open_in, open_page, open_programme, outlooks, play,
+  programme_button, tally,
 }
 
 with test_tabs, Loudspeaker = Earplugs {}
@@ -78,6 +79,16 @@ test "a shut door changes the forecast, and the round goes as forecast" {
     "Is in the parlour.",
   ]
   expect tab.attribute(css(".actor.tilly"), "transform") == "translate(514 758)"
+}
+
+test "the list of doors picks a door, and its first line picks waiting" {
+  tab = open_in("friend", kettle_link)
+  tab.type("Door to shut", "The kitchen hatch")
+  expect tab.is_visible("After that, the tin is guarded by Colonel Bourbon.")
+  tab.type("Door to shut", "Or shut a door: pick it here, or in the house")
+  expect tab.attribute("Do nothing", "aria-pressed") == "true"
+  expect tab.texts(css(".turn .primary")) == ["Get on with the washing"]
+  expect tab.is_visible("If you do nothing, the dog is alone with the biscuits.")
 }
 
 test "Mrs Latch can see who is still following an earlier noise" {

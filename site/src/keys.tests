@@ -1,5 +1,5 @@
 // The keyboard's shortcuts.
-import test_tabs { css }
+import test_tabs { css, wait }
 import ./audio/output { Loudspeaker }
 import ./steps { Earplugs, leave_the_lists, open_page, outlooks }
 
@@ -26,4 +26,17 @@ test "the keys do nothing behind the rules" {
   tab.press("3")
   tab.press("escape")
   expect not tab.is_visible("Hearing") and tab.is_disabled(css(".turn .primary"))
+}
+
+test "M turns the sound off, which outlasts a reload, and P asks the prompter" {
+  tab = open_page()
+  for key in ["m", "p"] { tab.press(key) }
+  wait(1s)
+  expect tab.attribute("Sound", "aria-pressed") == "false"
+  expect tab.attribute("telephone", "aria-pressed") == "true"
+  expect tab.is_visible("Psst! This move keeps you on course to win.")
+  tab.reload()
+  expect tab.attribute("Sound", "aria-pressed") == "false"
+  tab.press("m")
+  expect tab.attribute("Sound", "aria-pressed") == "true"
 }

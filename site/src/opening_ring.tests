@@ -1,9 +1,11 @@
 // The page's opening ring, which a change of skill withdraws, and which may come by link.
 import test_tabs { css, wait }
 import ./audio/output { Loudspeaker }
-import ./prizes { by_link }
 import ./sharing { copy_link }
-import ./steps { Earplugs, biscuits_won, choose_scene, open_in, open_page, play, prize, tally }
+import ./steps {
+  Earplugs, biscuits_won, by_link, choose_scene, follow_the_prompter, open_in, open_page, play,
+  prize, tally,
+}
 
 with test_tabs, Loudspeaker = Earplugs {}
 
@@ -22,9 +24,7 @@ test "choosing Flawless before Mrs Latch's first move makes the page ring afresh
   expect before == "Two biscuits to be won." and prize(tab) == "Three biscuits to be won."
 
   for _ in 0..6 {
-    tab.click("Prompt me")
-    wait(1s)
-    tab.click(css(".turn .primary"))
+    follow_the_prompter(tab)
     wait(40s)
   }
 
@@ -83,6 +83,15 @@ test "there are no biscuits while an opening ring that the page never chose stan
   wait(5s)
   expect tab.is_visible("Mrs Latch, the doorbell will ring again")
   expect prize(tab) == "Three biscuits to be won."
+}
+
+test "a change of skill withdraws a linked ring even if the page never chose it" {
+  tab = open_in("friend", quiet_link)
+  expect tab.is_visible("Mrs Latch, the parrot is keeping quiet") and prize(tab) == by_link
+  tab.type("The page is", "Wily")
+  wait(5s)
+  expect tab.is_visible("Mrs Latch, the kettle will ring again")
+  expect tally(tab)[0] == "3:30" and prize(tab) == "Two biscuits to be won."
 }
 
 test "an opening ring that the page does choose costs nothing" {

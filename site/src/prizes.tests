@@ -3,7 +3,8 @@ import test_tabs { css, wait }
 import ./audio/output { Loudspeaker }
 import ./sharing { copy_link }
 import ./steps {
-  Earplugs, biscuits_won, kettle_link, open_in, open_page, play, prize, tally, win_first_scene,
+  Earplugs, ask_for_a_scene, biscuits_won, by_link, follow_the_prompter, kettle_link,
+  let_the_page_play, open_in, open_page, play, prize, tally, win_first_scene,
 }
 
 with test_tabs, Loudspeaker = Earplugs {}
@@ -17,6 +18,19 @@ test "a win earns biscuits by the page's skill, and the best result is kept" {
   tab.type("The page is", "Dozy")
   win_first_scene(tab)
   expect tab.count(css(".desk .won")) == 1 and biscuits_won(tab) == [(:wrong_number, 2)]
+}
+
+test "a win in a made-up scene shows its biscuits, and the programme keeps none" {
+  tab = open_page()
+  ask_for_a_scene(tab, :parrot)
+  wait(1s)
+  while tab.is_enabled("Prompt me") {
+    follow_the_prompter(tab)
+    let_the_page_play(tab)
+  }
+
+  expect tab.is_visible("The parrot wins") and tab.count(css(".desk .won")) == 2
+  expect biscuits_won(tab).is_empty()
 }
 
 test "raising the page's skill for the last move earns nothing more" {
@@ -112,8 +126,6 @@ test "a lesser win in another tab doesn't replace a better one" {
   expect biscuits_won(first) == [(:wrong_number, 2)]
     and biscuits_won(second) == [(:wrong_number, 2)]
 }
-
-pub const by_link = "No biscuits to be won. A move came by link."
 
 test "a friend wins no biscuits by the sender's moves, but does after taking them all back" {
   set_time_limit(2m)

@@ -9,8 +9,8 @@ import ./rules/scenes { Scene }
 import ./sharing { copy_link, expect_the_kettle }
 import ./steps {
   Earplugs, ask_for_a_scene, choose_scene, doorbell_link, farce, go_back_to, kettle_link,
-  let_the_page_play, open_in, open_page, play, play_both_parts, prize, tally, title,
-  wait_for_the_critic, way_back, win_first_scene,
+  let_the_page_play, open_in, open_page, play, play_both_parts, play_once_bitten, prize, tally,
+  title, wait_for_the_critic, way_back, win_first_scene,
 }
 
 with test_tabs, Loudspeaker = Earplugs {}
@@ -141,13 +141,6 @@ test "the match that a link replaces is set aside, in an open tab or a new one" 
   expect tab.screen() == left
 }
 
-fn play_once_bitten() -> BrowserTab {
-  tab = open_page()
-  choose_scene(tab, :once_bitten)
-  for _ in 0..2 { play(tab, "silence", "Keep quiet") }
-  tab
-}
-
 test "a linked match that hasn't been moved in doesn't push out the one that's set aside" {
   set_time_limit(2m)
   tab = play_once_bitten()
@@ -177,6 +170,18 @@ test "a linked match is set aside once it has been moved in" {
   choose_scene(tab, :watched_pot)
   go_back_to(tab, "A Wrong Number")
   expect tab.is_visible("The parrot wins") and tally(tab)[0] == "3:50"
+}
+
+test "a move in a linked match counts even after it's been taken back, and after a reload" {
+  tab = play_once_bitten()
+  tab.visit(kettle_link)
+  play(tab, "Do nothing", "Get on with the washing")
+  tab.click("Take back")
+  tab.reload()
+  expect way_back(tab) == "Back to Once Bitten"
+  choose_scene(tab, :watched_pot)
+  go_back_to(tab, "A Wrong Number")
+  expect_the_kettle(tab)
 }
 
 test "a linked match is set aside if nothing else is" {

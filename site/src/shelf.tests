@@ -8,8 +8,9 @@ import ./rules/household { Side }
 import ./rules/opponent { Skill }
 import ./rules/scenes { Scene }
 import ./steps {
-  Earplugs, ask_for_a_scene, biscuits_won, choose_scene, let_the_page_play, open_in, open_page,
-  open_programme, outlooks, play, tally, title, wait_for_the_critic, way_back, win_first_scene,
+  Earplugs, ask_for_a_scene, biscuits_won, by_link, choose_scene, follow_the_prompter,
+  let_the_page_play, open_in, open_page, open_programme, outlooks, play, play_once_bitten, prize,
+  tally, title, wait_for_the_critic, way_back, win_first_scene,
 }
 
 with test_tabs, Loudspeaker = Earplugs {}
@@ -51,11 +52,7 @@ fn take_some_step(tab: BrowserTab, seed: u32) {
       open_programme(tab)
       tab.click(label)
     }
-    else => if tab.is_enabled("Prompt me") {
-      tab.click("Prompt me")
-      wait(500ms)
-      tab.click(css(".turn .primary"))
-    }
+    else => if tab.is_enabled("Prompt me") { follow_the_prompter(tab) }
   }
 }
 
@@ -129,6 +126,25 @@ test "a match that was kept with no word of links opens as the player's own" {
   expect tab.is_visible("Two biscuits to be won.")
     and way_back(tab) == "Back to Waiting for the Vicar"
   tab.click("Start again")
+  expect way_back(tab) == "Back to Once Bitten"
+}
+
+// If this fails, the matches that people have kept would forget what came by link.
+test "a match that was kept as an unplayed link still opens as one" {
+  tab = play_once_bitten()
+  choose_scene(tab, :vicar)
+  settings = `"settings":{"casting":"parrot","skill":"wily"}`
+  moves = [`{"ring":"telephone"}`, `{"answer":{"call":"colonel"}}`].map(
+    choice => "\{\"choice\":{choice},{settings},\"is_linked\":true\}"
+  )
+  source = `"source":{"scene":"wrong_number"}`
+  record = "\{{source},{settings},\"moves\":[{moves.join(",")}],\"is_unplayed_link\":true\}"
+  tab.store(:local, "match", record)
+
+  tab.reload()
+  expect title(tab) == "A Wrong Number" and tally(tab)[0] == "3:45" and prize(tab) == by_link
+  tab.click("Start again")
+  expect tally(tab)[0] == "3:40" and prize(tab) == "Two biscuits to be won."
   expect way_back(tab) == "Back to Once Bitten"
 }
 

@@ -28,6 +28,12 @@ pub fn play(tab: BrowserTab, option: Str, confirmation: Str) {
   wait(40s)
 }
 
+pub fn follow_the_prompter(tab: BrowserTab) {
+  tab.click("Prompt me")
+  wait(500ms)
+  tab.click(css(".turn .primary"))
+}
+
 pub fn control_for(choice: Choice) -> Text {
   match choice {
     :ring(some(trick)) => Text(trick.name)
@@ -86,6 +92,8 @@ pub fn prize(tab: BrowserTab) -> Text? {
   lines.first()
 }
 
+pub const by_link = "No biscuits to be won. A move came by link."
+
 pub fn all_that_is_kept(tab: BrowserTab) -> List<(Text, Text?)> {
   tab.stored_keys(:local).map(key => (key, tab.stored(:local, key)))
 }
@@ -93,6 +101,13 @@ pub fn all_that_is_kept(tab: BrowserTab) -> List<(Text, Text?)> {
 pub fn win_first_scene(tab: BrowserTab) {
   play(tab, "telephone", "Do the telephone")
   play(tab, "telephone", "Do the telephone")
+}
+
+pub fn play_once_bitten() -> BrowserTab {
+  tab = open_page()
+  choose_scene(tab, :once_bitten)
+  for _ in 0..2 { play(tab, "silence", "Keep quiet") }
+  tab
 }
 
 pub const programme_button = css(".marquee .scene")
