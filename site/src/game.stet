@@ -7,7 +7,7 @@ import ./rules/contest { Round, Turn, rehearse }
 import ./rules/household { Household, Side }
 import ./rules/matches { Casting, Match, only, plays }
 import ./rules/opponent { Skill }
-import ./rules/round { Move }
+import ./rules/round { Exchange }
 import ./rules/scenes { Scene }
 import ./shelf
 import ./show
@@ -173,14 +173,14 @@ fn forget_choice() {
 
 // Until the housekeeper has chosen, the forecast supposes that she does nothing.
 fn forecast_for(house: Household, turn: Turn, choice: Choice?) -> Round? {
-  move = match (turn, choice) {
-    (:parrot, some(:ring(trick))) => Move { trick, answer: :wait }
-    (:housekeeper(trick), some(:answer(answer))) => Move { trick, answer }
-    (:housekeeper(trick), _) => Move { trick, answer: :wait }
+  exchange = match (turn, choice) {
+    (:parrot, some(:ring(trick))) => Exchange { trick, answer: :wait }
+    (:housekeeper(trick), some(:answer(answer))) => Exchange { trick, answer }
+    (:housekeeper(trick), _) => Exchange { trick, answer: :wait }
     else => return none
   }
 
-  rehearse(house, move)
+  rehearse(house, exchange)
 }
 
 fn side_to_take_back() -> Side? {

@@ -64,7 +64,7 @@ fn play_through(tab: BrowserTab, scene: Scene, seed: u32) -> List<Position> {
   tab.type("You play", "Both, with a friend")
   var shown = List<Position>()
   for round in random_match(scene, seed).rounds {
-    for choice in [Choice.ring(round.move.trick), :answer(round.move.answer)] {
+    for choice in [Choice.ring(round.exchange.trick), :answer(round.exchange.answer)] {
       tab.click(control_for(choice))
       shown.push(position(tab))
       tab.click(css(".turn .primary"))

@@ -78,8 +78,8 @@ fn link_to_a_finished_match(scene: Scene, seed: u32) -> Text {
   var finished = Match(:scene(scene))
   finished.recast(:neither)
   for round in random_match(scene, seed).rounds {
-    finished.play(:ring(round.move.trick))
-    finished.play(:answer(round.move.answer))
+    finished.play(:ring(round.exchange.trick))
+    finished.play(:answer(round.exchange.answer))
   }
 
   "/#{code_for(finished.record)}"

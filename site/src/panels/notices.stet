@@ -18,19 +18,19 @@ pub view Notices(review: Review) {
   >
     for at, notice in review.notices key at {
       <li id="notice-{at}" class.blunder={notice.mark is :blunder(_)}>
-        <Move id="move-{at}" class="plain notice" at={at} choice={notice.choice}>
+        <MoveButton id="move-{at}" class="plain notice" at={at} choice={notice.choice}>
           <b>{clock_time(notice.house.rounds_left)}</b>
           <span>"{side_title(notice.side())}: {move_name(notice.choice)}"</span>
           <span class="mark">
             if notice.mark is :blunder(_) { <Icon name={icons.triangle_alert}/> }
             {mark_title(notice.mark)}
           </span>
-        </Move>
+        </MoveButton>
         if notice.mark is :blunder(better) {
           <div class="better" role="group" aria-label="Better than {move_name(notice.choice)}">
             <i>"Better:"</i>
             for i, choice in better key i {
-              <Move class="small" at={at} choice={choice}>{move_name(choice)}</Move>
+              <MoveButton class="small" at={at} choice={choice}>{move_name(choice)}</MoveButton>
             }
           </div>
           if plays(game.casting, notice.side()) {
@@ -65,7 +65,7 @@ fn bring_into_sight(at: Int) {
   Window.focus("move-{at}")
 }
 
-view Move(at: Int, choice: Choice, children: view(), ...button) {
+view MoveButton(at: Int, choice: Choice, children: view(), ...button) {
   <button aria-pressed={critic.picked == (at, choice)} on.click={critic.pick(at, choice)} ...>
     children()
   </button>

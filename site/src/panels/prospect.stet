@@ -5,7 +5,7 @@ import ../rules/matches { plays }
 import ../words/outlook { tin_report }
 
 pub view Prospect(round: Round, turn: Turn) {
-  condition = if round.move.answer != :wait {
+  condition = if round.exchange.answer != :wait {
     "After that"
   } else if turn is :housekeeper(_) and plays(game.casting, :housekeeper) {
     "If you do nothing"

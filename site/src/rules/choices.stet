@@ -4,7 +4,7 @@ import ./contest { Turn, rehearse }
 import ./forcing { holds_out, is_forcing, losing_answers }
 import ./household { Answer, Household, Side }
 import ./opponent { Skill, choose_answer, choose_trick, rightful_winner }
-import ./round { Move }
+import ./round { Exchange }
 import ./scenes { longest_scene }
 
 pub type Choice = ring(Trick?) | answer(Answer)
@@ -53,7 +53,7 @@ pub fn advice(house: Household, turn: Turn) -> (Choice, Bool) {
 
   choice = best_choice(house, turn, :flawless)
   position = match (turn, choice) {
-    (:housekeeper(trick), :answer(answer)) => rehearse(house, Move { trick, answer }).after
+    (:housekeeper(trick), :answer(answer)) => rehearse(house, Exchange { trick, answer }).after
     else => house
   }
 

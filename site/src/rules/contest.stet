@@ -2,30 +2,30 @@
 import ./cast { Trick }
 import ./house { Door }
 import ./household { Answer, Household, Side }
-import ./round { Move, Report, outcome, play_round }
+import ./round { Exchange, Report, outcome, play_round }
 
-pub data Round { before: Household, move: Move, report: Report, after: Household }
+pub data Round { before: Household, exchange: Exchange, report: Report, after: Household }
 
 pub fn Round.shut_for_second_ring(self) -> Door? {
-  if @move.answer is :shut(door) { door } else { @before.shut }
+  if @exchange.answer is :shut(door) { door } else { @before.shut }
 }
 
-// Whether the match was still open, the move was legal, and all went as `play_round` says.
+// Whether the match was still open, the answer was legal, and all went as `play_round` says.
 spec fn is_fair(round: Round) -> Bool {
   round.before.winner() is none
-    and round.before.allows(round.move.answer)
-    and (round.report, round.after) == outcome(round.before, round.move)
+    and round.before.allows(round.exchange.answer)
+    and (round.report, round.after) == outcome(round.before, round.exchange)
 }
 
-// What a move would do. The player's forecast is made by this, and so is the real round.
-pub fn rehearse(before: Household, move: Move) -> Round {
-  require before.rounds_left > 0 and before.allows(move.answer)
-  claim result.before == before and result.move == move
-  claim (result.report, result.after) == outcome(before, move)
+// What an exchange would do. The player's forecast is made by this, and so is the real round.
+pub fn rehearse(before: Household, exchange: Exchange) -> Round {
+  require before.rounds_left > 0 and before.allows(exchange.answer)
+  claim result.before == before and result.exchange == exchange
+  claim (result.report, result.after) == outcome(before, exchange)
 
   var after = copy before
-  report = play_round(edit after, move)
-  Round { before, move, report, after }
+  report = play_round(edit after, exchange)
+  Round { before, exchange, report, after }
 }
 
 // The housekeeper has heard the first ring, so her turn holds the trick that she has to answer.
@@ -76,7 +76,7 @@ pub fn Contest.answer(edit self, answer: Answer) {
     @rounds.last() is some(last)
       and @rounds == old @rounds + [last]
       and last.before == old @house
-      and last.move == Move { trick: rung, answer }
+      and last.exchange == Exchange { trick: rung, answer }
       and @turn is not :housekeeper(_)
   } else {
     identical(self, old self)
@@ -84,7 +84,7 @@ pub fn Contest.answer(edit self, answer: Answer) {
 
   :housekeeper(trick) = @turn else return
   if not @house.allows(answer) { return }
-  round = rehearse(@house, Move { trick, answer })
+  round = rehearse(@house, Exchange { trick, answer })
   @turn = turn_between_rounds(round.after)
   @house = round.after
   @rounds.push(round)
@@ -106,7 +106,7 @@ pub fn Contest.take_back(edit self, side: Side) {
   } else if (old @rounds).last() is some(undone) {
     @rounds + [undone] == old @rounds
       and @house == undone.before
-      and @turn == (if side == :parrot { Turn.parrot } else { :housekeeper(undone.move.trick) })
+      and @turn == (if side == :parrot { Turn.parrot } else { :housekeeper(undone.exchange.trick) })
   } else {
     identical(self, old self)
   }
@@ -122,7 +122,7 @@ pub fn Contest.take_back(edit self, side: Side) {
   last = @rounds.pop() else return
   @house = last.before
   @turn = turn_between_rounds(last.before)
-  if side == :housekeeper { @ring(last.move.trick) }
+  if side == :housekeeper { @ring(last.exchange.trick) }
 }
 
 fn turn_between_rounds(house: Household) -> Turn {

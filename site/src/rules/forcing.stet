@@ -3,7 +3,7 @@
 // against them.
 import ./cast { Trick }
 import ./household { Answer, Household }
-import ./round { Move, outcome }
+import ./round { Exchange, outcome }
 
 // Whether the parrot can win by tea, whatever the housekeeper does. If he can't, she can.
 pub spec fn can_force(house: Household) -> Bool {
@@ -19,7 +19,7 @@ pub spec fn is_forcing(house: Household, trick: Trick?) -> Bool {
   decreases (house.rounds_left, 0)
 
   every answer: Answer {
-    if house.allows(answer) { can_force(outcome(house, Move { trick, answer }).1) }
+    if house.allows(answer) { can_force(outcome(house, Exchange { trick, answer }).1) }
   }
 }
 
@@ -27,7 +27,7 @@ pub spec fn is_forcing(house: Household, trick: Trick?) -> Bool {
 pub spec fn holds_out(house: Household, trick: Trick?, answer: Answer) -> Bool {
   require house.rounds_left > 0
 
-  house.allows(answer) and not can_force(outcome(house, Move { trick, answer }).1)
+  house.allows(answer) and not can_force(outcome(house, Exchange { trick, answer }).1)
 }
 
 // How many of her legal answers to this trick would let him force a win.
@@ -38,9 +38,10 @@ pub spec fn losing_answers(house: Household, trick: Trick?) -> Int {
 }
 
 // Nobody hears or walks any differently for the time that's on the clock.
-pub proof fn clock_changes_nothing(house: Household, move: Move, rounds: Size) {
-  require house.rounds_left > 0 and rounds > 0 and house.allows(move.answer)
-  claim outcome(house.with_tea_in(rounds), move).1 == outcome(house, move).1.with_tea_in(rounds - 1)
+pub proof fn clock_changes_nothing(house: Household, exchange: Exchange, rounds: Size) {
+  require house.rounds_left > 0 and rounds > 0 and house.allows(exchange.answer)
+  claim outcome(house.with_tea_in(rounds), exchange).1
+    == outcome(house, exchange).1.with_tea_in(rounds - 1)
 }
 
 // A parrot who can win by tea could still win if tea were later.
@@ -67,7 +68,7 @@ pub proof fn time_helps_a_trick(house: Household, trick: Trick?, rounds: Size) {
     if holds_out(house.with_tea_in(rounds), trick, answer) { holds_out(house, trick, answer) }
   } by {
     // The round goes the same way, and leaves him more time than he needed.
-    clock_changes_nothing(house, Move { trick, answer }, rounds)
-    time_helps_the_parrot(outcome(house, Move { trick, answer }).1, rounds - 1)
+    clock_changes_nothing(house, Exchange { trick, answer }, rounds)
+    time_helps_the_parrot(outcome(house, Exchange { trick, answer }).1, rounds - 1)
   }
 }

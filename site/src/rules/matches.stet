@@ -74,8 +74,8 @@ pub type Match {
   // The record has just the moves that were made.
   claim @record.moves.size == @contest.move_count()
   claim every i, round in @contest.rounds {
-    @record.moves[2 * i].choice == :ring(round.move.trick)
-      and @record.moves[2 * i + 1].choice == :answer(round.move.answer)
+    @record.moves[2 * i].choice == :ring(round.exchange.trick)
+      and @record.moves[2 * i + 1].choice == :answer(round.exchange.answer)
   }
   claim if @contest.turn is :housekeeper(trick) {
     @record.moves[2 * @contest.rounds.size].choice == :ring(trick)

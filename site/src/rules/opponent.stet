@@ -1,5 +1,5 @@
 // The page's play, for either side. It knows nothing about how people hear or walk, and finds out
-// what a move would do only by calling `play_round` on a copy of the house.
+// what an exchange would do only by calling `play_round` on a copy of the house.
 import ./cast { Resident, Trick }
 import ./distances { steps_between }
 import ./forcing {
@@ -8,7 +8,7 @@ import ./forcing {
 }
 import ./house { tin_room }
 import ./household { Answer, Household, Side }
-import ./round { Move, outcome, play_round }
+import ./round { Exchange, outcome, play_round }
 import ./scenes { longest_scene }
 
 // `foresight` is how many rounds it looks ahead, and `biscuits` is the prize for beating it.
@@ -121,7 +121,7 @@ pub fn choose_answer(house: Household, trick: Trick?, skill: Skill) -> Answer {
     prove every rounds in 1..=seen.rounds_left {
       holds_out(house.with_tea_in(rounds), trick, answer) == (rounds <= score.0)
     } by {
-      clock_changes_nothing(seen, Move { trick, answer }, rounds)
+      clock_changes_nothing(seen, Exchange { trick, answer }, rounds)
     }
 
     if score > best_score {
@@ -203,9 +203,9 @@ fn Search.rounds_survived(edit self, house: Household) -> Int {
 
 fn after(take house: Household, trick: Trick?, answer: Answer) -> Household {
   proved require house.rounds_left > 0 and house.allows(answer)
-  claim result == outcome(house, Move { trick, answer }).1
+  claim result == outcome(house, Exchange { trick, answer }).1
 
-  _ = play_round(edit house, Move { trick, answer })
+  _ = play_round(edit house, Exchange { trick, answer })
   house
 }
 

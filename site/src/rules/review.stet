@@ -40,12 +40,12 @@ pub type Review { contest: Contest, pub readonly notices: List<Notice> }
   // The critic is never wrong, and misses no move of any round.
   claim @notices.size == 2 * @contest.rounds.size
   claim every i, round in @contest.rounds {
-    is_right(@notices[2 * i], round.before, :parrot, :ring(round.move.trick))
+    is_right(@notices[2 * i], round.before, :parrot, :ring(round.exchange.trick))
       and is_right(
         @notices[2 * i + 1],
         round.before,
-        :housekeeper(round.move.trick),
-        :answer(round.move.answer),
+        :housekeeper(round.exchange.trick),
+        :answer(round.exchange.answer),
       )
   }
 
@@ -55,9 +55,9 @@ pub fn Review.new(contest: Contest) -> Review {
   // One search serves for all the moves, since their lines of play overlap.
   var search = Search(), notices = List<Notice>()
   for round in contest.rounds {
-    (house, trick) = (round.before, round.move.trick)
+    (house, trick) = (round.before, round.exchange.trick)
     notices.push(judge(edit search, house, :parrot, :ring(trick)))
-    notices.push(judge(edit search, house, :housekeeper(trick), :answer(round.move.answer)))
+    notices.push(judge(edit search, house, :housekeeper(trick), :answer(round.exchange.answer)))
   }
 
   Review { contest, notices }
@@ -113,13 +113,13 @@ proof fn follows_the_win(review: Review, place: Size) {
 
   spec round = review.contest.rounds[place]
   spec before = can_force(round.before)
-  spec between = is_forcing(round.before, round.move.trick)
+  spec between = is_forcing(round.before, round.exchange.trick)
   spec after = can_force(round.after)
   claim if between { before and after }
   claim is_marked(review.notices[2 * place], :parrot, before, between)
   claim is_marked(review.notices[2 * place + 1], :housekeeper, not between, not after)
 
-  a_winning_move_exists(round.before, round.move.trick)
+  a_winning_move_exists(round.before, round.exchange.trick)
 }
 
 // The side that's to move has the win just when it has a winning move.

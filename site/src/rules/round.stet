@@ -6,8 +6,8 @@ import ./house { Door, Exit, Room, is_path, passes_through }
 import ./household { Answer, Household }
 import ./walker { Errand, Walker }
 
-// `trick` is none if the parrot keeps quiet.
-pub data Move { trick: Trick?, answer: Answer }
+// A round's two moves: the parrot's and the housekeeper's. `trick` is none if he keeps quiet.
+pub data Exchange { trick: Trick?, answer: Answer }
 
 // What a resident makes of the second ring.
 pub type Reaction = hears_nothing | obeys_call | disbelieves | believes
@@ -17,41 +17,41 @@ pub data Walk { steps: List<Exit> = [], opened_door: Bool = false, discovered: T
 // What happened in a round. Each array has an item for each Resident.
 pub data Report { reactions: [Reaction; 4], walks: [Walk; 4] }
 
-pub fn play_round(edit house: Household, move: Move) -> Report {
-  require house.rounds_left > 0 and house.allows(move.answer)
+pub fn play_round(edit house: Household, exchange: Exchange) -> Report {
+  require house.rounds_left > 0 and house.allows(exchange.answer)
 
-  // Every legal move can be played, so the claims below leave none out.
+  // Every legal exchange can be played, so the claims below leave none out.
   claim never panics
   claim terminates
 
   // A resident goes after a trick just when it's loud enough for them through the doors as the
   // housekeeper has left them, they still trust it, and she hasn't called them.
-  spec doors = if move.answer is :shut(door) { some(door) } else { old house.shut }
+  spec doors = if exchange.answer is :shut(door) { some(door) } else { old house.shut }
   claim every who: Resident {
     (result.reactions[Int(who)] == :believes)
-      == (move.trick is some(trick)
+      == (exchange.trick is some(trick)
         and trick.volume - sound_loss(trick.source, old house.room(who), doors) >= who.hearing
         and old house.trust(who, trick) > 0
-        and move.answer != :call(who))
+        and exchange.answer != :call(who))
   }
 
   // Nobody is said to disbelieve a trick unless they've heard it, and have no trust left in it.
   claim every who: Resident {
     (result.reactions[Int(who)] == :disbelieves)
-      == (move.trick is some(trick)
+      == (exchange.trick is some(trick)
         and trick.volume - sound_loss(trick.source, old house.room(who), doors) >= who.hearing
         and old house.trust(who, trick) == 0
-        and move.answer != :call(who))
+        and exchange.answer != :call(who))
   }
 
   // A call is always obeyed, and the housekeeper's voice has to get through the doors too.
   claim every who: Resident {
-    (result.reactions[Int(who)] == :obeys_call) == (move.answer == :call(who))
+    (result.reactions[Int(who)] == :obeys_call) == (exchange.answer == :call(who))
   }
 
   claim every who: Resident {
     if result.reactions[Int(who)] == :obeys_call {
-      move.answer == :call(who)
+      exchange.answer == :call(who)
         and call_volume - sound_loss(:laundry, old house.room(who), doors) >= who.hearing
     }
   }
@@ -68,7 +68,7 @@ pub fn play_round(edit house: Household, move: Move) -> Report {
     every trick: Trick {
       (result.walks[Int(who)].discovered == trick)
         == (house.room(who) == trick.source
-          and errand_after(result.reactions[Int(who)], move, old house.errand(who))
+          and errand_after(result.reactions[Int(who)], exchange, old house.errand(who))
             == :answering(trick))
     }
   }
@@ -91,7 +91,7 @@ pub fn play_round(edit house: Household, move: Move) -> Report {
   // Everyone walks toward their goal by their own card, as far as they can, through the doors as
   // they find them. Somebody who has no goal stays put.
   claim every who: Resident {
-    if goal_of(who, errand_after(result.reactions[Int(who)], move, old house.errand(who)))
+    if goal_of(who, errand_after(result.reactions[Int(who)], exchange, old house.errand(who)))
         is some(goal) {
       is_by_the_card(
         who,
@@ -107,7 +107,7 @@ pub fn play_round(edit house: Household, move: Move) -> Report {
 
   // An errand lasts until they arrive.
   claim every who: Resident {
-    errand = errand_after(result.reactions[Int(who)], move, old house.errand(who))
+    errand = errand_after(result.reactions[Int(who)], exchange, old house.errand(who))
     house.errand(who) == (if goal_of(who, errand) == house.room(who) { :idle } else { errand })
   }
 
@@ -124,9 +124,9 @@ pub fn play_round(edit house: Household, move: Move) -> Report {
 
   // Tea always gets nearer, and every call is counted.
   claim house.rounds_left == old house.rounds_left - 1
-  claim house.calls_left == old house.calls_left - (if move.answer is :call(_) { 1 } else { 0 })
+  claim house.calls_left == old house.calls_left - (if exchange.answer is :call(_) { 1 } else { 0 })
 
-  match move.answer {
+  match exchange.answer {
     :wait => {}
     :shut(door) => house.shut = door  // The draught blows open the one that was shut before.
     :call(_) => house.calls_left -= 1
@@ -136,10 +136,10 @@ pub fn play_round(edit house: Household, move: Move) -> Report {
 
   // Everyone listens before anyone walks, since a walker may open the door.
   reactions = [
-    listen(:colonel, edit house.walkers[0], house.shut, move),
-    listen(:aunt, edit house.walkers[1], house.shut, move),
-    listen(:tilly, edit house.walkers[2], house.shut, move),
-    listen(:dog, edit house.walkers[3], house.shut, move),
+    listen(:colonel, edit house.walkers[0], house.shut, exchange),
+    listen(:aunt, edit house.walkers[1], house.shut, exchange),
+    listen(:tilly, edit house.walkers[2], house.shut, exchange),
+    listen(:dog, edit house.walkers[3], house.shut, exchange),
   ]
   walks = [
     walk(:colonel, edit house.walkers[0], edit house.shut),
@@ -152,24 +152,24 @@ pub fn play_round(edit house: Household, move: Move) -> Report {
 
 // What `play_round` reports, and the house that it leaves. A claim can't call it directly, since it
 // edits its argument.
-pub spec fn outcome(before: Household, move: Move) -> (Report, Household) {
+pub spec fn outcome(before: Household, exchange: Exchange) -> (Report, Household) {
   opaque
 
-  require before.rounds_left > 0 and before.allows(move.answer)
+  require before.rounds_left > 0 and before.allows(exchange.answer)
   claim result.1.rounds_left == before.rounds_left - 1
 
   var house = before
-  report = play_round(edit house, move)
+  report = play_round(edit house, exchange)
   (report, house)
 }
 
-fn listen(who: Resident, edit walker: Walker, shut: Door?, move: Move) -> Reaction {
-  if move.answer == :call(who) {
+fn listen(who: Resident, edit walker: Walker, shut: Door?, exchange: Exchange) -> Reaction {
+  if exchange.answer == :call(who) {
     walker.turn_back()
     return :obeys_call
   }
 
-  trick = move.trick else return :hears_nothing
+  trick = exchange.trick else return :hears_nothing
   if trick.loudness(walker.room, shut) < who.hearing { return :hears_nothing }
   if walker.hear(trick) { :believes } else { :disbelieves }
 }
@@ -197,9 +197,9 @@ fn walk(who: Resident, edit walker: Walker, edit shut: Door?) -> Walk {
   Walk { steps, opened_door, discovered }
 }
 
-spec fn errand_after(reaction: Reaction, move: Move, before: Errand) -> Errand {
+spec fn errand_after(reaction: Reaction, exchange: Exchange, before: Errand) -> Errand {
   if reaction == :obeys_call { return :called_back }
-  if reaction == :believes and move.trick is some(trick) { :answering(trick) } else { before }
+  if reaction == :believes and exchange.trick is some(trick) { :answering(trick) } else { before }
 }
 
 spec fn goal_of(who: Resident, errand: Errand) -> Room? {

@@ -11,7 +11,7 @@ pub fn gathered() -> Household {
 fn rooms(house: Household) -> List<Room> { Resident.all.map(who => house.room(who)) }
 
 fn play(edit house: Household, trick: Trick?, answer: Answer = :wait) {
-  _ = play_round(edit house, Move { trick, answer })
+  _ = play_round(edit house, Exchange { trick, answer })
 }
 
 test "each resident walks at their own pace, and loses trust only on arriving" {
@@ -25,7 +25,7 @@ test "each resident walks at their own pace, and loses trust only on arriving" {
 
 test "a door that's shut between the rings keeps the second from the Colonel" {
   var house = gathered()
-  report = play_round(edit house, Move { trick: :kettle, answer: :shut(:kitchen_hatch) })
+  report = play_round(edit house, Exchange { trick: :kettle, answer: :shut(:kitchen_hatch) })
   expect report.reactions == [:hears_nothing, :believes, :believes, :disbelieves]
   expect rooms(house) == [:parlour, :dining_room, :laundry, :parlour]
 }
@@ -154,12 +154,12 @@ fn Model.step(edit self, who: Int) {
   @pawns[who] = pawn
 }
 
-fn Model.play(edit self, move: Move) {
-  if move.answer is :shut(door) { @shut = passages[Int(door)] }
+fn Model.play(edit self, exchange: Exchange) {
+  if exchange.answer is :shut(door) { @shut = passages[Int(door)] }
   for who in 0..4 {
-    if move.answer is :call(called) and Int(called) == who {
+    if exchange.answer is :call(called) and Int(called) == who {
       @pawns[who] = Pawn { ..@pawns[who], following: none, is_called: true }
-    } else if move.trick is some(trick) {
+    } else if exchange.trick is some(trick) {
       @ring(who, Int(trick))
     }
   }
@@ -176,9 +176,13 @@ test "a long random match agrees with the slow model" (seed: u32) {
 
   while house.rounds_left > 0 {
     answers = house.answers()
-    move = Move { trick: Trick.all.get(dice.below(4)), answer: answers[dice.below(answers.size)] }
-    _ = play_round(edit house, move)
-    model.play(move)
+    exchange = Exchange {
+      trick: Trick.all.get(dice.below(4)),
+      answer: answers[dice.below(answers.size)],
+    }
+
+    _ = play_round(edit house, exchange)
+    model.play(exchange)
     expect house.shut.map(door => passages[Int(door)]) == model.shut
     for i, pawn in model.pawns {
       expect Int(house.walkers[i].room) == pawn.room

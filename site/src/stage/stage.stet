@@ -43,7 +43,7 @@ pub view Stage() {
       for door in Door.all { <Doorway door={door} is_shut={@shut == door}/> }
       if not show.is_replay and @ringing is some(trick) { <Loudness trick={trick} shut={@shut}/> }
       if game.forecast is some(round) {
-        if round.move.trick is some(trick) { <Loudness trick={trick} shut={@shut}/> }
+        if round.exchange.trick is some(trick) { <Loudness trick={trick} shut={@shut}/> }
         <Trails round={round}/>
       }
       <Actors/>

@@ -34,7 +34,7 @@ pub fn tin_report(house: Household) -> Text {
 fn reason(round: Round, who: Resident) -> Text {
   reaction = round.report.reactions[Int(who)]
   if reaction == :obeys_call { return "Is called back." }
-  trick = round.move.trick else return "Hears nothing."
+  trick = round.exchange.trick else return "Hears nothing."
   loudness = trick.loudness(round.before.room(who), round.shut_for_second_ring())
   match reaction {
     :believes => "Hears it at {loudness}."

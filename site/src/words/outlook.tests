@@ -21,12 +21,12 @@ test report_with {
 test "a forecast gives the true reason, and says all that then happens" {
   for round in sample_matches().flat_map(contest => contest.rounds) {
     (before, after) = (round.before, round.after)
-    shut = if round.move.answer is :shut(door) { some(door) } else { before.shut }
+    shut = if round.exchange.answer is :shut(door) { some(door) } else { before.shut }
     for who in Resident.all {
       text = outlook(round, who)
-      if round.move.answer == :call(who) {
+      if round.exchange.answer == :call(who) {
         expect text.starts_with("Is called back.")
-      } else if round.move.trick is some(trick) {
+      } else if round.exchange.trick is some(trick) {
         loudness = trick.loudness(before.room(who), shut)
         (is_heard, is_trusted) = (loudness >= who.hearing, before.trust(who, trick) > 0)
         expect text.starts_with("Can't hear it at {loudness}.") == not is_heard
@@ -64,11 +64,11 @@ test "a forecast tells the player where each resident is making for" {
     for who in Resident.all {
       goal = match round.report.reactions[Int(who)] {
         :obeys_call => some(tin_room)
-        :believes => round.move.trick?.source
+        :believes => round.exchange.trick?.source
         else => round.before.errand(who).goal(who)
       }
 
-      expect goal_by_the_card(outlook(round, who), who, round.move.trick) == goal
+      expect goal_by_the_card(outlook(round, who), who, round.exchange.trick) == goal
     }
   }
 }

@@ -101,11 +101,11 @@ fn Draft.add(edit self, take act: Act, speaker: Speaker, words: Str, direction: 
 fn Draft.one_of(self, choices: [Str]) -> Text { choices[@house.rounds_left % choices.size] }
 
 fn Draft.add_round(edit self, round: Round) {
-  @add_first_ring(round.move.trick)
+  @add_first_ring(round.exchange.trick)
   @house.shut = round.shut_for_second_ring()
   @house.calls_left = round.after.calls_left
   @add_answer(round)
-  if round.move.trick is some(trick) {
+  if round.exchange.trick is some(trick) {
     @add(
       :second_ring(trick),
       :parrot,
@@ -134,8 +134,8 @@ fn Draft.add_first_ring(edit self, rung: Trick?) {
 }
 
 fn Draft.add_answer(edit self, round: Round) {
-  act = Act.answer(round.move.answer)
-  match round.move.answer {
+  act = Act.answer(round.exchange.answer)
+  match round.exchange.answer {
     :wait =>
       @add(act, :housekeeper, @one_of(lines.scrubbing), "Mrs Latch gets on with the washing.")
     :call(who) => @add(act, :housekeeper, lines.calling(who), "Mrs Latch calls {name(who)} back.")
@@ -149,7 +149,7 @@ fn Draft.add_answer(edit self, round: Round) {
 // Somebody who stays where they are may still have something to say.
 fn Draft.add_remark(edit self, round: Round, who: Resident) {
   speaker = Speaker.resident(who)
-  match (round.report.reactions[Int(who)], round.move.trick) {
+  match (round.report.reactions[Int(who)], round.exchange.trick) {
     (:obeys_call, _) => @add(:remark, speaker, lines.obeying(who), "{name(who)} stays by the tin.")
     (:disbelieves, some(trick)) if who != :dog or trick == :doorbell => {
       @add(
@@ -167,7 +167,7 @@ fn Draft.add_remark(edit self, round: Round, who: Resident) {
 }
 
 fn Draft.add_walk(edit self, round: Round, who: Resident) {
-  words: Text = match (round.report.reactions[Int(who)], round.move.trick) {
+  words: Text = match (round.report.reactions[Int(who)], round.exchange.trick) {
     (:believes, some(trick)) => lines.setting_off(who, trick, @house.trust(who, trick))
     (:obeys_call, _) => lines.obeying(who)
     _ if @house.errand(who) == :idle => @one_of(lines.drifting(who))

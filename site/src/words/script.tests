@@ -23,10 +23,10 @@ test "a round is told in the order that it happened" {
 
 test "a script only grows at its end, and keeps up with the match" (
   scene: Scene,
-  moves: List<(Trick?, Answer)>,
+  exchanges: List<(Trick?, Answer)>,
 ) {
   var contest = Contest(scene.opening())
-  for (trick, answer) in moves {
+  for (trick, answer) in exchanges {
     contest.ring(trick)
     earlier = script_of(contest)
     expect earlier.last()?.house == contest.house
@@ -36,7 +36,7 @@ test "a script only grows at its end, and keeps up with the match" (
 }
 
 // What follows is a witness's account of a match. It works out who heard and believed what from the
-// house and the move, and not from the reactions in the round's report.
+// house and the exchange, and not from the reactions in the round's report.
 data Told { act: Act, speaker: Speaker, lines: List<Text>, direction: Text }
 
 fn told(take act: Act, speaker: Speaker, possible: [Str], direction: Str) -> Told {
@@ -44,8 +44,8 @@ fn told(take act: Act, speaker: Speaker, possible: [Str], direction: Str) -> Tol
 }
 
 fn witness_moves(round: Round) -> List<Told> {
-  act = Act.answer(round.move.answer)
-  answer = match (round.move.answer, round.before.shut) {
+  act = Act.answer(round.exchange.answer)
+  answer = match (round.exchange.answer, round.before.shut) {
     (:wait, _) => told(act, :housekeeper, lines.scrubbing, "Mrs Latch gets on with the washing.")
     (:call(who), _) =>
       told(act, :housekeeper, [lines.calling(who)], "Mrs Latch calls {name(who)} back.")
@@ -57,7 +57,7 @@ fn witness_moves(round: Round) -> List<Told> {
     }
   }
 
-  trick = round.move.trick else return [
+  trick = round.exchange.trick else return [
     told(:first_ring(none), :parrot, lines.plotting, "The parrot keeps quiet."),
     answer,
   ]
@@ -72,15 +72,15 @@ fn witness_moves(round: Round) -> List<Told> {
 
 fn witness_resident(round: Round, who: Resident) -> List<Told> {
   (before, after, speaker) = (round.before, round.after, Speaker.resident(who))
-  is_called = round.move.answer == :call(who)
-  is_heard = round.move.trick is some(trick)
+  is_called = round.exchange.answer == :call(who)
+  is_heard = round.exchange.trick is some(trick)
     and trick.loudness(before.room(who), round.shut_for_second_ring()) >= who.hearing
 
   var account = List<Told>()
   if after.room(who) != before.room(who) {
     act = Act.walk(who, round.report.walks[Int(who)].steps)
     direction = "{name(who)} {gait(who)} to the {after.room(who).title}."
-    account.push(match round.move.trick {
+    account.push(match round.exchange.trick {
       _ if is_called => told(act, speaker, [lines.obeying(who)], direction)
       some(trick) if is_heard and before.trust(who, trick) > 0 =>
         told(act, speaker, [lines.setting_off(who, trick, before.trust(who, trick))], direction)
@@ -89,7 +89,7 @@ fn witness_resident(round: Round, who: Resident) -> List<Told> {
     })
   } else if is_called {
     account.push(told(:remark, speaker, [lines.obeying(who)], "{name(who)} stays by the tin."))
-  } else if round.move.trick is some(trick) {
+  } else if round.exchange.trick is some(trick) {
     // Only the Colonel's deafness is remarked on, and the dog has no views on kettles or
     // telephones.
     if not is_heard and who == :colonel {
