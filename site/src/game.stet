@@ -5,8 +5,9 @@ import ./prizes
 import ./rules/choices { Choice, advice, best_choice }
 import ./rules/contest { Round, Turn, rehearse }
 import ./rules/household { Household, Side }
-import ./rules/matches { Casting, Match, only, plays }
+import ./rules/matches { Match }
 import ./rules/opponent { Skill }
+import ./rules/parts { Casting, only, plays }
 import ./rules/round { Exchange }
 import ./rules/scenes { Scene }
 import ./shelf

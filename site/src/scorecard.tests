@@ -6,8 +6,8 @@ import ./game { choose_by_rules, choose_on_page, heading }
 import ./rules/choices { Choice, best_choice }
 import ./rules/contest { Contest }
 import ./rules/household { Side }
-import ./rules/matches { Casting, only, plays }
 import ./rules/opponent { Skill }
+import ./rules/parts { Casting, only, plays }
 import ./rules/scenes { Scene }
 import ./steps { Earplugs, choose_scene, let_the_page_play, open_page, prize }
 

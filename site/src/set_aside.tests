@@ -3,8 +3,9 @@ import random
 import test_tabs { BrowserTab, css, open_tab, wait }
 import ./audio/output { Loudspeaker }
 import ./rules/links { code_for }
-import ./rules/matches { Casting, wander }
+import ./rules/matches { wander }
 import ./rules/opponent { Skill }
+import ./rules/parts { Casting }
 import ./rules/scenes { Scene }
 import ./sharing { copy_link, expect_the_kettle }
 import ./steps {

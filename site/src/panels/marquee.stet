@@ -1,8 +1,8 @@
 // The title, and the settings beside it.
 import icons { Icon }
 import ../game
-import ../rules/matches { Casting }
 import ../rules/opponent { Skill }
+import ../rules/parts { Casting }
 import ../sharing
 import ../show
 import ./house_rules { HouseRules }

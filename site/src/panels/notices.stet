@@ -3,7 +3,7 @@ import icons { Icon }
 import ../critic
 import ../game
 import ../rules/choices { Choice }
-import ../rules/matches { plays }
+import ../rules/parts { plays }
 import ../rules/review { Review }
 import ../words/criticism { mark_title, move_name, side_title }
 import ../words/names { clock_time }

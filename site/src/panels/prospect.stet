@@ -1,7 +1,7 @@
 // How the move that's being forecast would leave the tin.
 import ../game
 import ../rules/contest { Round, Turn }
-import ../rules/matches { plays }
+import ../rules/parts { plays }
 import ../words/outlook { tin_report }
 
 pub view Prospect(round: Round, turn: Turn) {

@@ -1,67 +1,13 @@
-// A whole match: its scene, its settings and the moves that stand. Those make up its record, and
-// everything else about it follows from them.
-import json { Json }
+// A whole match, which keeps its record in step with all that is done in it.
 import ./choices { Choice, best_choice }
 import ./contest { Contest }
-import ./forcing { can_force }
 import ./household { Side }
-import ./improvise { made_up_scene }
 import ./opponent { Skill }
-import ./scenes { Production, Scene, is_fit_to_open, longest_scene }
+import ./parts { Casting, only, plays }
+import ./record { Entry, Record, Settings, Source }
+import ./scenes { Production, is_fit_to_open, longest_scene }
 
 pub const most_biscuits = 3
-
-// Which parts the player takes. The page takes the rest.
-pub table Casting | title: Str {
-  parrot          | "The parrot"
-  housekeeper     | "The housekeeper"
-  both            | "Both, with a friend"
-  neither         | "Nobody, just watch"
-}
-
-pub table plays(who: Casting, side: Side) -> Bool {
-  :both        | _            => true
-  :parrot      | :parrot      => true
-  :housekeeper | :housekeeper => true
-  _            | _            => false
-}
-
-pub fn only(side: Side) -> Casting {
-  if side == :parrot { :parrot } else { :housekeeper }
-}
-
-// A made-up scene is known by its seed, so no record can have an opening of its own invention.
-pub type Source = scene(Scene) | made_up(lead: Side, seed: u32)
-
-pub fn Source.production(self) -> Production {
-  // Match's claims take a scene's opening from here, so a slip here would otherwise fool them.
-  claim result.scene == (if self is :scene(scene) { some(scene) } else { none })
-  claim match self {
-    :scene(scene) => result.lead == scene.lead and result.opening == scene.opening()
-    :made_up(lead, _) => result.lead == lead and can_force(result.opening) == (lead == :parrot)
-  }
-
-  match self {
-    :scene(scene) => scene.production()
-    :made_up(lead, seed) => made_up_scene(lead, seed)
-  }
-}
-
-pub data Settings { casting: Casting, skill: Skill }
-
-// A move, and the settings at which it was made. One that came by link rules out the prize, and
-// `is_linked` says so. An opening ring that the page would have chosen counts as the page's own.
-pub data Entry { choice: Choice, settings: Settings, is_linked: Bool = false }
-
-pub data Record {
-  source: Source,
-  settings: Settings,
-  moves: List<Entry>,
-  // It came by link, and the player has made no move in it, not even one that's been taken back.
-  is_unplayed_link: Bool = false,
-}
-
-Record is Json
 
 pub type Match {
   pub readonly record: Record,
@@ -306,11 +252,6 @@ pub proof fn is_short(whole: Match) {
   prove every i, round in whole.contest.rounds {
     round.after.rounds_left == whole.production.opening.rounds_left - i - 1
   }
-}
-
-// Nothing is lost in the text that the browser keeps.
-pub proof fn reads_back(record: Record?) {
-  claim json.try_decode<Record?>(json.encode(record)) == some(record)
 }
 
 // The same moves in the same scene give the same rounds.

@@ -1,5 +1,6 @@
 import random
 import ./cast { Trick }
+import ./scenes { Scene }
 
 // A match of legal moves, take-backs and changes of settings, which may stop at any point.
 pub fn wander(source: Source, seed: u32) -> Match {

@@ -1,6 +1,7 @@
 // Says what the player is playing for.
-import ../rules/matches { Match, only }
+import ../rules/matches { Match }
 import ../rules/opponent { Skill }
+import ../rules/parts { only }
 
 const amounts: [Str; 4] = ["No biscuits", "One biscuit", "Two biscuits", "Three biscuits"]
 
