@@ -8,6 +8,7 @@ import ./rules/household { Household, Side }
 import ./rules/matches { Match }
 import ./rules/opponent { Skill }
 import ./rules/parts { Casting, only, plays }
+import ./rules/prize { prize_for }
 import ./rules/round { Exchange }
 import ./rules/scenes { Scene }
 import ./shelf
@@ -17,7 +18,7 @@ pub live production = shelf.current.production
 pub live casting = shelf.current.record.settings.casting
 pub live skill = shelf.current.record.settings.skill
 pub live contest = shelf.current.contest
-pub live prize = shelf.current.prize()
+pub live prize = prize_for(shelf.current)
 
 // A move is picked first and then confirmed, so that its forecast can be read on a touch screen.
 pub var picked: Choice? = none

@@ -1,8 +1,9 @@
 // This tab's match, and the one that it has set aside. The browser keeps their records, which are
 // read only as the page opens, so another tab can't change either.
 import storage
-import ./rules/matches { Match, restore }
+import ./rules/matches { Match }
 import ./rules/record { Record }
+import ./rules/restoring { restore }
 
 // They're kept apart, so that a move in one tab doesn't erase what another has set aside.
 live kept = storage.slot<Record?>("match", none)

@@ -4,7 +4,7 @@ import widgets/dialog
 import ../game
 import ../prizes
 import ../rules/household { Side }
-import ../rules/matches { most_biscuits }
+import ../rules/prize { most_biscuits }
 import ../rules/scenes { Scene, blurb }
 import ../shelf
 import ../stage/figures { Housekeeper, Parrot }

@@ -10,10 +10,11 @@ import ./cast { Resident, Trick }
 import ./choices { Choice }
 import ./house { Door }
 import ./household { Side }
-import ./matches { Match, ignores_marks, is_short, restore }
+import ./matches { Match, ignores_marks, is_short }
 import ./opponent { Skill }
 import ./parts { Casting }
 import ./record { Entry, Record, Settings, Source }
+import ./restoring { restore }
 import ./scenes { Scene, longest_scene }
 
 const most_moves = 2 * longest_scene

@@ -1,5 +1,6 @@
 import ./choices { best_choice }
 import ./matches { wander }
+import ./prize { prize_for }
 
 fn by_friends(choice: Choice) -> Entry {
   Entry { choice, settings: Settings { casting: :both, skill: :wily } }
@@ -94,7 +95,8 @@ test "a code gives the match that was sent, with a prize only for the page's ope
     and ring.choice == best_choice(scene.opening(), :parrot, ring.settings.skill)
   for moves in 0..=sent.record.moves.size {
     is_free = moves == 0 or (moves == 1 and is_pages_ring)
-    expect opened.rewound(moves).prize() == (if is_free { sent.rewound(moves).prize() } else { 0 })
+    expect prize_for(opened.rewound(moves))
+      == (if is_free { prize_for(sent.rewound(moves)) } else { 0 })
   }
 }
 
@@ -108,7 +110,7 @@ test "a link that's sent on is checked afresh, and just one opening ring pays at
     sent.play(ring)
     opened = match_in(code_for(sent.record)) else panic("the code can be read")
     is_pages = ring == best_choice(fresh.contest.house, :parrot, skill)
-    expect opened.prize() == (if is_pages { skill.biscuits } else { 0 })
+    expect prize_for(opened) == (if is_pages { skill.biscuits } else { 0 })
     expect match_in(code_for(opened.record)) == opened
   }
 }

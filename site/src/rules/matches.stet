@@ -4,10 +4,9 @@ import ./contest { Contest }
 import ./household { Side }
 import ./opponent { Skill }
 import ./parts { Casting, only, plays }
+import ./prize { prize_for }
 import ./record { Entry, Record, Settings, Source }
 import ./scenes { Production, is_fit_to_open, longest_scene }
-
-pub const most_biscuits = 3
 
 pub type Match {
   pub readonly record: Record,
@@ -37,6 +36,14 @@ pub fn Match.new(source: Source) -> Match {
   Match { record: Record { source, settings, moves: [] }, production, contest }
 }
 
+// The same play, under a record that may differ in its settings and in what came by link.
+pub fn Match.with_record(take self, record: Record) -> Match {
+  proved require @record.is_start_of(record) and record.moves.size == @record.moves.size
+  claim result.record == record and result.production == @production and result.contest == @contest
+
+  Match { ..self, record }
+}
+
 pub fn Match.allows(self, choice: Choice) -> Bool {
   match choice {
     :ring(_) => @contest.turn == :parrot
@@ -44,41 +51,11 @@ pub fn Match.allows(self, choice: Choice) -> Bool {
   }
 }
 
-// The biscuits that a win earns. While the match is open there's a move still to make, so the
-// present settings count as well as those of the moves that stand.
-pub fn Match.prize(self) -> Int {
-  claim 0 <= result <= most_biscuits
-  claim every biscuits in 1..=most_biscuits {
-    (result >= biscuits)
-      == ((every entry in @record.moves { earns(entry.settings, @production.lead, biscuits) })
-        and (every entry in @record.moves { not entry.is_linked })
-        and (@contest.turn is :over(_) or earns(@record.settings, @production.lead, biscuits)))
-  }
-
-  if @has_linked_move() { return 0 }
-  var prize = if @contest.turn is :over(_) { most_biscuits } else { @stake(@record.settings) }
-  for entry in @record.moves { prize = min(prize, @stake(entry.settings)) }
-  prize
-}
-
-pub fn Match.has_linked_move(self) -> Bool { @record.moves.any(entry => entry.is_linked) }
-
-fn Match.stake(self, settings: Settings) -> Int {
-  if settings.casting == only(@production.lead) { settings.skill.biscuits } else { 0 }
-}
-
-// Whether the player has the leading part alone, against a page that pays at least this much.
-spec fn earns(settings: Settings, lead: Side, biscuits: Int) -> Bool {
-  plays(settings.casting, lead)
-    and not plays(settings.casting, lead.other())
-    and settings.skill.biscuits >= biscuits
-}
-
 pub fn Match.play(edit self, choice: Choice) {
   require @allows(choice)
 
   // No move changes the prize, so the one that's shown is the one that a win pays.
-  claim @prize() == old @prize()
+  claim prize_for(self) == prize_for(old self)
 
   spec is_players_move =
     old @contest.turn.side() is some(side) and plays(old @record.settings.casting, side)
@@ -138,7 +115,7 @@ pub fn Match.handed_over(self) -> Match {
       ring.choice == best_choice(@production.opening, :parrot, ring.settings.skill)
     })
 
-  claim result.prize() == (if is_free { @unmarked().prize() } else { 0 })
+  claim prize_for(result) == (if is_free { prize_for(@unmarked()) } else { 0 })
 
   var moves = @record.moves.map(entry => Entry { ..entry, is_linked: true })
   if @opens_with_pages_ring() { moves[0].is_linked = false }
@@ -181,9 +158,9 @@ pub fn Match.set_skill(edit self, skill: Skill) {
 
   // A player who has only ever had the leading part, and hasn't moved, plays for the whole prize.
   claim if skill != old @record.settings.skill
-      and old @prize() > 0
+      and prize_for(old self) > 0
       and not old @contest.has_moved(@production.lead) {
-    @prize() == skill.biscuits
+    prize_for(self) == skill.biscuits
   }
 
   if skill == @record.settings.skill { return }
@@ -194,45 +171,11 @@ pub fn Match.set_skill(edit self, skill: Skill) {
   }
 }
 
-// Plays a record through from its scene's opening. It's none if any move breaks the rules.
-pub fn restore(record: Record) -> Match? {
-  claim if result is some(restored) { restored.record == record }
-
-  // Whatever match the record was taken from, that very match comes back.
-  claim every left: Match {
-    if left.record == record { result == left }
-  }
-
-  var restored = Match(record.source)
-  for played, entry in record.moves {
-    invariant restored.record.moves == record.moves[..played]
-
-    prove every left: Match {
-      if left.record == record { restored.allows(entry.choice) }
-    } by {
-      if left.record == record { retraces(restored, left, restored.contest.rounds.size) }
-    }
-
-    if not restored.allows(entry.choice) { return none }
-    restored.play(entry.choice)
-    restored.record.moves[played] = entry
-  }
-
-  restored.record = record
-  prove every left: Match {
-    if left.record == record { restored == left }
-  } by {
-    if left.record == record { retraces(restored, left, restored.contest.rounds.size) }
-  }
-
-  restored
-}
-
 // Biscuits are only for leading moves that the player made, against moves that the page chose.
 // So whatever is sent, and whatever is then played or taken back, the only linked move that can
 // stand with a prize is the opening ring that the page would have chosen at that move's skill.
 pub proof fn pays_for_no_other_play(sent: Match, later: Match, standing: Size) {
-  require later.record.source == sent.record.source and later.prize() > 0
+  require later.record.source == sent.record.source and prize_for(later) > 0
   require 1 <= standing <= min(sent.record.moves.size, later.record.moves.size)
   require later.record.moves[..standing] == sent.handed_over().record.moves[..standing]
   claim standing == 1 and later.production.lead == :housekeeper
@@ -252,15 +195,4 @@ pub proof fn is_short(whole: Match) {
   prove every i, round in whole.contest.rounds {
     round.after.rounds_left == whole.production.opening.rounds_left - i - 1
   }
-}
-
-// The same moves in the same scene give the same rounds.
-proof fn retraces(early: Match, late: Match, rounds: Size) {
-  require early.record.source == late.record.source and rounds <= early.contest.rounds.size
-  require early.record.moves.size <= late.record.moves.size
-  require early.record.moves == late.record.moves[..early.record.moves.size]
-  decreases rounds
-  claim every i in 0..rounds { early.contest.rounds[i] == late.contest.rounds[i] }
-
-  if rounds > 0 { retraces(early, late, rounds - 1) }
 }

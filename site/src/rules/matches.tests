@@ -1,5 +1,6 @@
 import random
 import ./cast { Trick }
+import ./restoring { restore }
 import ./scenes { Scene }
 
 // A match of legal moves, take-backs and changes of settings, which may stop at any point.
@@ -20,33 +21,10 @@ pub fn wander(source: Source, seed: u32) -> Match {
   wandering
 }
 
-test "a match comes back from its record" (scene: Scene, seed: u32) {
-  left = wander(:scene(scene), seed)
-  expect restore(left.record) == left
-}
-
 test "a rewound match is the one that its first moves give" (scene: Scene, seed: u32) {
   whole = wander(:scene(scene), seed)
   for moves in 0..=whole.record.moves.size {
     expect restore(Record { ..whole.record, moves: whole.record.moves[..moves] })
       == whole.rewound(moves)
   }
-}
-
-fn first_scene_with(choices: [Choice]) -> Match? {
-  settings = Settings { casting: :both, skill: :wily }
-  moves = choices.map(choice => Entry { choice, settings })
-  restore(Record { source: :scene(:wrong_number), settings, moves })
-}
-
-test "a record that breaks the rules gives no match" {
-  (ring, call, wait) =
-    (Choice.ring(:telephone), Choice.answer(:call(:colonel)), Choice.answer(:wait))
-  expect first_scene_with([ring, call, ring, wait])?.contest.turn == :over(:parrot)
-
-  expect first_scene_with([wait]) is none
-  expect first_scene_with([ring, ring]) is none
-  expect first_scene_with([ring, :answer(:call(:dog))]) is none
-  expect first_scene_with([ring, call, ring, call]) is none
-  expect first_scene_with([ring, call, ring, wait, ring]) is none
 }

@@ -42,6 +42,15 @@ pub data Record {
 
 Record is Json
 
+pub fn Record.has_linked_move(self) -> Bool { @moves.any(entry => entry.is_linked) }
+
+// Whether the other has the same scene, and begins with the same choices.
+pub spec fn Record.is_start_of(self, other: Record) -> Bool {
+  @source == other.source
+    and @moves.size <= other.moves.size
+    and (every i, entry in @moves { entry.choice == other.moves[i].choice })
+}
+
 // Nothing is lost in the text that the browser keeps.
 pub proof fn survives_as_json(record: Record?) {
   claim json.try_decode<Record?>(json.encode(record)) == some(record)
