@@ -1,6 +1,4 @@
-import ./choices { best_choice }
 import ./matches { wander }
-import ./prize { prize_for }
 
 fn by_friends(choice: Choice) -> Entry {
   Entry { choice, settings: Settings { casting: :both, skill: :wily } }

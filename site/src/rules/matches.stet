@@ -1,7 +1,8 @@
 // A whole match, which keeps its record in step with all that is done in it.
-import ./choices { Choice, best_choice }
+import ./choices { Choice }
 import ./contest { Contest }
 import ./household { Side }
+import ./opening_ring { was_left_to_the_page }
 import ./opponent { Skill }
 import ./parts { Casting, only, plays }
 import ./prize { prize_for }
@@ -102,41 +103,6 @@ pub fn Match.rewound(self, moves: Size) -> Match {
   earlier
 }
 
-// The match as it is for someone who's been sent it. Anyone can write a link, so its word isn't
-// taken for who made a move. Only the page's opening ring can stand without a move of the leading
-// part's, so that's the one move that's worth checking.
-pub fn Match.handed_over(self) -> Match {
-  claim result.production == @production and result.contest == @contest
-  claim result.unmarked().record == @unmarked().record and result.record.is_unplayed_link
-
-  // Nobody is paid for another's moves, and the ring that the page would choose costs nothing.
-  spec is_free = not @contest.has_moved(@production.lead)
-    and (every ring in @record.moves {
-      ring.choice == best_choice(@production.opening, :parrot, ring.settings.skill)
-    })
-
-  claim prize_for(result) == (if is_free { prize_for(@unmarked()) } else { 0 })
-
-  var moves = @record.moves.map(entry => Entry { ..entry, is_linked: true })
-  if @opens_with_pages_ring() { moves[0].is_linked = false }
-  Match { ..self, record: Record { ..@record, moves, is_unplayed_link: true } }
-}
-
-// Whether the first move is the ring that the page makes, at that move's skill, against someone
-// who has just the leading part.
-fn Match.opens_with_pages_ring(self) -> Bool {
-  ring = @record.moves.first() else return false
-  @production.lead == :housekeeper
-    and ring.settings.casting == :housekeeper
-    and ring.choice == best_choice(@production.opening, :parrot, ring.settings.skill)
-}
-
-// The match with nothing to say that any of it came by link.
-pub spec fn Match.unmarked(self) -> Match {
-  moves = @record.moves.map(entry => Entry { ..entry, is_linked: false })
-  Match { ..self, record: Record { ..@record, moves, is_unplayed_link: false } }
-}
-
 pub fn Match.recast(edit self, casting: Casting) {
   claim @record == Record { ..old @record, settings: Settings { ..old @record.settings, casting } }
 
@@ -166,26 +132,9 @@ pub fn Match.set_skill(edit self, skill: Skill) {
   if skill == @record.settings.skill { return }
   @record.settings.skill = skill
   [opening] = @record.moves else return
-  if @record.settings.casting == :housekeeper and not plays(opening.settings.casting, :parrot) {
+  if @record.settings.casting == :housekeeper and was_left_to_the_page(opening) {
     @take_back(:parrot)
   }
-}
-
-// Biscuits are only for leading moves that the player made, against moves that the page chose.
-// So whatever is sent, and whatever is then played or taken back, the only linked move that can
-// stand with a prize is the opening ring that the page would have chosen at that move's skill.
-pub proof fn pays_for_no_other_play(sent: Match, later: Match, standing: Size) {
-  require later.record.source == sent.record.source and prize_for(later) > 0
-  require 1 <= standing <= min(sent.record.moves.size, later.record.moves.size)
-  require later.record.moves[..standing] == sent.handed_over().record.moves[..standing]
-  claim standing == 1 and later.production.lead == :housekeeper
-  claim later.record.moves[0].choice
-    == best_choice(later.production.opening, :parrot, later.record.moves[0].settings.skill)
-}
-
-// A match that's sent on is checked afresh.
-pub proof fn ignores_marks(sent: Match) {
-  claim sent.unmarked().handed_over() == sent.handed_over()
 }
 
 // Each round brings tea nearer.
