@@ -87,43 +87,43 @@ pub fn take_back() {
   reset_stage()
 }
 
-pub fn begin(scene: Scene) {
-  make_up_scene.stop()
-  put_on(Match(:scene(scene)))
+pub fn begin(scene: Scene) { switch_to(at_present_skill(Match(:scene(scene)))) }
+
+// Puts on a match that has just the moves before the one at this place.
+pub fn try_again(at: Size) { switch_to(shelf.current.rewound(at)) }
+
+pub fn go_back() {
+  if shelf.take_set_aside() is some(earlier) { switch_to(earlier) }
 }
+
+// A match that came by a link keeps its own skill.
+pub fn receive(sent: Match) { switch_to(sent) }
+
+// This asks for no other match, so a scene that's being made up still opens when it's ready.
+pub fn restart() { replace_match(shelf.current.restarted()) }
 
 pub action make_up_scene(lead: Side) {
   restart if running
 
   seed = u32(Random.below(1_000_000_000))
-  put_on(await worker.run(() => Match(:made_up(lead, seed))) else Match(:made_up(lead, seed)))
+  made_up = await worker.run(() => Match(:made_up(lead, seed))) else Match(:made_up(lead, seed))
+  replace_match(at_present_skill(made_up))
 }
 
-fn put_on(take next: Match) {
-  next.set_skill(@skill)
+// The player has asked for this match, so a scene that they asked for earlier is called off.
+fn switch_to(next: Match) {
+  make_up_scene.stop()
+  replace_match(next)
+}
+
+fn replace_match(next: Match) {
   shelf.put_on(next)
   reset_stage()
 }
 
-pub fn restart() { put_on(shelf.current.restarted()) }
-
-// Puts on a match that has just the moves before the one at this place.
-pub fn try_again(at: Size) {
-  make_up_scene.stop()
-  put_on(shelf.current.rewound(at))
-}
-
-pub fn go_back() {
-  make_up_scene.stop()
-  shelf.go_back()
-  reset_stage()
-}
-
-// A match that came by a link keeps its own skill.
-pub fn receive(sent: Match) {
-  make_up_scene.stop()
-  shelf.put_on(sent)
-  reset_stage()
+fn at_present_skill(take fresh: Match) -> Match {
+  fresh.set_skill(@skill)
+  fresh
 }
 
 pub fn recast(new_casting: Casting) {

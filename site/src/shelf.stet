@@ -34,12 +34,12 @@ fn set_current_aside() {
   })
 }
 
-pub fn go_back() {
-  earlier = @set_aside.take() else return
+pub fn take_set_aside() -> Match? {
+  earlier = try @set_aside.take()
 
   // Another tab may have set a match aside since, and that one stays.
   @kept_aside.change(it => if it == earlier.record { it = none })
-  put_on(earlier)
+  earlier
 }
 
 fn restored(record: Record?) -> Match? { restore(try record) }
