@@ -1,5 +1,5 @@
 // What the critic has to say about this tab's match. Nothing here changes a match.
-import worker
+import ./background { in_background }
 import ./rules/choices { Choice }
 import ./rules/review { Notice, Review }
 import ./shelf
@@ -38,5 +38,5 @@ task write {
   restart on shelf.current.contest
 
   contest = shelf.current.contest
-  @written = await worker.run(() => Review(contest)) else Review(contest)
+  @written = await in_background(() => Review(contest))
 }

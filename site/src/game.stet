@@ -1,5 +1,5 @@
 // The match in progress, and what the player is thinking of doing in it.
-import worker
+import ./background { in_background }
 import ./critic
 import ./prizes
 import ./rules/choices { Choice, advice, best_choice }
@@ -75,7 +75,7 @@ pub action prompt() {
 
   if not @is_players_turn { return }
   (house, turn) = (@contest.house, @contest.turn)
-  (choice, wins) = await worker.run(() => advice(house, turn)) else advice(house, turn)
+  (choice, wins) = await in_background(() => advice(house, turn))
   pick(choice)
   @whisper = (choice, wins)
 }
@@ -106,7 +106,7 @@ pub action make_up_scene(lead: Side) {
   restart if running
 
   seed = u32(Random.below(1_000_000_000))
-  made_up = await worker.run(() => Match(:made_up(lead, seed))) else Match(:made_up(lead, seed))
+  made_up = await in_background(() => Match(:made_up(lead, seed)))
   replace_match(at_present_skill(made_up))
 }
 
@@ -141,13 +141,8 @@ task play_for_the_page {
   run while @is_pages_turn
   restart on @contest, @skill
 
-  play(await think(@skill))
-}
-
-// Without a worker the page pauses while it thinks, which is better than not playing.
-fn think(level: Skill) -> Choice {
-  (house, turn) = (@contest.house, @contest.turn)
-  await worker.run(() => best_choice(house, turn, level)) else best_choice(house, turn, level)
+  (house, turn, level) = (@contest.house, @contest.turn, @skill)
+  play(await in_background(() => best_choice(house, turn, level)))
 }
 
 fn play(choice: Choice) {
