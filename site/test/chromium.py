@@ -12,14 +12,16 @@ import time
 class Tab:
     """A tab of Chromium's, which is driven by its DevTools protocol."""
 
-    def __init__(self, browser, address, first_script=""):
+    def __init__(self, browser, address=None, first_script=""):
+        """Opens the game at this address, or stays blank without one."""
         self.browser, self.unread, self.calls, self.session = browser, b"", 0, {}
         target = self.call("Target.createTarget", url="about:blank")
         self.session = self.call("Target.attachToTarget", flatten=True, **target)
         self.call("Page.enable")
         self.call("Page.addScriptToEvaluateOnNewDocument", source=first_script)
-        self.call("Page.navigate", url=address)
-        self.wait_for("!!document.querySelector('.option')")
+        if address:
+            self.visit(address)
+            self.wait_for("!!document.querySelector('.option')")
 
     def call(self, method, **params):
         self.calls += 1
@@ -36,6 +38,9 @@ class Tab:
             if reply.get("id") == self.calls:
                 assert "result" in reply and "exceptionDetails" not in reply["result"], reply
                 return reply["result"]
+
+    def visit(self, address):
+        self.call("Page.navigate", url=address)
 
     def value(self, expression):
         reply = self.call("Runtime.evaluate", expression=expression, returnByValue=True)

@@ -3,15 +3,11 @@
 
 A page test can't turn forced colours on, or look at a picture's pixels.
 """
-import functools
-import http.server
 import json
-import os
 import re
-import signal
-import threading
 
 import chromium
+import serving
 
 # Forced colours, and light or dark.
 COLOURS = [(forced, scheme) for forced in ("none", "active") for scheme in ("light", "dark")]
@@ -33,11 +29,6 @@ CONTRASTS = """async (picture, meters) => {
             return Math.max(...middle.map((level, i) => Math.abs(level - page[i])))
         }))
 }"""
-
-
-class Site(http.server.SimpleHTTPRequestHandler):
-    def log_message(self, *_):
-        pass
 
 
 def set_colours(tab, forced, scheme):
@@ -104,11 +95,7 @@ def read_every_meter(page):
 
 
 def main():
-    signal.alarm(180)  # Chromium ends by itself when its pipe closes.
-    site = functools.partial(Site, directory=os.environ["SITE"])
-    server = http.server.ThreadingHTTPServer(("127.0.0.1", 0), site)
-    threading.Thread(target=server.serve_forever, daemon=True).start()
-    page = f"http://127.0.0.1:{server.server_port}/"
+    page = serving.serve() + "/"
     read_the_first_screen(page)
     read_every_meter(page)
 

@@ -5,14 +5,10 @@ A page test can't have the browser refuse to copy, ask for a login, or put the p
 top of a site.
 """
 import base64
-import functools
-import http.server
 import itertools
-import os
-import signal
-import threading
 
 import chromium
+import serving
 
 FOLDER = "/games/parrot"
 LOGIN = "guest:tea"
@@ -31,7 +27,7 @@ DOORBELL_CODE = "080207000000001337133713371337372e5bdb"
 LONGEST_CODE = "0c070700000000073707370737073707370737043290da"
 
 
-class Site(http.server.SimpleHTTPRequestHandler):
+class SiteInFolder(serving.Site):
     def do_GET(self):
         self.path = "/" + self.path.lstrip("/")
         if not self.path.startswith(FOLDER + "/"):
@@ -39,24 +35,14 @@ class Site(http.server.SimpleHTTPRequestHandler):
         self.path = self.path.removeprefix(FOLDER)
         super().do_GET()
 
-    def log_message(self, *_):
-        pass
 
-
-class PrivateSite(Site):
+class PrivateSite(SiteInFolder):
     def do_GET(self):
         if self.headers["Authorization"] == "Basic " + base64.b64encode(LOGIN.encode()).decode():
             return super().do_GET()
         self.send_response(401)
         self.send_header("WWW-Authenticate", 'Basic realm="parlour"')
         self.end_headers()
-
-
-def serve(kind):
-    site = functools.partial(kind, directory=os.environ["SITE"])
-    server = http.server.ThreadingHTTPServer(("127.0.0.1", 0), site)
-    threading.Thread(target=server.serve_forever, daemon=True).start()
-    return f"http://127.0.0.1:{server.server_port}{FOLDER}/"
 
 
 def wait_for_text(tab, selector, text):
@@ -131,61 +117,51 @@ def open_and_copy_the_longest(page):
     with chromium.started() as browser:
         tab = chromium.Tab(browser, page)
         tab.value("window.isSamePage = true")
-        tab.call("Page.navigate", url=link)
+        tab.visit(link)
         wait_for_text(tab, ".verdict", "The housekeeper wins")
         assert tab.value("isSamePage && location.href") == page
         assert copy_link(tab) == link
 
 
-def open_with_a_login(page):
-    typed = page.replace("//", f"//{LOGIN}@", 1)
-    with chromium.started() as browser:
-        tab = chromium.Tab(browser, f"{typed}#{KETTLE_CODE}")
-        expect_the_kettle(tab)
-        assert address_bar(tab) == typed
+def open_links_at(tab, page, typed):
+    """Only the code leaves the address bar, and only the login is left out of a copy."""
+    print("Opening links at", typed)
+    tab.visit("about:blank")
+    tab.visit(f"{typed}#{KETTLE_CODE}")
+    expect_the_kettle(tab)
+    assert address_bar(tab) == typed, address_bar(tab)
 
-        tab.value("window.isSamePage = true")
-        tab.call("Page.navigate", url=f"{typed}#{DOORBELL_CODE}")
-        wait_for_text(tab, ".verdict", "The housekeeper wins")
-        tab.wait_for("!!document.querySelector('#read-notices:enabled')")
-        assert tab.value("isSamePage") and address_bar(tab) == typed
-        assert "went wrong" not in tab.value("document.body.innerText")
-        assert copy_link(tab) == f"{page}#{DOORBELL_CODE}"
+    tab.value("window.isSamePage = true")
+    tab.visit(f"{typed}#{DOORBELL_CODE}")
+    wait_for_text(tab, ".verdict", "The housekeeper wins")
+    tab.wait_for("!!document.querySelector('#read-notices:enabled')")
+    assert tab.value("isSamePage") and address_bar(tab) == typed, address_bar(tab)
+    assert "went wrong" not in tab.value("document.body.innerText")
+    assert copy_link(tab) == f"{page}#{DOORBELL_CODE}"
+
+    tab.visit(f"{typed}#{DOORBELL_CODE[:-1]}")
+    tab.wait_for("document.body.innerText.includes(`That link can't be read`)")
+    assert address_bar(tab) == typed, address_bar(tab)
+    assert "went wrong" not in tab.value("document.body.innerText")
 
 
 def open_at_any_address(folder):
-    """Only the code leaves the address bar, and only the login is left out of a copy."""
-    logins = ["", f"{LOGIN}@"]
+    """The first link comes to a fresh browser, which then remembers the login for the rest."""
+    logins = [f"{LOGIN}@", ""]
     pages = [folder, folder.replace(FOLDER, "/" + FOLDER), folder + "?", folder + "index.html?a@b//"]
     with chromium.started() as browser:
-        tab = chromium.Tab(browser, folder.replace("//", f"//{LOGIN}@", 1))
+        tab = chromium.Tab(browser)
         for login, page in itertools.product(logins, pages):
-            typed = page.replace("//", f"//{login}", 1)
-            print("Opening links at", typed)
-            tab.call("Page.navigate", url="about:blank")
-            tab.call("Page.navigate", url=f"{typed}#{KETTLE_CODE}")
-            expect_the_kettle(tab)
-            assert address_bar(tab) == typed, address_bar(tab)
-
-            tab.call("Page.navigate", url=f"{typed}#{DOORBELL_CODE}")
-            wait_for_text(tab, ".verdict", "The housekeeper wins")
-            assert copy_link(tab) == f"{page}#{DOORBELL_CODE}"
-
-            tab.call("Page.navigate", url=f"{typed}#{DOORBELL_CODE[:-1]}")
-            tab.wait_for("document.body.innerText.includes(`That link can't be read`)")
-            assert address_bar(tab) == typed, address_bar(tab)
-            assert "went wrong" not in tab.value("document.body.innerText")
+            open_links_at(tab, page, typed=page.replace("//", f"//{login}", 1))
 
 
 def main():
-    signal.alarm(180)  # Chromium ends by itself when its pipe closes.
-    folder = serve(Site)
+    folder = f"{serving.serve(SiteInFolder)}{FOLDER}/"
+    private_folder = f"{serving.serve(PrivateSite)}{FOLDER}/"
     for page, refusal in zip([folder, folder + "index.html?from=a%20friend"], REFUSALS):
         copy_by_hand(page, refusal)
     open_and_copy_the_longest(folder)
-    private_folder = serve(PrivateSite)
     open_at_any_address(private_folder)
-    open_with_a_login(private_folder)
 
 
 main()

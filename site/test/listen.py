@@ -5,13 +5,9 @@ A page test sees which notes are played, but not what Web Audio makes of them. T
 counted in samples, so a busy machine makes this slower and doesn't change what it hears.
 """
 import cmath
-import functools
-import http.server
-import os
-import signal
-import threading
 
 import chromium
+import serving
 
 # This runs before the page, and puts a recorder in front of the real loudspeaker.
 WIRETAP = """
@@ -42,7 +38,7 @@ registerProcessor("recorder", class extends AudioWorkletProcessor {
 """
 
 
-class Site(http.server.SimpleHTTPRequestHandler):
+class SiteWithRecorder(serving.Site):
     def do_GET(self):
         if self.path != "/recorder.js":
             return super().do_GET()
@@ -50,9 +46,6 @@ class Site(http.server.SimpleHTTPRequestHandler):
         self.send_header("Content-Type", "text/javascript")
         self.end_headers()
         self.wfile.write(RECORDER)
-
-    def log_message(self, *_):
-        pass
 
 
 class Listener(chromium.Tab):
@@ -145,13 +138,10 @@ def expect_no_clipping(tab):
 
 
 def main():
-    signal.alarm(180)  # Chromium ends by itself when its pipe closes.
-    site = functools.partial(Site, directory=os.environ["SITE"])
-    server = http.server.ThreadingHTTPServer(("127.0.0.1", 0), site)
-    threading.Thread(target=server.serve_forever, daemon=True).start()
+    page = serving.serve(SiteWithRecorder) + "/"
     for play in play_by_mouse, play_by_keys, play_while_refused:
         with chromium.started() as browser:
-            tab = Listener(browser, f"http://127.0.0.1:{server.server_port}/", WIRETAP)
+            tab = Listener(browser, page, WIRETAP)
             play(tab)
             expect_no_clipping(tab)
 
