@@ -53,6 +53,9 @@ class Tab:
             time.sleep(0.02)
         return found
 
+    def wait_for_text(self, selector, text):
+        self.wait_for(f"document.querySelector({selector!r})?.innerText == {text!r}")
+
     def click(self, selector):
         element = f"document.querySelector('{selector}:enabled')"
         box = self.wait_for(f"{element}?.getBoundingClientRect().toJSON()")

@@ -45,10 +45,6 @@ class PrivateSite(SiteInFolder):
         self.end_headers()
 
 
-def wait_for_text(tab, selector, text):
-    tab.wait_for(f"document.querySelector({selector!r})?.innerText == {text!r}")
-
-
 def play_to_the_kettle(tab):
     tab.value("""
         const parts = document.querySelector('.marquee select')
@@ -61,8 +57,8 @@ def play_to_the_kettle(tab):
 
 
 def expect_the_kettle(tab):
-    wait_for_text(tab, ".turn h2", "Mrs Latch, the kettle will ring again")
-    wait_for_text(tab, ".clock", "3:45")
+    tab.wait_for_text(".turn h2", "Mrs Latch, the kettle will ring again")
+    tab.wait_for_text(".clock", "3:45")
     assert tab.value("document.querySelector('.marquee select').value") == "both"
 
 
@@ -75,7 +71,7 @@ def copy_link(tab):
     tab.call("Browser.grantPermissions",
              permissions=["clipboardReadWrite", "clipboardSanitizedWrite"])
     ask_for_link(tab)
-    wait_for_text(tab, ".copy-link [role=status]", "Copied")
+    tab.wait_for_text(".copy-link [role=status]", "Copied")
     tab.value("pasted = ''; void navigator.clipboard.readText().then(text => pasted = text)")
     return tab.wait_for("pasted")
 
@@ -118,7 +114,7 @@ def open_and_copy_the_longest(page):
         tab = chromium.Tab(browser, page)
         tab.value("window.isSamePage = true")
         tab.visit(link)
-        wait_for_text(tab, ".verdict", "The housekeeper wins")
+        tab.wait_for_text(".verdict", "The housekeeper wins")
         assert tab.value("isSamePage && location.href") == page
         assert copy_link(tab) == link
 
@@ -133,7 +129,7 @@ def open_links_at(tab, page, typed):
 
     tab.value("window.isSamePage = true")
     tab.visit(f"{typed}#{DOORBELL_CODE}")
-    wait_for_text(tab, ".verdict", "The housekeeper wins")
+    tab.wait_for_text(".verdict", "The housekeeper wins")
     tab.wait_for("!!document.querySelector('#read-notices:enabled')")
     assert tab.value("isSamePage") and address_bar(tab) == typed, address_bar(tab)
     assert "went wrong" not in tab.value("document.body.innerText")
