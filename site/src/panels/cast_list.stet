@@ -5,9 +5,9 @@ import ../rules/house { Direction }
 import ../rules/household { Household }
 import ../rules/walker { full_trust }
 import ../stage/figures { Figure }
-import ../stage/props { Instrument }
 import ../words/names { name }
 import ../words/outlook { outlook, whereabouts }
+import ./trick_icon { TrickIcon }
 
 table arrow(direction: Direction) -> Str {
   :left  => "←"
@@ -43,12 +43,6 @@ pub view CastList(house: Household, forecast: Round?) {
       </li>
     }
   </ul>
-}
-
-pub view TrickIcon(trick: Trick) {
-  <svg class="trick-icon" viewBox="-28 -47 56 52" aria-hidden="true">
-    <Instrument trick={trick}/>
-  </svg>
 }
 
 view TrustMeter(trick: Trick, trust: Int) {

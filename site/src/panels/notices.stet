@@ -5,7 +5,8 @@ import ../game
 import ../rules/choices { Choice }
 import ../rules/parts { plays }
 import ../rules/review { Review }
-import ../words/criticism { mark_title, move_name, side_title }
+import ../words/criticism { mark_title, side_title }
+import ../words/moves { move_name }
 import ../words/names { clock_time }
 import ./prospect { Prospect }
 

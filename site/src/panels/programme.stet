@@ -4,10 +4,10 @@ import widgets/dialog
 import ../game
 import ../prizes
 import ../rules/household { Side }
-import ../rules/prize { most_biscuits }
 import ../rules/scenes { Scene, blurb }
 import ../shelf
 import ../stage/figures { Housekeeper, Parrot }
+import ./biscuits { Biscuits }
 import ./copy_link { CopyLink }
 
 pub view Programme(on.close) {
@@ -76,10 +76,4 @@ view Bill(scene: Scene, on.choose) {
     <span>{blurb(scene)}</span>
     <small>"You play the {scene.lead.name}" <Biscuits count={prizes.won_in(scene)}/></small>
   </button>
-}
-
-pub view Biscuits(count: Int) {
-  <span class="biscuits" role="img" aria-label="{count} of {most_biscuits} biscuits won">
-    for i in 0..most_biscuits { <i class.won={i < count}></i> }
-  </span>
 }

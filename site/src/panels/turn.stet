@@ -8,12 +8,13 @@ import ../rules/house { Door }
 import ../rules/household { Household }
 import ../shelf
 import ../show
-import ../words/names { answer_title, clock_time, short_name }
+import ../words/moves { move_command }
+import ../words/names { clock_time, short_name }
 import ../words/prize { prize_on_offer }
-import ./cast_list { TrickIcon }
 import ./notices { Notices }
 import ./prospect { Prospect }
 import ./replay { ReplayControls }
+import ./trick_icon { TrickIcon }
 import ./verdict { Verdict }
 
 pub view Tally(house: Household) {
@@ -155,11 +156,6 @@ view Confirmation() {
     </p>
   }
   <button class="primary" disabled={game.picked is none} on.click={game.confirm()}>
-    match game.picked {
-      some(:ring(some(trick))) => "Do the {trick.name}"
-      some(:ring(none)) => "Keep quiet"
-      some(:answer(answer)) => "{answer_title(answer)}"
-      none => "Pick a move to see who'll walk"
-    }
+    {game.picked.map(move_command) else "Pick a move to see who'll walk"}
   </button>
 }

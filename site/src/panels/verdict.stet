@@ -7,7 +7,7 @@ import ../rules/scenes { Scene }
 import ../show
 import ../words/criticism { summing_up }
 import ../words/names { clock_time }
-import ./programme { Biscuits }
+import ./biscuits { Biscuits }
 
 pub view Verdict(winner: Side) {
   if winner == :parrot {

@@ -1,8 +1,8 @@
-// The critic's words for moves and their marks.
-import ../rules/choices { Choice }
+// The critic's words for his marks and his verdict.
 import ../rules/household { Side }
 import ../rules/review { Mark, Review }
-import ./names { clock_time, short_name }
+import ./moves { move_name }
+import ./names { clock_time }
 
 pub table mark_title(mark: Mark) -> Str {
   :on_course  => "On course"
@@ -13,17 +13,6 @@ pub table mark_title(mark: Mark) -> Str {
 pub table side_title(side: Side) -> Str {
   :parrot      => "The parrot"
   :housekeeper => "Mrs Latch"
-}
-
-pub fn move_name(choice: Choice) -> Text {
-  match choice {
-    :ring(some(trick)) => "the {trick.name}"
-    :ring(none) => "silence"
-    :answer(:call(:colonel)) => "calling the Colonel"
-    :answer(:call(who)) => "calling {short_name(who)}"
-    :answer(:wait) => "waiting"
-    :answer(:shut(door)) => "shutting the {door.title}"
-  }
 }
 
 // `lead` is the side that the scene favours.

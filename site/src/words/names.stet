@@ -1,6 +1,5 @@
 // What people and things are called.
 import ../rules/cast { Resident }
-import ../rules/household { Answer }
 
 const minutes_per_round = 5
 
@@ -16,14 +15,6 @@ pub table short_name(who: Resident) -> Str {
   :aunt    => "Maud"
   :tilly   => "Tilly"
   :dog     => "Garibaldi"
-}
-
-pub fn answer_title(answer: Answer) -> Text {
-  match answer {
-    :wait => "Get on with the washing"
-    :shut(door) => "Shut the {door.title}"
-    :call(who) => "Call {name(who)} back"
-  }
 }
 
 // Tea is at four.

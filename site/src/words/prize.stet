@@ -1,6 +1,5 @@
 // Says what the player is playing for.
 import ../rules/matches { Match }
-import ../rules/opponent { Skill }
 import ../rules/parts { only }
 import ../rules/prize { prize_for }
 
@@ -15,7 +14,10 @@ pub fn prize_on_offer(playing: Match) -> Text {
 fn why_fewer(playing: Match) -> Text? {
   (prize, settings, lead) = (prize_for(playing), playing.record.settings, playing.production.lead)
   if prize >= settings.skill.biscuits { return none }
-  if Skill.all.first_where(skill => skill.biscuits == prize) is some(lowest) {
+
+  // Only an easier page lowers the prize without taking all of it.
+  skills = playing.record.moves.map(entry => entry.settings.skill)
+  if prize > 0 and skills.min_by(skill => skill.biscuits) is some(lowest) {
     return "A move was made against {lowest.title}."
   }
 

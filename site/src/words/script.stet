@@ -5,8 +5,8 @@ import ../rules/contest { Contest, Round }
 import ../rules/house { Exit }
 import ../rules/household { Answer, Household, Side }
 import ../rules/review { Notice }
-import ./criticism { move_name }
 import ./lines
+import ./moves { move_name }
 import ./names { name }
 
 pub type Speaker = parrot | housekeeper | resident(Resident) | critic
