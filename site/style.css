@@ -10,7 +10,12 @@
 
 :root {
   --ink: #33201c;
+  --faded-ink: #6a5548;
   --paper: #fbf3df;
+  --bright-paper: #fffdf6;
+  --hovered-paper: #fdeebb;
+  --picked-paper: #fbdf88;
+  --hairline: #e0d0aa;
   --gold: #f0c040;
   --velvet: #a32a2a;
   --night: #14282c;
@@ -18,6 +23,10 @@
   --font-heading: var(--font-sans);
   --font-size: 16px;
   --radius: 6px;
+
+  /* The house's shape, as src/stage/layout.stet draws it. */
+  --house-width: 1000;
+  --house-height: 790;
 }
 
 .colonel { --tint: #b8322a; }
@@ -45,8 +54,18 @@ main { display: grid; grid-template-columns: minmax(0, 1fr) 430px; gap: 18px; al
 .wings { display: grid; grid-template-columns: minmax(0, 1fr); gap: 8px; }
 
 /* The house is as large as the window's height allows. */
-.boards { position: sticky; top: 8px; width: min(100%, max(560px, (100dvh - 126px) * 1000 / 790)); margin: 0 auto; }
+.boards {
+  position: sticky;
+  top: 8px;
+  width: min(100%, max(560px, (100dvh - 126px) * var(--house-width) / var(--house-height)));
+  margin: 0 auto;
+}
 
+/* The notices scroll both of these into sight, and a farce scrolls the house. A scroll stops at a
+   whole pixel, which could leave an edge just out of sight. */
+.house, .notice { scroll-margin-block: 2px; }
+
+/* The panels go below the house. */
 @media (max-width: 940px) {
   .theatre { padding: 0 6px 12px; }
   main { grid-template-columns: minmax(0, 1fr); gap: 6px; }
@@ -54,6 +73,16 @@ main { display: grid; grid-template-columns: minmax(0, 1fr) 430px; gap: 18px; al
   .caption { font-size: 0.95rem; }
   .marquee { justify-content: center; gap: 6px 10px; font-size: 0.9rem; }
   .marquee h1 { width: 100%; margin: 0; font-size: 1.5rem; text-align: center; }
+
+  /* The end of the notices may now be off the screen, so any move can be scrolled clear of that
+     part. Above them are the house, at up to the window's width, and up to 180px of its caption and
+     the headings. */
+  .notices {
+    --above: calc(100vw * var(--house-height) / var(--house-width) + 180px);
+    --overhang: clamp(0px, var(--above) + var(--notices-height) - 100dvh, var(--notices-height) - 40px);
+    padding-bottom: var(--overhang);
+    scroll-padding-bottom: var(--overhang);
+  }
 }
 
 @media (max-width: 520px) {

@@ -44,7 +44,7 @@
 .bubble.below { translate: calc(-1 * var(--across)) 0; }
 .bubble.below::after { top: -7px; rotate: 225deg; }
 
-.action { margin: 0; padding: 0; list-style: none; font-style: italic; color: #6a5548; }
+.action { margin: 0; padding: 0; list-style: none; font-style: italic; color: var(--faded-ink); }
 .action li:last-child { font-weight: 700; color: var(--ink); }
 .skip { margin-top: auto; }
 

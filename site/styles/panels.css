@@ -11,25 +11,25 @@
 .turn p { margin: 0; }
 .prize { font-size: 0.875rem; line-height: 1.1; color: #8a5212; }
 .turn > .primary { margin-top: auto; font-size: 1.05rem; }
-.turn .prospect { margin-block: auto; font-style: italic; line-height: 1.25; }
+.turn :is(.prospect, .narration) { margin-block: auto; font-style: italic; line-height: 1.25; }
 .prospect.raid { font-weight: 700; color: var(--velvet); }
 .tools { display: flex; flex-wrap: wrap; justify-content: space-between; margin-top: 4px; }
 
 .options { display: grid; grid-template-columns: repeat(4, minmax(0, 1fr)); gap: 6px; }
-.option { flex-direction: column; gap: 0; height: auto; padding: 6px 0; font-size: 0.95rem; font-weight: 700; line-height: 1.2; background: #fffdf6; }
+.option { flex-direction: column; gap: 0; height: auto; padding: 6px 0; font-size: 0.95rem; font-weight: 700; line-height: 1.2; background: var(--bright-paper); }
 .option svg { width: 46px; height: 46px; margin-bottom: 3px; }
 .option svg:not(.trick-icon) { padding: 7px; }
 .option small { font-size: 0.8rem; font-weight: 400; }
-.option:hover:enabled { background: #fdeebb; }
-.option[aria-pressed="true"]:enabled { color: var(--ink); background: #fbdf88; box-shadow: inset 0 0 0 2px var(--velvet); }
+.option:hover:enabled { background: var(--hovered-paper); }
+.option[aria-pressed="true"]:enabled { color: var(--ink); background: var(--picked-paper); box-shadow: inset 0 0 0 2px var(--velvet); }
 
 .cast { margin: 0; padding: 0 12px; list-style: none; }
 .resident { display: grid; grid-template-columns: 48px minmax(0, 1fr) auto; gap: 0 10px; align-content: start; min-height: 97px; padding: 6px 0 3px; }
-.resident + .resident { border-top: 1px solid #e0d0aa; }
+.resident + .resident { border-top: 1px solid var(--hairline); }
 .resident h3 { margin: 0; font-size: 1rem; color: var(--tint); }
 .resident p { grid-column: 2 / 4; margin: 0; font-size: 0.875rem; line-height: 1.2; }
-.portrait { grid-row: 1 / 4; width: 48px; margin-top: 4px; background: #fffdf6; border: 2px solid var(--tint); border-radius: 50%; }
-.habits { color: #6a5548; }
+.portrait { grid-row: 1 / 4; width: 48px; margin-top: 4px; background: var(--bright-paper); border: 2px solid var(--tint); border-radius: 50%; }
+.habits { color: var(--faded-ink); }
 .habits span { white-space: nowrap; }
 .outlook { font-weight: 700; }
 
@@ -47,10 +47,10 @@
   .trust svg { background: var(--paper); border-radius: 3px; }
 }
 
-.pair { display: flex; flex-wrap: wrap; gap: 6px; }
-.pair > * { flex: 1; }
-.pair > button, .skip { background: #efdfb8; }
-:is(.pair > button, .skip):hover { background: #e6d09c; }
+.button-row { display: flex; flex-wrap: wrap; gap: 6px; }
+.button-row > * { flex: 1; }
+.button-row > button, .skip { background: #efdfb8; }
+:is(.button-row > button, .skip):hover { background: #e6d09c; }
 .turn .verdict { font-size: 1.9rem; font-style: italic; color: var(--velvet); }
-.turn > .primary:disabled { color: #6a5548; background: #f1e6c8; opacity: 1; }
+.turn > .primary:disabled { color: var(--faded-ink); background: #f1e6c8; opacity: 1; }
 .whisper { font-weight: 700; line-height: 1.1; color: #14707c; }

@@ -46,7 +46,7 @@
 }
 
 .script button { display: grid; justify-content: start; gap: 0; width: 100%; padding: 5px 8px; line-height: 1.25; text-align: start; border-radius: 4px; }
-.script [aria-current="true"] { background: #fbdf88; }
-.script i { font-size: 0.875rem; color: #6a5548; }
+.script [aria-current="true"] { background: var(--picked-paper); }
+.script i { font-size: 0.875rem; color: var(--faded-ink); }
 .script b { font-variant: small-caps; }
 .bookmark { display: block; }

@@ -18,7 +18,7 @@ pub view CopyLink() {
   }
 
   <div class="copy-link">
-    <div class="pair">
+    <div class="button-row">
       <button on.click={copy_link()}><Icon name={icons.link}/>"Copy a link to this match"</button>
     </div>
     <p role="status">

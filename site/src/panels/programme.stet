@@ -17,7 +17,7 @@ pub view Programme(on.close) {
       <button class="ghost" on.click={on.close()}>"Close"</button>
     </header>
     if shelf.set_aside is some(earlier) {
-      <div class="pair">
+      <div class="button-row">
         <button
           on.click={
             game.go_back()
@@ -44,7 +44,7 @@ pub view Programme(on.close) {
         />
       }
     </div>
-    <div class="pair">
+    <div class="button-row">
       for lead in Side.all {
         <button
           on.click={

@@ -7,7 +7,7 @@ import ../words/script { printed }
 
 pub view ReplayControls() {
   <h2>"{game.production.title}: a farce"</h2>
-  <p class="prospect">"Your match, as performed by the company, with Miss Nice at the piano."</p>
+  <p class="narration">"Your match, as performed by the company, with Miss Nice at the piano."</p>
   <input
     type="range"
     aria-label="Place in the farce"
@@ -16,7 +16,7 @@ pub view ReplayControls() {
     value={show.cue}
     on.input={show.seek(value)}
   />
-  <div class="pair">
+  <div class="button-row">
     <button on.click={show.catch_up()}><Icon name={icons.door_open}/>"Leave the theatre"</button>
     <button on.click={save_script()}><Icon name={icons.download}/>"Save the script"</button>
   </div>

@@ -151,7 +151,7 @@ view Confirmation() {
   if game.forecast is some(round) {
     <Prospect round={round} turn={game.contest.turn}/>
   } else {
-    <p class="prospect">
+    <p class="narration">
       "Lure everyone out of the parlour before tea, so that the dog is alone with the biscuits."
     </p>
   }

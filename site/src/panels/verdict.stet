@@ -12,12 +12,12 @@ import ./biscuits { Biscuits }
 pub view Verdict(winner: Side) {
   if winner == :parrot {
     <h2 class="verdict">"The parrot wins"</h2>
-    <p class="prospect">
+    <p class="narration">
       "At {clock_time(show.house.rounds_left)}, Garibaldi was left alone with the biscuits. There were no survivors."
     </p>
   } else {
     <h2 class="verdict">"The housekeeper wins"</h2>
-    <p class="prospect">
+    <p class="narration">
       "Tea is served, with every biscuit present. The cloth goes over the cage."
     </p>
   }
@@ -28,12 +28,12 @@ pub view Verdict(winner: Side) {
       "The critic is writing…"
     }
   </p>
-  <div class="pair">
+  <div class="button-row">
     <button id="read-notices" disabled={critic.review is none} on.click={critic.open()}>
       <Icon name={icons.newspaper}/>"Read the notices"
     </button>
   </div>
-  <div class="pair">
+  <div class="button-row">
     if winner == game.production.lead and game.prize > 0 { <Biscuits count={game.prize}/> }
     if game.production.scene is some(scene) and Scene.all.get(Int(scene) + 1) is some(next) {
       <button on.click={game.begin(next)}>"Next: {next.title}"</button>
