@@ -1,9 +1,9 @@
 // What the page shows as a match is played: the house, the cards and the forecast.
-import test_tabs { BrowserTab, css, wait }
+import test_tabs { BrowserTab, becomes_true, css, wait }
 import ./audio/output { Loudspeaker }
 import ./steps {
   Earplugs, choose_scene, kettle_link, open_in, open_page, open_programme, outlooks, play,
-  programme_button, tally,
+  programme_button, tally, title,
 }
 
 with test_tabs, Loudspeaker = Earplugs {}
@@ -46,6 +46,32 @@ test "pointing at another noise forecasts it, and leaves the pick as it was" {
   expect outlooks(tab)[0] == "Hears it at 4. Goes → hall, and loses 1 trust."
   tab.hover("Do the kettle")
   expect outlooks(tab)[0] == "Hears it at 4. Goes → dining room → kitchen, and loses 1 trust."
+}
+
+test "the first match in README.md goes just as it's shown" {
+  tab = open_page()
+  expect title(tab) == "A Wrong Number" and tab.value("You play") == "parrot"
+  expect tally(tab)[0] == "3:40"
+    and outlooks(tab)
+      == ["Is in the parlour.", "Is on the landing.", "Is in the nursery.", "Is in the parlour."]
+  tab.click("telephone")
+  expect tab.is_visible("If Mrs Latch does nothing, the dog is alone with the biscuits.")
+
+  tab.click("Do the telephone")
+  expect becomes_true(20s, () => tab.is_visible("Mrs Latch calls Colonel Bourbon back."))
+  wait(40s)
+  expect tab.is_visible("It's 3:45, and the tin is guarded by Colonel Bourbon.")
+  expect tally(tab)[2] == "Mrs Latch has 0 calls"
+  expect outlooks(tab)[1..3].all(outlook => outlook == "Is in the study.")
+
+  play(tab, "telephone", "Do the telephone")
+  expect tally(tab)[0] == "3:50" and tab.is_visible("The parrot wins")
+  expect tab.count(css(".desk .won")) == 2
+
+  tab.click("Watch the farce")
+  directions = tab.texts(css(".script i"))
+  expect directions.has("Mrs Latch slams the dining room door.")
+  expect directions.has("Colonel Bourbon marches to the dining room.")
 }
 
 test "the parrot wins the first scene by ringing until Mrs Latch is out of calls" {
